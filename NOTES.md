@@ -1,0 +1,15 @@
+# Notes
+
+## Open questions about the spec
+The spec is a short brief. Each of these was decided here, and the owner may want it otherwise.
+- **How many sides are there?** Two or more. A district gives all its seats to one of them. A majority is more than half the chamber, and a deadlock is any result in which no side has one.
+- **What is a winning combination?** One winner for every undeclared race, such that the side ends with a majority. The odds play no part, so a combination counts even if it needs a win that was given 0%.
+- **Which race matters most?** The one whose call is expected to move the majority and deadlock odds furthest, through its seats and through what it reveals about the mood.
+- **What if a race is called for a side that was given 0%?** The call stands, since it's news. It rules out the moods that gave it 0%. If that would leave no mood, those that missed the fewest calls are kept and weighed by their other calls, and the report says so.
+
+## Rules that must always hold
+1. A majority is called certain only when no remaining combination can undo it, however small the odds. Nor is one called impossible while a combination still gives it.
+2. Seat totals always add up to the chamber.
+3. Retracting a call restores exactly the figures that would have held without it.
+4. The chances and the counts of combinations are exact. Only printing rounds them, and never to 0% or 100% while the result is open.
+5. A call that was accepted is never lost or silently replaced, and saving one never damages the editors' file.
