@@ -1,0 +1,84 @@
+// An election as the editors describe it, and the calls that have been made so far.
+//
+// A call is kept on its district and nowhere else. Every figure is worked out afresh from an
+// Election, so the order of the calls, and any that were retracted, leave no trace.
+
+pub type Positive = Int where it >= 1
+pub type Share = Int where it >= 0
+
+// A side's position in `Election.sides`.
+pub type Side = Size
+
+pub data Mood { name: Text, weight: Positive }
+
+// `odds` has a share of the district's `whole` for each mood.
+pub data Candidate { side: Side, odds: List<Share> }
+
+// Under each mood, the candidates' odds add up to `whole`.
+pub data District {
+  name: Text,
+  seats: Positive,
+  candidates: List<Candidate>,
+  whole: Positive,
+  called_for: Side? = none,
+}
+
+pub data Election { sides: List<Text>, moods: List<Mood>, districts: List<District> }
+
+pub type Refusal = not_standing | already_called(Side) | not_called
+
+pub fn District.is_standing(self, side: Side) -> Bool {
+  @candidates.any(candidate => candidate.side == side)
+}
+
+// The side that has this district's seats, because it was called for them or nobody opposes them.
+// It's none while the race is undeclared.
+pub fn District.holder(self) -> Side? {
+  if @called_for is some(side) { return side }
+  if @candidates.size == 1 { @candidates[0].side } else { none }
+}
+
+// The odds play no part in this: a candidate who was given 0% can still win.
+pub fn District.can_go_to(self, side: Side) -> Bool {
+  if @holder() is some(holder) { holder == side } else { @is_standing(side) }
+}
+
+// Returns the side's share of `whole` under this mood, which is 0 if it isn't standing.
+pub fn District.odds(self, side: Side, mood: Size) -> Share {
+  candidate = @candidates.first_where(each => each.side == side) else return 0
+  candidate.odds[mood]
+}
+
+// Whether `now` is `was` with nothing changed but the call in the district at `at`.
+spec fn only_call_changed(was: Election, now: Election, at: Int, call: Side?) -> Bool {
+  now.sides == was.sides
+    and now.moods == was.moods
+    and now.districts.size == was.districts.size
+    and every other, district in was.districts {
+      now.districts[other]
+        == if other == at { District { ..district, called_for: call } } else { district }
+    }
+}
+
+// Repeating a call changes nothing, but one for another side has to be retracted first.
+pub fn Election.call(edit self, at: Size, side: Side) {
+  require at < @districts.size
+  spec was = old @districts[at]
+  claim succeeds == (was.is_standing(side) and (was.called_for is none or was.called_for == side))
+  claim if succeeds { only_call_changed(old self, self, at, side) } else { self == old self }
+
+  edit district = @districts[at]
+  if not district.is_standing(side) { fail Refusal.not_standing }
+  if district.called_for is some(other) and other != side { fail Refusal.already_called(other) }
+  district.called_for = side
+}
+
+pub fn Election.retract(edit self, at: Size) {
+  require at < @districts.size
+  claim succeeds == (old @districts[at].called_for is not none)
+  claim if succeeds { only_call_changed(old self, self, at, none) } else { self == old self }
+
+  edit district = @districts[at]
+  if district.called_for is none { fail Refusal.not_called }
+  district.called_for = none
+}

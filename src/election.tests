@@ -1,0 +1,36 @@
+import ./samples { three_races }
+
+test "a call for another side is refused until the first is retracted" {
+  var election = three_races()
+  election.call(0, 1)
+  election.call(0, 1)
+  expect election.call(0, 0) fails :already_called(1)
+  expect election.districts[0].holder() == 1
+
+  election.retract(0)
+  election.call(0, 0)
+  expect election.districts[0].holder() == 0
+}
+
+test "a side that isn't standing can't be called, and an open race can't be retracted" {
+  var election = three_races()
+  expect election.call(0, 2) fails :not_standing
+  expect election.retract(0) fails :not_called
+  expect election == three_races()
+}
+
+test "retracting an earlier call leaves just the later one" {
+  var election = three_races(), without = three_races()
+  election.call(0, 0)
+  election.call(2, 1)
+  election.retract(0)
+  without.call(2, 1)
+  expect election == without
+}
+
+test "an unopposed side holds its district without a call" {
+  candidates = [Candidate { side: 1, odds: [1] }]
+  district = District { name: "Keep", seats: 3, candidates, whole: 1 }
+  expect district.holder() == 1
+  expect district.can_go_to(1) and not district.can_go_to(0)
+}
