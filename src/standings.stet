@@ -1,0 +1,52 @@
+// What can be said by counting seats alone. Nothing here reads the odds, so no chance, however
+// small, can be mistaken for a certainty.
+import ./election { District, Election, Side }
+
+pub type Prospect = certain | open | impossible
+
+// `won` has the seats that each side holds.
+pub data Standings { chamber: Int, won: List<Int>, undeclared: Int }
+
+// The fewest seats that are more than half of the chamber.
+pub fn majority_of(chamber: Int) -> Int {
+  claim if chamber >= 0 { 2 * result > chamber and 2 * (result - 1) <= chamber }
+
+  chamber / 2 + 1
+}
+
+pub fn chamber_size(election: Election) -> Int {
+  election.districts.sum(district => district.seats)
+}
+
+// The seats that the side ends with if it loses every undeclared race.
+pub fn fewest_seats(election: Election, side: Side) -> Int {
+  election.districts.sum(district => if district.holder() == side { district.seats } else { 0 })
+}
+
+// The seats that the side ends with if it wins every undeclared race in which it stands.
+pub fn most_seats(election: Election, side: Side) -> Int {
+  election.districts.sum(district => if district.can_go_to(side) { district.seats } else { 0 })
+}
+
+pub fn count_seats(election: Election) -> Standings {
+  claim result.chamber == election.districts.sum(district => district.seats)
+  claim result.won.size == election.sides.size
+  claim result.won.sum() + result.undeclared == result.chamber
+
+  var won = List.filled(election.sides.size, 0), undeclared = 0
+  for district in election.districts {
+    if district.holder() is some(side) {
+      won[side] += district.seats
+    } else {
+      undeclared += district.seats
+    }
+  }
+
+  Standings { chamber: chamber_size(election), won, undeclared }
+}
+
+pub fn majority_prospect(election: Election, side: Side) -> Prospect {
+  majority = majority_of(chamber_size(election))
+  if fewest_seats(election, side) >= majority { return :certain }
+  if most_seats(election, side) < majority { :impossible } else { :open }
+}

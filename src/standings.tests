@@ -1,0 +1,26 @@
+import ./samples { duel, red_and_blue, three_races }
+
+expect [1, 2, 3, 4, 538].map(majority_of) == [1, 2, 2, 3, 270]
+
+test "seats move from undeclared to the side that they're called for" {
+  var election = three_races()
+  expect count_seats(election) == Standings { chamber: 4, won: [0, 0], undeclared: 4 }
+
+  election.call(0, 1)
+  expect count_seats(election) == Standings { chamber: 4, won: [0, 2], undeclared: 2 }
+}
+
+test "half the chamber blocks the other side, but isn't a majority" {
+  var election = three_races()
+  election.call(0, 0)
+  expect majority_prospect(election, 0) == :open
+  expect majority_prospect(election, 1) == :impossible
+
+  election.call(1, 0)
+  expect majority_prospect(election, 0) == :certain
+}
+
+test "odds of 100% don't make a majority certain" {
+  election = red_and_blue([duel("Only", 1, [100, 100])])
+  expect majority_prospect(election, each(0, 1)) == :open
+}
