@@ -2,6 +2,7 @@
 //
 // A call is kept on its district and nowhere else. Every figure is worked out afresh from an
 // Election, so the order of the calls, and any that were retracted, leave no trace.
+import unicode
 
 pub type Positive = Int where it >= 1
 pub type Share = Int where it >= 0
@@ -25,7 +26,7 @@ pub data District {
 
 pub data Election { sides: List<Text>, moods: List<Mood>, districts: List<District> }
 
-pub type Refusal = not_standing | already_called(Side) | not_called
+pub type Refusal = not_standing(Side) | already_called(Side) | not_called
 
 pub fn District.is_standing(self, side: Side) -> Bool {
   @candidates.any(candidate => candidate.side == side)
@@ -49,6 +50,27 @@ pub fn District.odds(self, side: Side, mood: Size) -> Share {
   candidate.odds[mood]
 }
 
+// Names are matched without regard to case.
+pub fn Election.find_side(self, name: Str) -> Side? {
+  key = unicode.name_key(name)
+  @sides.find_where(side => unicode.name_key(side) == key)
+}
+
+pub fn Election.find_district(self, name: Str) -> Size? {
+  key = unicode.name_key(name)
+  @districts.find_where(district => unicode.name_key(district.name) == key)
+}
+
+// Says why a call or a retraction in the district at `at` was refused.
+pub fn Election.explain(self, refusal: Refusal, at: Size) -> Text {
+  name = @districts[at].name
+  match refusal {
+    :not_standing(side) => "{@sides[side]} isn't standing in {name}"
+    :already_called(side) => "{name} is already called for {@sides[side]}"
+    :not_called => "{name} hasn't been called"
+  }
+}
+
 // Whether `now` is `was` with nothing changed but the call in the district at `at`.
 spec fn only_call_changed(was: Election, now: Election, at: Int, call: Side?) -> Bool {
   now.sides == was.sides
@@ -68,7 +90,7 @@ pub fn Election.call(edit self, at: Size, side: Side) {
   claim if succeeds { only_call_changed(old self, self, at, side) } else { self == old self }
 
   edit district = @districts[at]
-  if not district.is_standing(side) { fail Refusal.not_standing }
+  if not district.is_standing(side) { fail Refusal.not_standing(side) }
   if district.called_for is some(other) and other != side { fail Refusal.already_called(other) }
   district.called_for = side
 }

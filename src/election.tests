@@ -14,7 +14,7 @@ test "a call for another side is refused until the first is retracted" {
 
 test "a side that isn't standing can't be called, and an open race can't be retracted" {
   var election = three_races()
-  expect election.call(0, 2) fails :not_standing
+  expect election.call(0, 2) fails :not_standing(2)
   expect election.retract(0) fails :not_called
   expect election == three_races()
 }

@@ -1,0 +1,206 @@
+// Reads the editors' file. Each line is a keyword and then fields, with | between them:
+//
+//     side Red
+//     side Blue
+//     mood Red wave | 1
+//     mood Blue wave | 3
+//     district North | 2 | 80 20 | 40 60
+//     call North | Blue
+//
+// The kinds of line may come in any order. Blank lines, and those that begin with #, are skipped.
+import unicode
+import ./election { Candidate, District, Election, Mood, Positive, Share, Side }
+
+// `line` is none for a mistake in the file as a whole.
+pub data Mistake { line: Int?, message: Text }
+
+table Keyword | usage: Str {
+  side        | "side NAME"
+  mood        | "mood NAME | WEIGHT"
+  district    | "district NAME | SEATS | ODDS, with one field of odds for each mood"
+  call        | "call DISTRICT | SIDE"
+}
+
+type Line { number: Int, keyword: Keyword, fields: List<Text> }
+
+type Weight = Decimal(9)
+type Percent = Decimal(15)
+
+const hundred_percent: Percent = 100
+
+fn Line.mistake(self, message: Str) -> Mistake { Mistake { line: @number, message } }
+
+fn Line.misshapen(self) -> Mistake { @mistake("expected `{@keyword.usage}`") }
+
+// Returns none for a blank line or a comment.
+fn read_line(number: Int, text: Str) -> Line? {
+  content = unicode.trim(text.trim_prefix("\u{feff}"))
+  word = try content.words().first()
+  if word.starts_with("#") { return none }
+  keyword = Keyword.from_name(word) else fail Mistake {
+    line: number,
+    message: "a line begins with side, mood, district or call, and not '{word}'",
+  }
+
+  fields = content[word.size..].split('|').map(field => "{unicode.trim(field)}")
+  Line { number, keyword, fields }
+}
+
+fn read_lines(text: Str) -> List<Line> {
+  var lines = List<Line>()
+  for index, content in text.lines() {
+    if read_line(index + 1, content) is some(line) { lines.push(line) }
+  }
+
+  lines
+}
+
+// Every side, mood and district needs a name of its own.
+fn check_names(lines: [Line]) {
+  var seen = Set<(Keyword, Text)>()
+  for line in lines {
+    if line.keyword is :call { continue }
+    name = line.fields[0]
+    if name.is_empty() { fail line.mistake("the {line.keyword.name} has no name") }
+    if not seen.add((line.keyword, unicode.name_key(name))) {
+      fail line.mistake("there is already a {line.keyword.name} named '{name}'")
+    }
+  }
+}
+
+fn read_side(line: Line) -> Text {
+  [name] = line.fields else fail line.misshapen()
+  name
+}
+
+fn read_mood(line: Line) -> Mood {
+  [name, number] = line.fields else fail line.misshapen()
+  weight = Weight.read(number) else fail bad_weight(line, number)
+  Mood { name, weight: Positive.of(weight.units) else fail bad_weight(line, number) }
+}
+
+fn bad_weight(line: Line, number: Str) -> Mistake {
+  line.mistake("'{number}' isn't a weight above 0 and up to 9 billion, with at most 9 decimals")
+}
+
+// Reads one mood's odds, which have a word for each side. A side that isn't standing gets none.
+fn read_odds(line: Line, field: Str, mood: Mood, side_count: Int) -> List<Share?> {
+  var odds = List<Share?>(), total: Percent = 0
+  for word in field.words() {
+    if word == "-" {
+      odds.push(none)
+      continue
+    }
+
+    percent = Percent.read(word.trim_suffix("%")) else fail bad_percent(line, word)
+    if percent < 0 or percent > hundred_percent { fail bad_percent(line, word) }
+    total += percent
+    if total > hundred_percent {
+      fail line.mistake("the odds under '{mood.name}' add up to more than 100")
+    }
+
+    odds.push(percent.units)
+  }
+
+  if odds.size != side_count {
+    fail line.mistake("expected odds for {side_count} sides under '{mood.name}', not {odds.size}")
+  }
+
+  if total < hundred_percent {
+    sum = total.text().without_trailing_zeros()
+    fail line.mistake("the odds under '{mood.name}' add up to {sum}, and not 100")
+  }
+
+  odds
+}
+
+fn bad_percent(line: Line, word: Str) -> Mistake {
+  line.mistake("'{word}' isn't a percentage from 0 to 100, with at most 15 decimals")
+}
+
+fn read_district(line: Line, election: Election) -> District {
+  if line.fields.size != 2 + election.moods.size { fail line.misshapen() }
+  seats = Positive.of(line.fields[1].to_int() else fail bad_seats(line)) else fail bad_seats(line)
+
+  var by_mood = List<List<Share?>>()
+  for at, mood in election.moods {
+    by_mood.push(read_odds(line, line.fields[2 + at], mood, election.sides.size))
+  }
+
+  var candidates = List<Candidate>()
+  for side, name in election.sides {
+    odds = by_mood.filter_map(row => row[side])
+    if odds.is_empty() { continue }
+    if odds.size < by_mood.size {
+      fail line.mistake("'{name}' has to have odds under every mood, or - under every mood")
+    }
+
+    candidates.push(Candidate { side, odds })
+  }
+
+  in_lowest_terms(District {
+    name: line.fields[0],
+    seats,
+    candidates,
+    whole: hundred_percent.units,
+  })
+}
+
+fn bad_seats(line: Line) -> Mistake {
+  line.mistake("'{line.fields[1]}' isn't a whole number of seats, 1 or more")
+}
+
+// The forecast multiplies every district's odds together, so smaller numbers make it much faster.
+fn in_lowest_terms(take district: District) -> District {
+  var divisor: Int = district.whole
+  for candidate in district.candidates {
+    for share in candidate.odds { divisor = divisor.gcd(share) }
+  }
+
+  district.whole /= divisor
+  for edit candidate in district.candidates {
+    for edit share in candidate.odds { share /= divisor }
+  }
+
+  district
+}
+
+fn read_call(line: Line, edit election: Election) {
+  [district, side] = line.fields else fail line.misshapen()
+  at = election.find_district(district) else fail line.mistake("no district is named '{district}'")
+  winner = election.find_side(side) else fail line.mistake("no side is named '{side}'")
+  election.call(at, winner) catch refusal { fail line.mistake(election.explain(refusal, at)) }
+}
+
+pub fn parse(text: Str) -> Election {
+  lines = read_lines(text)
+  check_names(lines)
+
+  var election = Election { sides: [], moods: [], districts: [] }
+  for line in lines {
+    if line.keyword is :side { election.sides.push(read_side(line)) }
+    if line.keyword is :mood { election.moods.push(read_mood(line)) }
+  }
+
+  if election.sides.size < 2 {
+    fail Mistake { line: none, message: "it needs two or more sides" }
+  }
+
+  if election.moods.is_empty() { fail Mistake { line: none, message: "it needs a mood" } }
+
+  var chamber = 0
+  for line in lines {
+    if line.keyword is not :district { continue }
+    district = read_district(line, election)
+    chamber = chamber.checked_add(district.seats) else fail line.mistake("there are too many seats")
+    election.districts.push(district)
+  }
+
+  if chamber == 0 { fail Mistake { line: none, message: "it needs a district" } }
+
+  for line in lines {
+    if line.keyword is :call { read_call(line, edit election) }
+  }
+
+  election
+}
