@@ -14,6 +14,10 @@ import ./election { Candidate, District, Election, Mood, Positive, Share, Side }
 // `line` is none for a mistake in the file as a whole.
 pub data Mistake { line: Int?, message: Text }
 
+pub fn Mistake.text(self) -> Text {
+  if @line is some(line) { "line {line}: {@message}" } else { @message }
+}
+
 table Keyword | usage: Str {
   side        | "side NAME"
   mood        | "mood NAME | WEIGHT"
@@ -183,10 +187,12 @@ pub fn parse(text: Str) -> Election {
   }
 
   if election.sides.size < 2 {
-    fail Mistake { line: none, message: "it needs two or more sides" }
+    fail Mistake { line: none, message: "an election needs two or more sides" }
   }
 
-  if election.moods.is_empty() { fail Mistake { line: none, message: "it needs a mood" } }
+  if election.moods.is_empty() {
+    fail Mistake { line: none, message: "an election needs a mood" }
+  }
 
   var chamber = 0
   for line in lines {
@@ -196,7 +202,9 @@ pub fn parse(text: Str) -> Election {
     election.districts.push(district)
   }
 
-  if chamber == 0 { fail Mistake { line: none, message: "it needs a district" } }
+  if chamber == 0 {
+    fail Mistake { line: none, message: "an election needs a district" }
+  }
 
   for line in lines {
     if line.keyword is :call { read_call(line, edit election) }
