@@ -21,9 +21,10 @@ test "the report says what each side needs" with scenarios {
   expected = """
     4 seats, 3 for a majority. 3 of 3 races undeclared.
 
-                Seats  Needs
-    Red             0      3
-    Blue            0      3
+                Seats  Needs  Combinations
+    Red             0      3             3
+    Blue            0      3             3
+    Deadlock                             2
     Undeclared      4
 
     """

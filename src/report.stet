@@ -1,6 +1,7 @@
 // Lays the figures out as text.
 import unicode
 import ./election { Election }
+import ./paths
 import ./standings
 
 fn headline(election: Election) -> Text {
@@ -14,13 +15,21 @@ fn headline(election: Election) -> Text {
 fn sides_table(election: Election) -> Text {
   seats = standings.count_seats(election)
   majority = standings.majority_of(seats.chamber)
-  var rows: List<List<Text>> = [["", "Seats", "Needs"]]
+  combinations = paths.count(election)
+  var rows: List<List<Text>> = [["", "Seats", "Needs", "Combinations"]]
   for side, name in election.sides {
-    rows.push([name, "{seats.won[side]}", "{max(majority - seats.won[side], 0)}"])
+    needs = max(majority - seats.won[side], 0)
+    rows.push([
+      name,
+      "{seats.won[side]}",
+      "{needs}",
+      combinations.winning[side].decimal().with_commas(),
+    ])
   }
 
+  rows.push(["Deadlock", "", "", combinations.deadlocked.decimal().with_commas()])
   rows.push(["Undeclared", "{seats.undeclared}"])
-  unicode.format_table(rows, [:left, :right, :right])
+  unicode.format_table(rows, [:left, :right, :right, :right])
 }
 
 pub fn summary(election: Election) -> Text {
