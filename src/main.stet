@@ -2,20 +2,24 @@
 import cli
 import io
 import system
+import ./chance { Style }
 import ./election_file { Mistake }
 import ./report
 
 // Works out each side's exact chance of a majority, as races are called.
-data Options { command: Command }
+data Options {
+  exact: Bool,  // print chances as exact fractions, and not as percentages
+  command: Command,
+}
 
 type Command =
   | report(file: cli.File)  // print what each side needs, and its chances
 
 Options is cli.Cli { command as "COMMAND" }
 
-fn answer(command: Command) -> Text {
+fn answer(command: Command, style: Style) -> Text {
   match command {
-    :report(file) => report.summary(election_file.parse(io.read_text(file.path())))
+    :report(file) => report.summary(election_file.parse(io.read_text(file.path())), style)
   }
 }
 
@@ -26,7 +30,8 @@ fn complain(exit_code: u8, message: Str) -> u8 {
 
 fn main() -> u8 {
   options = cli.read<Options>("majority") catch e { return cli.report(e) }
-  output = answer(options.command) catch e {
+  style: Style = if options.exact { :fraction } else { :percent }
+  output = answer(options.command, style) catch e {
     return match e {
       Mistake(mistake) => complain(1, mistake.text())
       io.Error(reason) => complain(2, "{reason}")

@@ -27,9 +27,20 @@ test "the report says what each side needs" with scenarios {
     Deadlock                             2
     Undeclared      4
 
+    Mood       At first     Now
+    Red wave     50.00%  50.00%
+    Blue wave    50.00%  50.00%
+
     """
   with_tool(() => {
     expect run_command("report night") == CommandResult { stdout: expected }
+  })
+}
+
+test "the report says when no mood allowed for the calls" with scenarios {
+  with_tool(() => {
+    write_file("upset", "{night}district Safe | 1 | 100 0 | 100 0\ncall Safe | Blue\n")
+    expect run_command("report upset").stdout.contains("Every mood gave 0% to a result")
   })
 }
 
@@ -51,6 +62,6 @@ test "a damaged file gives a report or a mistake" (position: u16, new_byte: u8?)
   if new_byte is some(byte) { input[index] = byte } else { input.truncate(index) }
   _ = tasks.isolated(limits: tasks.Limits { cpu: :total(1s), memory: 1 << 28 }, () => {
     election = election_file.parse(input.utf8_lossy()) catch _ { return 0 }
-    report.summary(election).size
+    report.summary(election, :percent).size
   })
 }

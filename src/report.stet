@@ -1,5 +1,7 @@
 // Lays the figures out as text.
 import unicode
+import ./beliefs { Beliefs }
+import ./chance { Chance, Style }
 import ./election { Election }
 import ./paths
 import ./standings
@@ -32,6 +34,33 @@ fn sides_table(election: Election) -> Text {
   unicode.format_table(rows, [:left, :right, :right, :right])
 }
 
-pub fn summary(election: Election) -> Text {
-  [headline(election), sides_table(election)].join("\n")
+fn belief_text(belief: Beliefs, mood: Size, style: Style) -> Text {
+  weight = belief.weights[mood]
+  if weight.is_zero() { return "ruled out" }
+  if weight == belief.whole { return "the only one" }
+  Chance { weight, whole: belief.whole, prospect: :open }.text(style)
+}
+
+fn moods_table(election: Election, style: Style) -> Text {
+  var uncalled = election
+  for edit district in uncalled.districts { district.called_for = none }
+  before = beliefs.weigh_moods(uncalled)
+  now = beliefs.weigh_moods(election)
+
+  var rows: List<List<Text>> = [["Mood", "At first", "Now"]]
+  for at, mood in election.moods {
+    rows.push([mood.name, belief_text(before, at, style), belief_text(now, at, style)])
+  }
+
+  var text = unicode.format_table(rows, [:left, :right, :right])
+  if now.misses > 0 {
+    text.add("Every mood gave 0% to a result that has been called. ")
+    text.add("Those that missed the fewest are kept.\n")
+  }
+
+  text
+}
+
+pub fn summary(election: Election, style: Style) -> Text {
+  [headline(election), sides_table(election), moods_table(election, style)].join("\n")
 }

@@ -1,0 +1,30 @@
+import ./samples { duel, red_and_blue, three_races }
+
+fn Beliefs.text(self) -> Text { "{@weights} of {@whole}, {@misses} missed" }
+
+test "a call favors the moods that expected it" {
+  var election = three_races()
+  expect weigh_moods(election).text() == "[1, 1] of 2, 0 missed"
+
+  election.call(0, 0)
+  expect weigh_moods(election).text() == "[80, 40] of 120, 0 missed"
+
+  election.call(1, 1)
+  expect weigh_moods(election).text() == "[3200, 3200] of 6400, 0 missed"
+}
+
+test "a call rules out a mood that gave it 0%" {
+  var election = red_and_blue([duel("A", 1, [1, 0])])
+  election.call(0, 0)
+  expect weigh_moods(election).text() == "[1, 0] of 1, 0 missed"
+}
+
+test "if every mood has missed a call, they're weighed by their other calls" {
+  // Both gave 30% to the call that they didn't miss, though in districts with different units.
+  var election = red_and_blue([duel("A", 1, [30, 0]), duel("B", 1, [0, 3])])
+  election.districts[1].whole = 10
+  election.districts[1].candidates[1].odds = [10, 7]
+  election.call(0, 0)
+  election.call(1, 0)
+  expect weigh_moods(election).text() == "[300, 300] of 600, 1 missed"
+}

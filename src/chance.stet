@@ -1,0 +1,51 @@
+// An exact chance, and how it's printed.
+import big { Integer }
+import ./standings { Prospect }
+
+// The chance is `weight` out of `whole`. The prospect is kept beside it, because a weight of 0
+// doesn't make a thing impossible, nor does the whole weight make it certain.
+pub data Chance { weight: Integer, whole: Integer, prospect: Prospect }
+
+pub type Style = percent | fraction
+
+type OpenPercent = Decimal(2) where 0 < it < 100
+type Rounded = certain | impossible | tiny | nearly_sure | about(OpenPercent)
+
+fn Chance.rounded(self) -> Rounded {
+  claim (result is :certain) == (@prospect is :certain)
+  claim (result is :impossible) == (@prospect is :impossible)
+
+  if @prospect is :certain { return :certain }
+  if @prospect is :impossible { return :impossible }
+  scaled = @weight.mul_int(10_000).div_rounded(@whole, :half_even) else panic("a whole is above 0")
+  match scaled.to_int() {
+    some(0) => :tiny
+    some(10_000) => :nearly_sure
+    some(hundredths) if 0 < hundredths < 10_000 => :about(OpenPercent.units(hundredths))
+    else => panic("a chance is from 0 to 1")
+  }
+}
+
+fn Chance.fraction(self) -> Text {
+  if @weight.is_zero() { return "0 (not impossible)" }
+  if @weight == @whole { return "1 (not certain)" }
+  common = @weight.magnitude.gcd(@whole.magnitude).to_integer()
+  "{divide_exactly(@weight, common)}/{divide_exactly(@whole, common)}"
+}
+
+pub fn Chance.text(self, style: Style) -> Text {
+  match @rounded() {
+    :certain => "certain"
+    :impossible => "impossible"
+    _ if style is :fraction => @fraction()
+    :tiny => "<0.01%"
+    :nearly_sure => ">99.99%"
+    :about(percent) => "{percent}%"
+  }
+}
+
+pub fn divide_exactly(dividend: Integer, divisor: Integer) -> Integer {
+  division = dividend.div_rem_truncated(divisor) else panic("a divisor isn't 0")
+  if not division.remainder.is_zero() { panic("this division leaves nothing over") }
+  take division.quotient
+}
