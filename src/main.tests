@@ -21,10 +21,10 @@ test "the report says what each side needs" with scenarios {
   expected = """
     4 seats, 3 for a majority. 3 of 3 races undeclared.
 
-                Seats  Needs  Combinations
-    Red             0      3             3
-    Blue            0      3             3
-    Deadlock                             2
+                Seats  Needs  Chance  Combinations
+    Red             0      3  44.00%             3
+    Blue            0      3  34.00%             3
+    Deadlock                  22.00%             2
     Undeclared      4
 
     Mood       At first     Now
@@ -34,6 +34,12 @@ test "the report says what each side needs" with scenarios {
     """
   with_tool(() => {
     expect run_command("report night") == CommandResult { stdout: expected }
+  })
+}
+
+test "--exact prints fractions" with scenarios {
+  with_tool(() => {
+    expect run_command("report night --exact").stdout.contains("11/25")
   })
 }
 

@@ -1,9 +1,10 @@
 // Lays the figures out as text.
+import big { Integer }
 import unicode
 import ./beliefs { Beliefs }
 import ./chance { Chance, Style }
 import ./election { Election }
-import ./paths
+import ./forecast { Forecast }
 import ./standings
 
 fn headline(election: Election) -> Text {
@@ -14,25 +15,28 @@ fn headline(election: Election) -> Text {
     + "{open_races} of {election.districts.size.with_noun("race", "races")} undeclared.\n"
 }
 
-fn sides_table(election: Election) -> Text {
-  seats = standings.count_seats(election)
-  majority = standings.majority_of(seats.chamber)
-  combinations = paths.count(election)
-  var rows: List<List<Text>> = [["", "Seats", "Needs", "Combinations"]]
-  for side, name in election.sides {
-    needs = max(majority - seats.won[side], 0)
+fn sides_table(forecast: Forecast, style: Style) -> Text {
+  seats = standings.count_seats(forecast.election)
+  var rows: List<List<Text>> = [["", "Seats", "Needs", "Chance", "Combinations"]]
+  for side, name in forecast.election.sides {
+    needs = max(forecast.majority - seats.won[side], 0)
+    odds = forecast.majority_chance(side).text(style)
     rows.push([
       name,
       "{seats.won[side]}",
       "{needs}",
-      combinations.winning[side].decimal().with_commas(),
+      odds,
+      count_text(forecast.paths.winning[side]),
     ])
   }
 
-  rows.push(["Deadlock", "", "", combinations.deadlocked.decimal().with_commas()])
+  odds = forecast.deadlock_chance().text(style)
+  rows.push(["Deadlock", "", "", odds, count_text(forecast.paths.deadlocked)])
   rows.push(["Undeclared", "{seats.undeclared}"])
-  unicode.format_table(rows, [:left, :right, :right, :right])
+  unicode.format_table(rows, [:left, :right, :right, :right, :right])
 }
+
+fn count_text(count: Integer) -> Text { count.decimal().with_commas() }
 
 fn belief_text(belief: Beliefs, mood: Size, style: Style) -> Text {
   weight = belief.weights[mood]
@@ -62,5 +66,6 @@ fn moods_table(election: Election, style: Style) -> Text {
 }
 
 pub fn summary(election: Election, style: Style) -> Text {
-  [headline(election), sides_table(election), moods_table(election, style)].join("\n")
+  forecast = Forecast.of(election)
+  [headline(election), sides_table(forecast, style), moods_table(election, style)].join("\n")
 }

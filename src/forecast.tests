@@ -1,0 +1,46 @@
+import ./election_file
+import ./model { Ending, Night, weight_where }
+import ./samples { duel, red_and_blue, three_races }
+
+fn Forecast.fractions(self) -> List<Text> {
+  [@majority_chance(0), @majority_chance(1), @deadlock_chance()].map(each => each.text(:fraction))
+}
+
+// Under the Red wave, Red has 0.8 * (1 - 0.4 * 0.5) = 0.64, and under the other 0.4 * 0.6 = 0.24.
+test "chances that were worked out by hand" {
+  var election = three_races()
+  expect Forecast.of(election).fractions() == ["11/25", "17/50", "11/50"]
+
+  election.call(0, 0)
+  expect Forecast.of(election).fractions() == ["11/15", "impossible", "4/15"]
+}
+
+test "a chance too small for a float still isn't nothing" {
+  election = red_and_blue(List.filled(501, duel("Safe", 1, [99, 99])))
+  forecast = Forecast.of(election)
+  expect forecast.majority_chance(0).text(:percent) == ">99.99%"
+  expect forecast.majority_chance(1).text(:percent) == "<0.01%"
+  expect not forecast.majority_chance(1).weight.is_zero()
+}
+
+// Checks a chance against the endings in which `holds` is true.
+fn expect_chance(chance: Chance, endings: [Ending], holds: fn(Ending) -> Bool) {
+  whole = weight_where(endings, _ => true)
+  expect chance.whole.sign() == 1 and whole > 0
+  expect chance.weight.mul_int(whole) == chance.whole.mul_int(weight_where(endings, holds))
+  expect (chance.prospect is :certain) == endings.all(holds)
+  expect (chance.prospect is :impossible) == not endings.any(holds)
+}
+
+test "majorities and deadlock match the model" (night: Night) {
+  election = election_file.parse(night.file())
+  forecast = Forecast.of(election)
+  endings = night.endings()
+  for side in 0..night.side_count() {
+    expect_chance(forecast.majority_chance(side), endings, ending => ending.result == side)
+    expect forecast.paths.winning[side].to_int() == endings.count(ending => ending.result == side)
+  }
+
+  expect_chance(forecast.deadlock_chance(), endings, ending => ending.result is none)
+  expect forecast.paths.deadlocked.to_int() == endings.count(ending => ending.result is none)
+}
