@@ -19,7 +19,7 @@ fn with_tool(scene: fn()) {
 
 test "the report says what each side needs" with scenarios {
   expected = """
-    4 seats, 3 for a majority. 3 of 3 races undeclared.
+    4 seats, 3 for a majority. 3 of 3 races undeclared. The result is still open.
 
                 Seats  Needs  Chance  Combinations
     Red             0      3  44.00%             3
@@ -31,9 +31,24 @@ test "the report says what each side needs" with scenarios {
     Red wave     50.00%  50.00%
     Blue wave    50.00%  50.00%
 
+    The race that matters most is North, with 2 seats.
+    If it goes to  Chance  Red majority  Blue majority  Deadlock
+    Red            60.00%        73.33%     impossible    26.67%
+    Blue           40.00%    impossible         85.00%    15.00%
+
     """
   with_tool(() => {
     expect run_command("report night") == CommandResult { stdout: expected }
+  })
+}
+
+test "the report says when the result is settled" with scenarios {
+  with_tool(() => {
+    write_file("won", "{night}call North | Blue\ncall West | Blue\n")
+    expect run_command("report won").stdout.contains("A majority for Blue is certain.")
+    expect run_command("report won").stdout.ends_with("No race can change this result.\n")
+    write_file("tied", "{night}call North | Red\ncall East | Blue\ncall West | Blue\n")
+    expect run_command("report tied").stdout.contains("A deadlock is certain.")
   })
 }
 

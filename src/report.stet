@@ -1,18 +1,29 @@
 // Lays the figures out as text.
 import big { Integer }
+import printf
 import unicode
 import ./beliefs { Beliefs }
 import ./chance { Chance, Style }
 import ./election { Election }
 import ./forecast { Forecast }
+import ./key_race
 import ./standings
+
+// Lines up names on the left and figures on the right.
+fn table_text(rows: [List<Text>]) -> Text {
+  unicode.format_table(rows, List<unicode.Align>.filled_by(rows[0].size, at => if at == 0 {
+    :left
+  } else {
+    :right
+  }))
+}
 
 fn headline(election: Election) -> Text {
   chamber = standings.chamber_size(election)
   majority = standings.majority_of(chamber)
   open_races = election.districts.count(district => district.holder() is none)
   "{chamber.with_noun("seat", "seats")}, {majority} for a majority. "
-    + "{open_races} of {election.districts.size.with_noun("race", "races")} undeclared.\n"
+    + "{open_races} of {election.districts.size.with_noun("race", "races")} undeclared."
 }
 
 fn sides_table(forecast: Forecast, style: Style) -> Text {
@@ -33,7 +44,7 @@ fn sides_table(forecast: Forecast, style: Style) -> Text {
   odds = forecast.deadlock_chance().text(style)
   rows.push(["Deadlock", "", "", odds, count_text(forecast.paths.deadlocked)])
   rows.push(["Undeclared", "{seats.undeclared}"])
-  unicode.format_table(rows, [:left, :right, :right, :right, :right])
+  table_text(rows)
 }
 
 fn count_text(count: Integer) -> Text { count.decimal().with_commas() }
@@ -56,7 +67,7 @@ fn moods_table(election: Election, style: Style) -> Text {
     rows.push([mood.name, belief_text(before, at, style), belief_text(now, at, style)])
   }
 
-  var text = unicode.format_table(rows, [:left, :right, :right])
+  var text = table_text(rows)
   if now.misses > 0 {
     text.add("Every mood gave 0% to a result that has been called. ")
     text.add("Those that missed the fewest are kept.\n")
@@ -65,7 +76,54 @@ fn moods_table(election: Election, style: Style) -> Text {
   text
 }
 
+// Says which race matters most, and what the odds would become after each call in it.
+fn key_race_table(forecast: Forecast, style: Style) -> Text {
+  election = forecast.election
+  at = key_race.find(forecast) else return "No race can change this result.\n"
+  district = election.districts[at]
+
+  var heading: List<Text> = ["If it goes to", "Chance"]
+  for name in election.sides { heading.push("{name} majority") }
+  heading.push("Deadlock")
+  var rows: List<List<Text>> = [heading]
+  for winner in district.candidates {
+    var called = copy election
+    called.call(at, winner.side) catch _ { panic("an undeclared race can go to any candidate") }
+    after = Forecast.of(called)
+
+    odds = key_race.win_chance(forecast, district, winner.side)
+    var row: List<Text> = [election.sides[winner.side], odds.text(style)]
+    for side in 0..election.sides.size { row.push(after.majority_chance(side).text(style)) }
+    row.push(after.deadlock_chance().text(style))
+    rows.push(row)
+  }
+
+  "The race that matters most is {printf.replace_control_chars(district.name)}, "
+    + "with {district.seats.with_noun("seat", "seats")}.\n{table_text(rows)}"
+}
+
+// Says who has won, if that's certain.
+fn verdict(forecast: Forecast) -> Text {
+  for side, name in forecast.election.sides {
+    if forecast.majority_chance(side).prospect is :certain {
+      return "A majority for {printf.replace_control_chars(name)} is certain."
+    }
+  }
+
+  if forecast.paths.deadlock_prospect() is :certain {
+    "A deadlock is certain."
+  } else {
+    "The result is still open."
+  }
+}
+
 pub fn summary(election: Election, style: Style) -> Text {
   forecast = Forecast.of(election)
-  [headline(election), sides_table(forecast, style), moods_table(election, style)].join("\n")
+  sections = [
+    "{headline(election)} {verdict(forecast)}\n",
+    sides_table(forecast, style),
+    moods_table(election, style),
+    key_race_table(forecast, style),
+  ]
+  sections.join("\n")
 }

@@ -2,6 +2,7 @@
 // them. A combination's weight is the product of its races' weights. So with odds for weights this
 // gives exact chances, and with 1s it counts the combinations.
 import big { Integer }
+import ./chance { divide_exactly }
 import ./election { Positive, Share }
 
 pub type Count = Int where it >= 0
@@ -110,4 +111,38 @@ pub fn Tally.at_least(self, needed: Int) -> Integer {
   }
 
   sum
+}
+
+// Returns the tally of the other races, in about the time that it took to add this one. It has to
+// be one of those that were tallied.
+pub fn Tally.without(self, race: Race) -> Tally {
+  require race.win > 0 or race.lose > 0
+
+  var others = List<Total>()
+  if race.lose == 0 {
+    win = Integer.from_int(race.win)
+    for total in @totals {
+      add_weight(edit others, total.seats - race.seats, divide_exactly(total.weight, win))
+    }
+
+    return Tally { totals: others }
+  }
+
+  // Each total came from losing the race at the same total, and from winning it at a lower one,
+  // which has been recovered already.
+  lose = Integer.from_int(race.lose)
+  var lower = 0
+  for total in @totals {
+    before_win = total.seats - race.seats
+    while lower < others.size and others[lower].seats < before_win { lower += 1 }
+    from_loss = if lower < others.size and others[lower].seats == before_win {
+      total.weight.sub(others[lower].weight.mul_int(race.win))
+    } else {
+      total.weight
+    }
+
+    add_weight(edit others, total.seats, divide_exactly(from_loss, lose))
+  }
+
+  Tally { totals: others }
 }

@@ -1,0 +1,85 @@
+// Finds the undeclared race that matters most: the one whose call is expected to move the odds of
+// the results furthest. A result is a side's majority, or a deadlock.
+import big { Integer }
+import parallel
+import ./chance { Chance, divide_exactly }
+import ./election { District, Side }
+import ./forecast { Forecast, race_for }
+
+// The weight with which the other races leave a side with a majority, if it wins this race and if
+// it loses it.
+type Stakes { if_won: Integer, if_lost: Integer }
+
+fn stakes(forecast: Forecast, district: District, side: Side, mood: Size) -> Stakes {
+  others = forecast.tallies[side][mood].without(race_for(side, mood, district))
+  Stakes {
+    if_won: others.at_least(forecast.majority - district.seats),
+    if_lost: others.at_least(forecast.majority),
+  }
+}
+
+// The chance that an undeclared race goes to this side.
+pub fn win_chance(forecast: Forecast, district: District, side: Side) -> Chance {
+  weight = forecast.beliefs.mix(mood => Integer.from_int(district.odds(side, mood)))
+  Chance { weight, whole: forecast.beliefs.whole.mul_int(district.whole), prospect: :open }
+}
+
+// The sum of P(winner) * |P(result, given winner) - P(result)| over each winner of this race and
+// each result, out of the square of the forecast's whole. `majorities` has the present weight of
+// each side that can still win.
+fn movement(forecast: Forecast, majorities: [(Side, Integer)], district: District) -> Integer {
+  by_side = majorities.map(((side, _)) => {
+    List.filled_by(forecast.election.moods.size, mood => stakes(forecast, district, side, mood))
+  })
+
+  var sum = Integer.from_int(0)
+  for winner in district.candidates {
+    win = win_chance(forecast, district, winner.side)
+    winner_weight = win.weight.mul(divide_exactly(forecast.whole, win.whole))
+
+    // Whatever the majorities gain between them, a deadlock loses.
+    var net_gain = Integer.from_int(0)
+    for at, (side, present) in majorities {
+      together = forecast.beliefs.mix(mood => {
+        stake = by_side[at][mood]
+        (if side == winner.side { stake.if_won } else { stake.if_lost }).mul_int(winner.odds[mood])
+      })
+
+      gain = together.mul(forecast.whole).sub(present.mul(winner_weight))
+      sum = sum.add(gain.abs())
+      net_gain = net_gain.add(gain)
+    }
+
+    sum = sum.add(net_gain.abs())
+  }
+
+  sum
+}
+
+// Returns the race's position among the districts, or none if the result is settled. A tie goes to
+// the race with more seats, and then to the earlier one.
+pub fn find(forecast: Forecast) -> Size? {
+  var majorities = List<(Side, Integer)>()
+  for side in 0..forecast.election.sides.size {
+    majority = forecast.majority_chance(side)
+    if majority.prospect is :open { majorities.push((side, majority.weight)) }
+  }
+
+  if majorities.is_empty() { return none }
+
+  districts = forecast.election.districts
+  var open = List<Size>()
+  for at, district in districts {
+    if district.holder() is none { open.push(at) }
+  }
+
+  open.sort_by(at => -districts[at].seats)
+  movements = parallel.map(open, at => movement(forecast, majorities, districts[at]))
+
+  var best = 0
+  for rank, moved in movements {
+    if moved.compare(movements[best]) > 0 { best = rank }
+  }
+
+  open[best]
+}

@@ -1,0 +1,64 @@
+import ./election { Election }
+import ./election_file
+import ./model { Ending, Night, weight_where }
+import ./samples { duel, red_and_blue, three_races }
+
+fn name_of_key_race(election: Election) -> Text {
+  election.districts[find(Forecast.of(election)) else return "none"].name
+}
+
+test "no race matters once the result is settled" {
+  var election = three_races()
+  expect name_of_key_race(election) == "North"
+
+  election.call(0, 0)
+  election.call(1, 0)
+  expect name_of_key_race(election) == "none"
+}
+
+test "a small toss-up matters more than a large safe district" {
+  districts = [duel("Safe", 5, [99, 99]), duel("Lost", 5, [1, 1]), duel("Close", 1, [50, 50])]
+  expect name_of_key_race(red_and_blue(districts)) == "Close"
+}
+
+test "of two toss-ups, the one that reveals the mood matters more" {
+  districts = [duel("Coin", 1, [50, 50]), duel("Bellwether", 1, [90, 10]), duel("C", 1, [60, 40])]
+  expect name_of_key_race(red_and_blue(districts)) == "Bellwether"
+}
+
+test "a race is still named when the odds leave no doubt but the seats do" {
+  districts = [duel("Small", 1, [100, 100]), duel("Large", 2, [100, 100])]
+  expect name_of_key_race(red_and_blue(districts)) == "Large"
+}
+
+fn model_movement(endings: [Ending], at: Int) -> Int {
+  results: List<Int?> = [none, 0, 1, 2]
+  whole = weight_where(endings, _ => true)
+  var sum = 0
+  for winner in 0..3 {
+    for result in results {
+      both = weight_where(endings, each => each.winners[at] == winner and each.result == result)
+      won = weight_where(endings, each => each.winners[at] == winner)
+      sum += (both * whole - won * weight_where(endings, each => each.result == result)).abs()
+    }
+  }
+
+  sum
+}
+
+test "the key race is the model's" (night: Night) {
+  endings = night.endings()
+  var best: Int? = none, best_score = (-1, 0)
+  if endings.any(ending => ending.result != endings[0].result) {
+    for at, district in night.districts {
+      score: (Int, Int) = (model_movement(endings, at), district.seats)
+      if night.is_open(at) and score > best_score {
+        best = at
+        best_score = score
+      }
+    }
+  }
+
+  election = election_file.parse(night.file())
+  expect find(Forecast.of(election)) == best
+}
