@@ -6,7 +6,7 @@ import ./standings { Prospect }
 // doesn't make a thing impossible, nor does the whole weight make it certain.
 pub data Chance { weight: Integer, whole: Integer, prospect: Prospect }
 
-pub type Style = percent | fraction
+pub type Style = rounded | exact
 
 type OpenPercent = Decimal(2) where 0 < it < 100
 type Rounded = certain | impossible | tiny | nearly_sure | about(OpenPercent)
@@ -37,7 +37,7 @@ pub fn Chance.text(self, style: Style) -> Text {
   match @rounded() {
     :certain => "certain"
     :impossible => "impossible"
-    _ if style is :fraction => @fraction()
+    _ if style is :exact => @fraction()
     :tiny => "<0.01%"
     :nearly_sure => ">99.99%"
     :about(percent) => "{percent}%"

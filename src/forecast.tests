@@ -3,7 +3,7 @@ import ./model { Ending, Night, weight_where }
 import ./samples { duel, red_and_blue, three_races }
 
 fn Forecast.fractions(self) -> List<Text> {
-  [@majority_chance(0), @majority_chance(1), @deadlock_chance()].map(each => each.text(:fraction))
+  [@majority_chance(0), @majority_chance(1), @deadlock_chance()].map(each => each.text(:exact))
 }
 
 // Under the Red wave, Red has 0.8 * (1 - 0.4 * 0.5) = 0.64, and under the other 0.4 * 0.6 = 0.24.
@@ -18,8 +18,8 @@ test "chances that were worked out by hand" {
 test "a chance too small for a float still isn't nothing" {
   election = red_and_blue(List.filled(501, duel("Safe", 1, [99, 99])))
   forecast = Forecast.of(election)
-  expect forecast.majority_chance(0).text(:percent) == ">99.99%"
-  expect forecast.majority_chance(1).text(:percent) == "<0.01%"
+  expect forecast.majority_chance(0).text(:rounded) == ">99.99%"
+  expect forecast.majority_chance(1).text(:rounded) == "<0.01%"
   expect not forecast.majority_chance(1).weight.is_zero()
 }
 

@@ -8,7 +8,7 @@ import ./report
 
 // Works out each side's exact chance of a majority, as races are called.
 data Options {
-  exact: Bool,  // print chances as exact fractions, and not as percentages
+  exact: Bool,  // print chances as exact fractions, and every digit of each count
   command: Command,
 }
 
@@ -30,7 +30,7 @@ fn complain(exit_code: u8, message: Str) -> u8 {
 
 fn main() -> u8 {
   options = cli.read<Options>("majority") catch e { return cli.report(e) }
-  style: Style = if options.exact { :fraction } else { :percent }
+  style: Style = if options.exact { :exact } else { :rounded }
   output = answer(options.command, style) catch e {
     return match e {
       Mistake(mistake) => complain(1, mistake.text())

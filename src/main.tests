@@ -83,6 +83,6 @@ test "a damaged file gives a report or a mistake" (position: u16, new_byte: u8?)
   if new_byte is some(byte) { input[index] = byte } else { input.truncate(index) }
   _ = tasks.isolated(limits: tasks.Limits { cpu: :total(1s), memory: 1 << 28 }, () => {
     election = election_file.parse(input.utf8_lossy()) catch _ { return 0 }
-    report.summary(election, :percent).size
+    report.summary(election, :rounded).size
   })
 }

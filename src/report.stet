@@ -37,17 +37,23 @@ fn sides_table(forecast: Forecast, style: Style) -> Text {
       "{seats.won[side]}",
       "{needs}",
       odds,
-      count_text(forecast.paths.winning[side]),
+      count_text(forecast.paths.winning[side], style),
     ])
   }
 
   odds = forecast.deadlock_chance().text(style)
-  rows.push(["Deadlock", "", "", odds, count_text(forecast.paths.deadlocked)])
+  rows.push(["Deadlock", "", "", odds, count_text(forecast.paths.deadlocked, style)])
   rows.push(["Undeclared", "{seats.undeclared}"])
   table_text(rows)
 }
 
-fn count_text(count: Integer) -> Text { count.decimal().with_commas() }
+// A large chamber's counts have hundreds of digits, so they're only given in full on request.
+fn count_text(count: Integer, style: Style) -> Text {
+  digits = count.decimal()
+  if style is :exact or digits.size <= 18 { return digits.with_commas() }
+  rounded = count.add(Integer.from_int(10).pow(digits.size - 4).mul_int(5)).decimal()
+  "about {rounded[..1]}.{rounded[1..3]}e{rounded.size - 1}"
+}
 
 fn belief_text(belief: Beliefs, mood: Size, style: Style) -> Text {
   weight = belief.weights[mood]
