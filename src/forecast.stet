@@ -67,3 +67,35 @@ pub fn Forecast.deadlock_chance(self) -> Chance {
 
   Chance { weight, whole: @whole, prospect: @paths.deadlock_prospect() }
 }
+
+// The chances that a side ends with just this many seats, and with this many or more.
+pub data SeatTotal { seats: Int, exactly: Chance, at_least: Chance }
+
+// Lists every total that a remaining combination gives the side, however unlikely, from the most
+// seats to the fewest.
+pub fn Forecast.distribution(self, side: Side) -> List<SeatTotal> {
+  zero = Integer.from_int(0)
+  by_mood = @tallies[side].map(each => Map.of(each.totals, total => (total.seats, total.weight)))
+  possible = paths.by_seats(@election, side).totals
+
+  var rows = List<SeatTotal>(), so_far = zero
+  for at, total in reverse possible {
+    weight = @beliefs.mix(mood => by_mood[mood].get(total.seats) else zero)
+    so_far = so_far.add(weight)
+    rows.push(SeatTotal {
+      seats: total.seats,
+      exactly: Chance {
+        weight,
+        whole: @whole,
+        prospect: if possible.size == 1 { :certain } else { :open },
+      },
+      at_least: Chance {
+        weight: so_far,
+        whole: @whole,
+        prospect: if at == 0 { :certain } else { :open },
+      },
+    })
+  }
+
+  rows
+}

@@ -44,3 +44,18 @@ test "majorities and deadlock match the model" (night: Night) {
   expect_chance(forecast.deadlock_chance(), endings, ending => ending.result is none)
   expect forecast.paths.deadlocked.to_int() == endings.count(ending => ending.result is none)
 }
+
+test "each side's distribution of seats matches the model" (night: Night) {
+  election = election_file.parse(night.file())
+  forecast = Forecast.of(election)
+  endings = night.endings()
+  for side in 0..night.side_count() {
+    rows = forecast.distribution(side)
+    expect rows.map(row => row.seats)
+      == Set.of(endings.map(ending => ending.seats[side])).keys().sorted().reversed()
+    for row in rows {
+      expect_chance(row.exactly, endings, ending => ending.seats[side] == row.seats)
+      expect_chance(row.at_least, endings, ending => ending.seats[side] >= row.seats)
+    }
+  }
+}

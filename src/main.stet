@@ -3,6 +3,7 @@ import cli
 import io
 import system
 import ./chance { Style }
+import ./election { Election }
 import ./election_file { Mistake }
 import ./report
 
@@ -14,12 +15,16 @@ data Options {
 
 type Command =
   | report(file: cli.File)  // print what each side needs, and its chances
+  | seats(file: cli.File)   // print the chance of each seat total
 
 Options is cli.Cli { command as "COMMAND" }
 
+fn load(file: cli.File) -> Election { election_file.parse(io.read_text(file.path())) }
+
 fn answer(command: Command, style: Style) -> Text {
   match command {
-    :report(file) => report.summary(election_file.parse(io.read_text(file.path())), style)
+    :report(file) => report.summary(load(file), style)
+    :seats(file) => report.distributions(load(file), style)
   }
 }
 

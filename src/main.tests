@@ -42,6 +42,42 @@ test "the report says what each side needs" with scenarios {
   })
 }
 
+test "seats lists every way to split the chamber" with scenarios {
+  expected = """
+    Red  Blue  Chance  At least  Majority
+      4     0  14.00%    14.00%  Red       ##############
+      3     1  30.00%    44.00%  Red       ##############################
+      2     2  22.00%    66.00%            ######################
+      1     3  20.00%    86.00%  Blue      ####################
+      0     4  14.00%   certain  Blue      ##############
+
+    """
+  with_tool(() => {
+    expect run_command("seats night") == CommandResult { stdout: expected }
+  })
+}
+
+test "with three sides, seats has a table for each" with scenarios {
+  expected = """
+    A  Others  Chance  At least  Majority
+    2       0  75.00%    75.00%  A         ##############################
+    0       2  25.00%   certain            ##########
+
+    B  Others  Chance  At least  Majority
+    2       0  25.00%    25.00%  B         ##########
+    0       2  75.00%   certain            ##############################
+
+    C  Others   Chance  At least  Majority
+    2       0   <0.01%    <0.01%  C
+    0       2  >99.99%   certain            ##############################
+
+    """
+  with_tool(() => {
+    write_file("three", "side A\nside B\nside C\nmood M | 1\ndistrict D | 2 | 75 25 0")
+    expect run_command("seats three") == CommandResult { stdout: expected }
+  })
+}
+
 test "the report says when the result is settled" with scenarios {
   with_tool(() => {
     write_file("won", "{night}call North | Blue\ncall West | Blue\n")

@@ -4,7 +4,7 @@ import printf
 import unicode
 import ./beliefs { Beliefs }
 import ./chance { Chance, Style }
-import ./election { Election }
+import ./election { Election, Side }
 import ./forecast { Forecast }
 import ./key_race
 import ./standings
@@ -132,4 +132,58 @@ pub fn summary(election: Election, style: Style) -> Text {
     key_race_table(forecast, style),
   ]
   sections.join("\n")
+}
+
+const bar_width = 30
+
+// Draws a weight as a bar, which is at its full width for `tallest`.
+fn bar(weight: Integer, tallest: Integer) -> Text {
+  length = weight.mul_int(bar_width).div_rounded(tallest, :half_up)?.to_int()
+  "#".repeat(length else panic("a weight is from 0 to the tallest, which is above 0"))
+}
+
+// One side's seats beside the rest of the chamber's, which are headed `rest_name`.
+fn distribution_table(forecast: Forecast, side: Side, rest_name: Str, style: Style) -> Text {
+  chamber = standings.chamber_size(forecast.election)
+  totals = forecast.distribution(side)
+  var tallest = Integer.from_int(0)
+  for total in totals {
+    if total.exactly.weight.compare(tallest) > 0 { tallest = total.exactly.weight }
+  }
+
+  name = forecast.election.sides[side]
+  var rows: List<List<Text>> = [[name, rest_name, "Chance", "At least", "Majority"]]
+  for total in totals {
+    rest = chamber - total.seats
+    winner = if total.seats >= forecast.majority {
+      name
+    } else if forecast.election.sides.size == 2 and rest >= forecast.majority {
+      rest_name
+    } else {
+      ""
+    }
+
+    rows.push([
+      "{total.seats}",
+      "{rest}",
+      total.exactly.text(style),
+      total.at_least.text(style),
+      winner,
+      bar(total.exactly.weight, tallest),
+    ])
+  }
+
+  unicode.format_table(rows, [:right, :right, :right, :right])
+}
+
+// With two sides, one table says it all.
+pub fn distributions(election: Election, style: Style) -> Text {
+  forecast = Forecast.of(election)
+  if election.sides.size == 2 {
+    return distribution_table(forecast, 0, election.sides[1], style)
+  }
+
+  tables =
+    List.filled_by(election.sides.size, side => distribution_table(forecast, side, "Others", style))
+  tables.join("\n")
 }
