@@ -1,4 +1,5 @@
-// Reads the editors' file. Each line is a keyword and then fields, with | between them:
+// Reads the editors' file, and adds and removes its calls. Each line is a keyword and then fields,
+// with | between them:
 //
 //     side Red
 //     side Blue
@@ -11,7 +12,7 @@
 import unicode
 import ./election { Candidate, District, Election, Mood, Positive, Share, Side }
 
-// `line` is none for a mistake in the file as a whole.
+// `line` is none unless the mistake is in one line of the file.
 pub data Mistake { line: Int?, message: Text }
 
 pub fn Mistake.text(self) -> Text {
@@ -169,11 +170,26 @@ fn in_lowest_terms(take district: District) -> District {
   district
 }
 
+fn district_named(election: Election, name: Str) -> Size {
+  election.find_district(name)
+    else fail Mistake { line: none, message: "no district is named '{name}'" }
+}
+
+// Makes a call by name, whether it's in the file or new, and returns the district's position.
+fn make_call(edit election: Election, district: Str, side: Str) -> Size {
+  at = district_named(election, district)
+  winner = election.find_side(side)
+    else fail Mistake { line: none, message: "no side is named '{side}'" }
+  election.call(at, winner) catch refusal {
+    fail Mistake { line: none, message: election.explain(refusal, at) }
+  }
+
+  at
+}
+
 fn read_call(line: Line, edit election: Election) {
   [district, side] = line.fields else fail line.misshapen()
-  at = election.find_district(district) else fail line.mistake("no district is named '{district}'")
-  winner = election.find_side(side) else fail line.mistake("no side is named '{side}'")
-  election.call(at, winner) catch refusal { fail line.mistake(election.explain(refusal, at)) }
+  _ = make_call(edit election, district, side) catch mistake { fail line.mistake(mistake.message) }
 }
 
 pub fn parse(text: Str) -> Election {
@@ -211,4 +227,52 @@ pub fn parse(text: Str) -> Election {
   }
 
   election
+}
+
+// A file's new text, and the election that it describes.
+pub type Revision { pub readonly text: Text, pub readonly election: Election }
+
+// This check keeps a bug from saving a file that says anything but what was meant.
+fn Revision.new(take text: Text, take election: Election) -> Revision {
+  read_back = parse(text) catch _ { panic("a revised file can be read") }
+  if read_back != election { panic("a revised file describes the revised election") }
+  Revision { text, election }
+}
+
+// Adds a line for the call to the end of the text, unless it has that call already.
+pub fn with_call(text: Str, district: Str, side: Str) -> Revision {
+  before = parse(text)
+  var election = before, revised: Text = text
+  at = make_call(edit election, district, side)
+  if election != before {
+    ending = if text.contains("\r\n") { "\r\n" } else { "\n" }
+    if not text.ends_with("\n") { revised.add(ending) }
+    winner = election.districts[at].called_for else panic("it has just been called")
+    revised.add("call {election.districts[at].name} | {election.sides[winner]}{ending}")
+  }
+
+  Revision(revised, election)
+}
+
+// Removes the lines that call this district, and leaves every other line as it was.
+pub fn without_call(text: Str, district: Str) -> Revision {
+  var election = parse(text)
+  at = district_named(election, district)
+  election.retract(at) catch refusal {
+    fail Mistake { line: none, message: election.explain(refusal, at) }
+  }
+
+  retracted = read_lines(text)
+    .filter(line => line.keyword is :call and election.find_district(line.fields[0]) == at)
+    .map(line => line.number)
+
+  var revised = ""
+  pieces = text.split('\n').list()
+  for index, piece in pieces {
+    if retracted.has(index + 1) { continue }
+    revised.add(piece)
+    if index + 1 < pieces.size { revised.push('\n') }
+  }
+
+  Revision(revised, election)
 }

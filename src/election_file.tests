@@ -76,3 +76,20 @@ test "a bad call is refused" {
   expect mistake_in("{start}call North | Red\ncall North | Blue")
     == "line 8: North is already called for Red"
 }
+
+test "a call and its retraction leave the text as it was" {
+  text = "# Tonight\n{heading}\n{north}".replace("\n", each("\n", "\r\n"))
+  expect without_call(with_call(text, "north", "RED").text, "North").text == text
+}
+
+test "a call goes on a line of its own, with the file's line ending, and only once" {
+  text = "{heading}{north}".replace("\n", "\r\n")
+  called = with_call(text.trim_end(), "north", "red").text
+  expect called == "{text}call North | Red\r\n"
+  expect with_call(called, "North", "Red").text == called
+}
+
+test "a retraction removes every copy of a call that was typed by hand" {
+  text = "call north|red\n{heading}# call North | Red\n{north}  call NORTH | Red"
+  expect without_call(text, "North").text == "{heading}# call North | Red\n{north}"
+}

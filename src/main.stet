@@ -4,7 +4,7 @@ import io
 import system
 import ./chance { Style }
 import ./election { Election }
-import ./election_file { Mistake }
+import ./election_file { Mistake, Revision }
 import ./report
 
 // Works out each side's exact chance of a majority, as races are called.
@@ -14,17 +14,36 @@ data Options {
 }
 
 type Command =
-  | report(file: cli.File)  // print what each side needs, and its chances
-  | seats(file: cli.File)   // print the chance of each seat total
+  | report(file: cli.File)                            // print what each side needs, and its chances
+  | seats(file: cli.File)                             // print the chance of each seat total
+  | call(file: cli.File, district: Text, side: Text)  // save a race's call, and report
+  | retract(file: cli.File, district: Text)           // remove a race's call, and report
 
 Options is cli.Cli { command as "COMMAND" }
 
 fn load(file: cli.File) -> Election { election_file.parse(io.read_text(file.path())) }
 
+// Runs that change the same file take turns, and each saves all of its change or none of it.
+fn revise(file: cli.File, change: pure fn(Str) -> Revision fails Mistake) -> Election {
+  var saved: Election? = none
+  io.update(file.path(), contents => {
+    bytes = contents else fail io.error(file.path(), :missing)
+    revision = change(bytes.utf8() else fail io.error(file.path(), :not_utf8))
+    saved = revision.election
+    copy revision.text.bytes
+  })
+
+  saved else panic("an update that succeeds has run its closure")
+}
+
 fn answer(command: Command, style: Style) -> Text {
   match command {
     :report(file) => report.summary(load(file), style)
     :seats(file) => report.distributions(load(file), style)
+    :call(file, district, side) =>
+      report.summary(revise(file, text => election_file.with_call(text, district, side)), style)
+    :retract(file, district) =>
+      report.summary(revise(file, text => election_file.without_call(text, district)), style)
   }
 }
 

@@ -1,6 +1,8 @@
 // These tests run the real main on a simulated machine.
 import tasks
-import server/scenarios { CommandResult, run_command, write_file }
+import server/scenarios {
+  CommandResult, check_all_or_nothing, check_concurrent, read_file, run_command, write_file,
+}
 
 const night = """
   side Red
@@ -14,7 +16,12 @@ const night = """
   """
 
 fn with_tool(scene: fn()) {
-  scenarios.run(main, autostart: false, files: [("night", night)], scene)
+  scenarios.run(
+    main,
+    autostart: false,
+    files: [("night", night), ("late", "{night}call West | Red\n")],
+    scene,
+  )
 }
 
 test "the report says what each side needs" with scenarios {
@@ -121,4 +128,105 @@ test "a damaged file gives a report or a mistake" (position: u16, new_byte: u8?)
     election = election_file.parse(input.utf8_lossy()) catch _ { return 0 }
     report.summary(election, :rounded).size
   })
+}
+
+test "a call is saved, and changes the moods and the odds" with scenarios {
+  expected = """
+    4 seats, 3 for a majority. 2 of 3 races undeclared. The result is still open.
+
+                Seats  Needs      Chance  Combinations
+    Red             2      1      73.33%             3
+    Blue            0      3  impossible             0
+    Deadlock                      26.67%             1
+    Undeclared      2
+
+    Mood       At first     Now
+    Red wave     50.00%  66.67%
+    Blue wave    50.00%  33.33%
+
+    The race that matters most is West, with 1 seat.
+    If it goes to  Chance  Red majority  Blue majority    Deadlock
+    Red            50.00%       certain     impossible  impossible
+    Blue           50.00%        46.67%     impossible      53.33%
+
+    """
+  with_tool(() => {
+    expect run_command("call night north red") == CommandResult { stdout: expected }
+    expect run_command("report night") == CommandResult { stdout: expected }
+    expect read_file("night") == "{night}call North | Red\n"
+  })
+}
+
+fn refused(message: Str) -> CommandResult {
+  CommandResult { exit_code: 1, stderr: "majority: {message}\n" }
+}
+
+test "a refused call or retraction leaves the file alone" with scenarios {
+  with_tool(() => {
+    expect run_command("call late West Blue") == refused("West is already called for Red")
+    expect run_command("call late South Red") == refused("no district is named 'South'")
+    expect run_command("call late East Green") == refused("no side is named 'Green'")
+    expect run_command("retract late East") == refused("East hasn't been called")
+    expect read_file("late") == "{night}call West | Red\n"
+    expect run_command("call x West Red").exit_code == 2
+    expect read_file("x") is none
+  })
+}
+
+type Race = north | east | west
+type Winner = red | blue
+type Step = call(Race, Winner) | retract(Race)
+type Steps = List<Step> where it.size <= 8
+
+test "after any calls and retractions, the figures are those of the calls that stand" (steps: Steps)
+    with scenarios {
+  with_tool(() => {
+    var standing: List<Winner?> = [none, none, none]
+    for step in steps {
+      match step {
+        :call(race, winner) => {
+          is_allowed = (standing[Int(race)] else winner) == winner
+          expect run_command("call night {race.name} {winner.name}").exit_code
+            == if is_allowed { 0 } else { 1 }
+          if is_allowed { standing[Int(race)] = winner }
+        }
+        :retract(race) => {
+          is_allowed = standing[Int(race)] is not none
+          expect run_command("retract night {race.name}").exit_code
+            == if is_allowed { 0 } else { 1 }
+          standing[Int(race)] = none
+        }
+      }
+    }
+
+    var fresh: Text = night
+    for race in Race.all {
+      if standing[Int(race)] is some(winner) { fresh.add("call {race.name} | {winner.name}\n") }
+    }
+
+    write_file("fresh", fresh)
+    expect run_command("report night --exact") == run_command("report fresh --exact")
+    expect run_command("seats night --exact") == run_command("seats fresh --exact")
+  })
+}
+
+table Concurrent | arguments: Str {
+  report         | "report late"
+  call           | "call late North Red"
+  rival_call     | "call late North Blue"
+  other_call     | "call late East Blue"
+  retract        | "retract late West"
+}
+
+test "two desks at once act as if one went after the other" (first: Concurrent, second: Concurrent)
+    with scenarios {
+  with_tool(() => check_concurrent(first.arguments, second.arguments))
+}
+
+test "whatever fails, a call is saved whole or not at all" with scenarios {
+  with_tool(() => check_all_or_nothing("call late North Red", reads: ["report late"]))
+}
+
+test "whatever fails, a retraction is saved whole or not at all" with scenarios {
+  with_tool(() => check_all_or_nothing("retract late West", reads: ["report late"]))
 }
