@@ -1,4 +1,5 @@
-// Lays the figures out as text.
+// Lays the figures out as text. They depend on the election and its standing calls, and on nothing
+// else, which is why a retraction restores them.
 import big { Integer }
 import printf
 import unicode
@@ -123,7 +124,7 @@ fn verdict(forecast: Forecast) -> Text {
   }
 }
 
-pub fn summary(election: Election, style: Style) -> Text {
+pub fn summary(election: Election, style: Style) -> Text uses nothing {
   forecast = Forecast.of(election)
   sections = [
     "{headline(election)} {verdict(forecast)}\n",
@@ -177,7 +178,7 @@ fn distribution_table(forecast: Forecast, side: Side, rest_name: Str, style: Sty
 }
 
 // With two sides, one table says it all.
-pub fn distributions(election: Election, style: Style) -> Text {
+pub fn distributions(election: Election, style: Style) -> Text uses nothing {
   forecast = Forecast.of(election)
   if election.sides.size == 2 {
     return distribution_table(forecast, 0, election.sides[1], style)

@@ -31,10 +31,17 @@ pub fn most_seats(election: Election, side: Side) -> Int {
 pub fn count_seats(election: Election) -> Standings {
   claim result.chamber == election.districts.sum(district => district.seats)
   claim result.won.size == election.sides.size
+  claim every side, won in result.won { won == fewest_seats(election, side) }
   claim result.won.sum() + result.undeclared == result.chamber
 
   var won = List.filled(election.sides.size, 0), undeclared = 0
-  for district in election.districts {
+  for at, district in election.districts {
+    invariant won.sum() + undeclared == election.districts[..at].sum(each => each.seats)
+    invariant every side, seats in won {
+      seats
+        == election.districts[..at].sum(each => if each.holder() == side { each.seats } else { 0 })
+    }
+
     if district.holder() is some(side) {
       won[side] += district.seats
     } else {
@@ -45,7 +52,53 @@ pub fn count_seats(election: Election) -> Standings {
   Standings { chamber: chamber_size(election), won, undeclared }
 }
 
+// Whether the night could still end with these winners: the side that each district was called
+// for, and any candidate at all where there's no call.
+pub spec fn is_combination(districts: [District], winners: [Side]) -> Bool {
+  winners.size == districts.size and every at, district in districts {
+    match district.called_for {
+      some(side) => winners[at] == side
+      none => any candidate in district.candidates { candidate.side == winners[at] }
+    }
+  }
+}
+
+pub spec fn seats_with(districts: [District], winners: [Side], side: Side) -> Int {
+  last = districts.last() else return 0
+  at = districts.size - 1
+  seats_with(districts[..at], winners, side) + if winners.get(at) == side { last.seats } else { 0 }
+}
+
+pub spec fn has_majority(districts: [District], winners: [Side], side: Side) -> Bool {
+  2 * seats_with(districts, winners, side) > districts.sum(district => district.seats)
+}
+
+proof fn seats_are_bounded(districts: [District], winners: [Side], side: Side, n: Int) {
+  require is_combination(districts, winners), 0 <= n <= districts.size
+  claim districts[..n].sum(district => if district.holder() == side { district.seats } else { 0 })
+    <= seats_with(districts[..n], winners, side)
+  claim districts[..n].sum(district => if district.can_go_to(side) { district.seats } else { 0 })
+    >= seats_with(districts[..n], winners, side)
+
+  if n > 0 { seats_are_bounded(districts, winners, side, n - 1) }
+}
+
 pub fn majority_prospect(election: Election, side: Side) -> Prospect {
+  claim (result is :certain) == (2 * fewest_seats(election, side) > chamber_size(election))
+
+  // No remaining combination undoes a certain majority, or gives an impossible one.
+  claim every winners: [Side] {
+    if is_combination(election.districts, winners) {
+      match result {
+        :certain => has_majority(election.districts, winners, side)
+        :impossible => not has_majority(election.districts, winners, side)
+        :open => true
+      }
+    }
+  } by {
+    seats_are_bounded(election.districts, winners, side, election.districts.size)
+  }
+
   majority = majority_of(chamber_size(election))
   if fewest_seats(election, side) >= majority { return :certain }
   if most_seats(election, side) < majority { :impossible } else { :open }
