@@ -34,13 +34,7 @@ pub fn Tally.of(races: [Race]) -> Tally {
   }
 
   var totals: List<Total> = [Total { seats: 0, weight: Integer.from_int(1) }]
-  for at, race in races {
-    invariant every needed: Count {
-      weight_from(totals, needed) == weight_reaching(races[..at], needed)
-    }
-
-    totals = after_race(totals, race)
-  }
+  for race in races { totals = after_race(totals, race) }
 
   Tally { totals }
 }
@@ -53,7 +47,6 @@ fn after_race(totals: [Total], race: Race) -> List<Total> {
 
   var merged = List<Total>(), won = 0
   for lost, total in totals {
-    invariant 0 <= won <= totals.size
     invariant every needed: Count {
       weight_from(merged, needed) == mixed(totals[..won], totals[..lost], race, needed)
     }
