@@ -1,5 +1,6 @@
 import ./election_file
-import ./model { Ending, Night, weight_where }
+import ./model { Ending, weight_where }
+import ./nights { Draw }
 import ./samples { duel, red_and_blue, three_races }
 
 fn Forecast.fractions(self) -> List<Text> {
@@ -26,17 +27,18 @@ test "a chance too small for a float still isn't nothing" {
 // Checks a chance against the endings in which `holds` is true.
 fn expect_chance(chance: Chance, endings: [Ending], holds: fn(Ending) -> Bool) {
   whole = weight_where(endings, _ => true)
-  expect chance.whole.sign() == 1 and whole > 0
-  expect chance.weight.mul_int(whole) == chance.whole.mul_int(weight_where(endings, holds))
+  expect chance.whole.sign() == 1 and whole.sign() == 1
+  expect chance.weight.mul(whole) == chance.whole.mul(weight_where(endings, holds))
   expect (chance.prospect is :certain) == endings.all(holds)
   expect (chance.prospect is :impossible) == not endings.any(holds)
 }
 
-test "majorities and deadlock match the model" (night: Night) {
+test "majorities and deadlock match the model" (draw: Draw) {
+  night = draw.night()
   election = election_file.parse(night.file())
   forecast = Forecast.of(election)
   endings = night.endings()
-  for side in 0..night.side_count() {
+  for side in 0..night.side_count {
     expect_chance(forecast.majority_chance(side), endings, ending => ending.result == side)
     expect forecast.paths.winning[side].to_int() == endings.count(ending => ending.result == side)
   }
@@ -45,11 +47,12 @@ test "majorities and deadlock match the model" (night: Night) {
   expect forecast.paths.deadlocked.to_int() == endings.count(ending => ending.result is none)
 }
 
-test "each side's distribution of seats matches the model" (night: Night) {
+test "each side's distribution of seats matches the model" (draw: Draw) {
+  night = draw.night()
   election = election_file.parse(night.file())
   forecast = Forecast.of(election)
   endings = night.endings()
-  for side in 0..night.side_count() {
+  for side in 0..night.side_count {
     rows = forecast.distribution(side)
     expect rows.map(row => row.seats)
       == Set.of(endings.map(ending => ending.seats[side])).keys().sorted().reversed()

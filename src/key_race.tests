@@ -1,6 +1,6 @@
 import ./election { Election }
 import ./election_file
-import ./model { Ending, Night, weight_where }
+import ./nights { Draw }
 import ./samples { duel, red_and_blue, three_races }
 
 fn name_of_key_race(election: Election) -> Text {
@@ -31,34 +31,8 @@ test "a race is still named when the odds leave no doubt but the seats do" {
   expect name_of_key_race(red_and_blue(districts)) == "Large"
 }
 
-fn model_movement(endings: [Ending], at: Int) -> Int {
-  results: List<Int?> = [none, 0, 1, 2]
-  whole = weight_where(endings, _ => true)
-  var sum = 0
-  for winner in 0..3 {
-    for result in results {
-      both = weight_where(endings, each => each.winners[at] == winner and each.result == result)
-      won = weight_where(endings, each => each.winners[at] == winner)
-      sum += (both * whole - won * weight_where(endings, each => each.result == result)).abs()
-    }
-  }
-
-  sum
-}
-
-test "the key race is the model's" (night: Night) {
-  endings = night.endings()
-  var best: Int? = none, best_score = (-1, 0)
-  if endings.any(ending => ending.result != endings[0].result) {
-    for at, district in night.districts {
-      score: (Int, Int) = (model_movement(endings, at), district.seats)
-      if night.is_open(at) and score > best_score {
-        best = at
-        best_score = score
-      }
-    }
-  }
-
+test "the key race is the model's" (draw: Draw) {
+  night = draw.night()
   election = election_file.parse(night.file())
-  expect find(Forecast.of(election)) == best
+  expect find(Forecast.of(election)) == night.key_race()
 }

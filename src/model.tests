@@ -1,111 +1,140 @@
 // A slow model for the other tests. It lists every combination under every mood, and uses nothing
 // of the program's.
+import big { Integer }
 
-type Quarters = Int where 0 <= it <= 4
-type UpToTwo = Int where 0 <= it <= 2
-type Few = Int where 1 <= it <= 4
+// Odds are counted in the smallest step that the file allows, and so are the moods' weights.
+const steps_in_percent = 1_000_000_000_000_000
+const steps_in_weight = 1_000_000_000
+pub const all_odds = 100 * steps_in_percent
 
-// For each mood, `cuts` has two places at which to cut four quarters into the sides' odds.
-pub data DrawnDistrict {
-  seats: Few,
-  cuts: [(Quarters, Quarters); 3],
-  has_third_side: Bool,
-  is_unopposed: Quarters,  // only if it's 4
-  call: UpToTwo?,
-}
+// `odds` has an entry for each side that's standing, with its odds under each mood.
+pub data Contest { seats: Int, odds: Map<Int, List<Int>>, call: Int? }
 
-type DrawnDistricts = List<DrawnDistrict> where 1 <= it.size <= 5
-type DrawnWeights = List<Few> where 1 <= it.size <= 3
-
-pub data Night { has_third_side: Bool, weights: DrawnWeights, districts: DrawnDistricts }
+pub data Night { side_count: Int, weights: List<Int>, contests: List<Contest> }
 
 // One combination that agrees with the calls. `result` is the side with a majority, if any has one.
-pub data Ending { winners: List<Int>, seats: List<Int>, result: Int?, weight: Int }
+pub data Ending { winners: List<Int>, seats: List<Int>, result: Int?, weight: Integer }
 
-pub fn Night.side_count(self) -> Int {
-  if @has_third_side { 3 } else { 2 }
+// The sides that can still win it.
+pub fn Contest.winners(self) -> List<Int> {
+  if @call is some(side) { [side] } else { @odds.keys() }
 }
 
-fn Night.standing(self, district: DrawnDistrict) -> List<Int> {
-  if district.is_unopposed == 4 { return [district.seats % @side_count()] }
-  if @has_third_side and district.has_third_side { [0, 1, 2] } else { [0, 1] }
+pub fn Contest.is_open(self) -> Bool { @winners().size > 1 }
+
+pub fn Night.with_call(self, at: Int, call: Int?) -> Night {
+  var night = copy self
+  night.contests[at].call = call
+  night
 }
 
-fn Night.called(self, district: DrawnDistrict) -> Int? {
-  sides = @standing(district)
-  sides[(try district.call) % sides.size]
-}
-
-pub fn Night.is_open(self, at: Int) -> Bool {
-  @districts[at].call is none and @standing(@districts[at]).size > 1
-}
-
-fn Night.quarters(self, district: DrawnDistrict, mood: Int, side: Int) -> Int {
-  (a, b) = district.cuts[mood]
-  match @standing(district).size {
-    1 => 4
-    2 => [a, 4 - a][side]
-    else => [min(a, b), max(a, b) - min(a, b), 4 - max(a, b)][side]
-  }
+fn decimal_text(steps: Int, steps_in_one: Int) -> Text {
+  fraction = "{steps_in_one + steps % steps_in_one}"[1..]
+  "{steps / steps_in_one}.{fraction}".without_trailing_zeros()
 }
 
 // The night as the editors would write it.
 pub fn Night.file(self) -> Text {
   var text = ""
-  for side in 0..@side_count() { text.add("side S{side}\n") }
-  for mood, weight in @weights { text.add("mood M{mood} | {weight}\n") }
-  for at, district in @districts {
-    text.add("district D{at} | {district.seats}")
+  for side in 0..@side_count { text.add("side S{side}\n") }
+  for mood, weight in @weights {
+    text.add("mood M{mood} | {decimal_text(weight, steps_in_weight)}\n")
+  }
+
+  for at, contest in @contests {
+    text.add("district D{at} | {contest.seats}")
     for mood in 0..@weights.size {
       text.add(" |")
-      for side in 0..@side_count() {
-        is_standing = @standing(district).has(side)
-        text.add(if is_standing { " {25 * @quarters(district, mood, side)}" } else { " -" })
+      for side in 0..@side_count {
+        word = contest.odds.get(side).map(odds => decimal_text(odds[mood], steps_in_percent))
+        text.add(" {word else "-"}")
       }
     }
 
     text.add("\n")
-    if @called(district) is some(side) { text.add("call D{at} | S{side}\n") }
+    if contest.call is some(side) { text.add("call D{at} | S{side}\n") }
   }
 
   text
 }
 
-fn Night.misses(self, mood: Int) -> Int {
-  @districts.count(each => @called(each) is some(side) and @quarters(each, mood, side) == 0)
+pub fn Night.misses(self, mood: Int) -> Int {
+  @contests.count(contest => contest.call is some(side) and contest.odds[side][mood] == 0)
 }
 
-fn Night.weight_of(self, winners: [Int]) -> Int {
-  var sum = 0
-  for mood, prior in @weights {
-    if any other in 0..@weights.size { @misses(other) < @misses(mood) } { continue }
-    var weight: Int = prior
-    for at, district in @districts {
-      quarters = @quarters(district, mood, winners[at])
-      weight *= if quarters == 0 and district.call is not none { 4 } else { quarters }
-    }
+// The weight of this mood and these winners together.
+pub fn Night.weight_of(self, mood: Int, winners: [Int]) -> Integer {
+  if any other in 0..@weights.size { @misses(other) < @misses(mood) } { return Integer.from_int(0) }
+  var weight = Integer.from_int(@weights[mood])
+  for at, contest in @contests {
+    odds = contest.odds[winners[at]][mood]
+    weight = weight.mul_int(if odds == 0 and contest.call is not none { all_odds } else { odds })
+  }
 
-    sum += weight
+  weight
+}
+
+pub fn Night.endings(self) -> List<Ending> {
+  var combinations: List<List<Int>> = [[]]
+  for contest in @contests {
+    combinations = combinations.flat_map(start => contest.winners().map(side => start + [side]))
+  }
+
+  combinations.map(winners => {
+    var seats = List.filled(@side_count, 0)
+    for at, winner in winners { seats[winner] += @contests[at].seats }
+    result: Int? = seats.find_where(own => own > seats.sum() - own)
+    weight = total(List.filled_by(@weights.size, mood => @weight_of(mood, winners)))
+    Ending { winners, seats, result, weight }
+  })
+}
+
+pub fn total(weights: [Integer]) -> Integer {
+  var sum = Integer.from_int(0)
+  for weight in weights { sum = sum.add(weight) }
+
+  sum
+}
+
+pub fn weight_where(endings: [Ending], holds: fn(Ending) -> Bool) -> Integer {
+  var sum = Integer.from_int(0)
+  for ending in endings {
+    if holds(ending) { sum = sum.add(ending.weight) }
   }
 
   sum
 }
 
-pub fn Night.endings(self) -> List<Ending> {
-  var combinations: List<List<Int>> = [[]]
-  for district in @districts {
-    sides: List<Int> = if @called(district) is some(side) { [side] } else { @standing(district) }
-    combinations = combinations.flat_map(start => sides.map(side => start + [side]))
+// How far this race's call is expected to move the odds, out of the square of the whole weight.
+fn Night.movement(self, endings: [Ending], at: Int) -> Integer {
+  whole = weight_where(endings, _ => true)
+  var sum = Integer.from_int(0)
+  for result in Set.of(endings.map(ending => ending.result)) {
+    present = weight_where(endings, ending => ending.result == result)
+    for winner in @contests[at].winners() {
+      won = weight_where(endings, ending => ending.winners[at] == winner)
+      both = weight_where(endings, each => each.winners[at] == winner and each.result == result)
+      sum = sum.add(both.mul(whole).sub(won.mul(present)).abs())
+    }
   }
 
-  combinations.map(winners => {
-    var seats = List.filled(@side_count(), 0)
-    for at, winner in winners { seats[winner] += @districts[at].seats }
-    result: Int? = seats.find_where(own => own > seats.sum() - own)
-    Ending { winners, seats, result, weight: @weight_of(winners) }
-  })
+  sum
 }
 
-pub fn weight_where(endings: [Ending], holds: fn(Ending) -> Bool) -> Int {
-  endings.sum(ending => if holds(ending) { ending.weight } else { 0 })
+pub fn Night.key_race(self) -> Int? {
+  endings = @endings()
+  if endings.all(ending => ending.result == endings[0].result) { return none }
+
+  var best = 0, furthest = Integer.from_int(-1)
+  for at, contest in @contests {
+    if not contest.is_open() { continue }
+    moved = @movement(endings, at)
+    if moved.compare(furthest) > 0
+        or (moved == furthest and contest.seats > @contests[best].seats) {
+      best = at
+      furthest = moved
+    }
+  }
+
+  best
 }
