@@ -1,7 +1,26 @@
+import ./election_file
+import ./model { Night }
+import ./model_report { cells }
+import ./nights { Draw, fixed_count, fixed_night }
+
 test "a count of over 18 digits is shortened, unless it has to be exact" {
   ten = Integer.from_int(10)
   expect count_text(ten.pow(18).sub_int(1), :rounded) == "999,999,999,999,999,999"
   expect count_text(ten.pow(19).sub_int(1), :rounded) == "about 1.00e19"
   expect count_text(Integer.from_int(2).pow(434), :rounded) == "about 4.44e130"
   expect count_text(ten.pow(18), :exact) == "1,000,000,000,000,000,000"
+}
+
+fn expect_cells_of_model(night: Night, style: Style) {
+  election = election_file.parse(night.file())
+  expect cells(summary(election, style)) == model_report.summary(night, style)
+  expect cells(distributions(election, style)) == model_report.distributions(night, style)
+}
+
+test "every cell that's printed is the model's" (draw: Draw, style: Style) {
+  expect_cells_of_model(draw.night(), style)
+}
+
+test "every cell that's printed on the fixed nights is the model's" {
+  expect_cells_of_model(fixed_night(each(0..fixed_count)), each(Style.all))
 }
