@@ -1,3 +1,5 @@
+import ./nights { Draw }
+
 const heading = "side Red\nside Blue\nmood Calm | 1\nmood Storm | 0.5\n"
 const north = "district North | 2 | 80 20 | 40 60\n"
 
@@ -92,4 +94,41 @@ test "a call goes on a line of its own, with the file's line ending, and only on
 test "a retraction removes every copy of a call that was typed by hand" {
   text = "call north|red\n{heading}# call North | Red\n{north}  call NORTH | Red"
   expect without_call(text, "North").text == "{heading}# call North | Red\n{north}"
+}
+
+// The check before a save only compares elections, so it wouldn't notice a lost comment.
+table Aside   | text: Str {
+  blank       | ""
+  spaces      | " \t"
+  comment     | "# Zoë's figures"
+  old_call    | "# call D0 | S0"
+  bare_return | "# one\rcall D0 | S1"
+  marked      | "\u{feff}#"
+}
+
+type Asides = List<(u8, Aside)> where it.size <= 6
+
+test "a call and a retraction leave every other line as it was" (
+  draw: Draw,
+  asides: Asides,
+  has_returns: Bool,
+) {
+  night = draw.night()
+  ending = if has_returns { "\r\n" } else { "\n" }
+  var lines = night.file().lines().map(line => "{line}{ending}")
+  for (place, aside) in asides {
+    lines.insert(Int(place) % lines.size, "{aside.text}{ending}")
+  }
+
+  text = lines.join("")
+
+  for at, contest in night.contests {
+    side = contest.winners()[0]
+    call_line = "call D{at} | S{side}{ending}"
+    if contest.call is none {
+      expect with_call(text, "d{at}", "s{side}").text == "{text}{call_line}"
+    } else {
+      expect without_call(text, "d{at}").text == lines.filter(line => line != call_line).join("")
+    }
+  }
 }

@@ -3,6 +3,8 @@ import tasks
 import server/scenarios {
   CommandResult, check_all_or_nothing, check_concurrent, read_file, run_command, write_file,
 }
+import ./model_report { cells }
+import ./nights { Draw }
 
 const night = """
   side Red
@@ -207,6 +209,44 @@ test "after any calls and retractions, the figures are those of the calls that s
     write_file("fresh", fresh)
     expect run_command("report night --exact") == run_command("report fresh --exact")
     expect run_command("seats night --exact") == run_command("seats fresh --exact")
+  })
+}
+
+// A call for the side, or with none a retraction. Both numbers wrap around, to fit any night.
+type Move { district: u8, side: u8? }
+type Moves = List<Move> where it.size <= 10
+
+// These nights have calls from the start, unopposed races, and calls that were given 0%.
+test "on any night, each command prints the model's figures for the calls that stand" (
+  draw: Draw,
+  moves: Moves,
+) with scenarios {
+  with_tool(() => {
+    var expected = draw.night()
+    write_file("any", expected.file())
+    for move in moves {
+      at = Int(move.district) % expected.contests.size
+      contest = expected.contests[at]
+      call: Int? = move.side.map(side => Int(side) % expected.side_count)
+      (command, is_allowed) = match call {
+        some(side) => ("call any D{at} S{side}", contest.winners().has(side))
+        none => ("retract any D{at}", contest.call is not none)
+      }
+
+      before = read_file("any")
+      result = run_command("{command} --exact")
+      expect result.exit_code == if is_allowed { 0 } else { 1 }
+      if is_allowed {
+        expected = expected.with_call(at, call)
+        expect cells(result.stdout) == model_report.summary(expected, :exact)
+      } else {
+        expect read_file("any") == before
+      }
+    }
+
+    write_file("fresh", expected.file())
+    expect run_command("report any --exact") == run_command("report fresh --exact")
+    expect run_command("seats any --exact") == run_command("seats fresh --exact")
   })
 }
 

@@ -24,3 +24,33 @@ test "every cell that's printed is the model's" (draw: Draw, style: Style) {
 test "every cell that's printed on the fixed nights is the model's" {
   expect_cells_of_model(fixed_night(each(0..fixed_count)), each(Style.all))
 }
+
+fn figures(file: Str) -> Text {
+  election = election_file.parse(file)
+  summary(election, :exact) + distributions(election, :exact)
+}
+
+// Even a call that rules out moods leaves no trace, though another race was called after it.
+test "retracting any call gives the figures without it" (draw: Draw, later: u8) {
+  night = draw.night()
+  other = Int(later) % night.contests.size
+  other_winner = night.contests[other].winners()[0]
+  for at, contest in night.contests {
+    if at == other { continue }
+    without = night.with_call(at, none)
+    expected = figures(without.with_call(other, other_winner).file())
+    for side, _ in contest.odds {
+      once = election_file.with_call(without.file(), "D{at}", "S{side}").text
+      twice = election_file.with_call(once, "D{other}", "S{other_winner}").text
+      expect figures(election_file.without_call(twice, "D{at}").text) == expected
+    }
+  }
+}
+
+test "calling an unopposed race changes no figure" (draw: Draw) {
+  night = draw.night()
+  for at, contest in night.contests {
+    [side] = contest.odds.keys() else continue
+    expect figures(night.with_call(at, side).file()) == figures(night.with_call(at, none).file())
+  }
+}
