@@ -1,3 +1,4 @@
+import ./election { Candidate, District }
 import ./samples { duel, red_and_blue, three_races }
 
 fn Beliefs.text(self) -> Text { "{@weights} of {@whole}, {@misses} missed" }
@@ -21,9 +22,8 @@ test "a call rules out a mood that gave it 0%" {
 
 test "if every mood has missed a call, they're weighed by their other calls" {
   // Both gave 30% to the call that they didn't miss, though in districts with different units.
-  var election = red_and_blue([duel("A", 1, [30, 0]), duel("B", 1, [0, 3])])
-  election.districts[1].whole = 10
-  election.districts[1].candidates[1].odds = [10, 7]
+  in_tenths = [Candidate { side: 0, odds: [0, 3] }, Candidate { side: 1, odds: [10, 7] }]
+  var election = red_and_blue([duel("A", 1, [30, 0]), District("B", 1, in_tenths, 10)])
   election.call(0, 0)
   election.call(1, 0)
   expect weigh_moods(election).text() == "[300, 300] of 600, 1 missed"

@@ -15,16 +15,75 @@ pub data Mood { name: Text, weight: Positive }
 // `odds` has a share of the district's `whole` for each mood.
 pub data Candidate { side: Side, odds: List<Share> }
 
-// Under each mood, the candidates' odds add up to `whole`.
-pub data District {
-  name: Text,
-  seats: Positive,
-  candidates: List<Candidate>,
-  whole: Positive,
-  called_for: Side? = none,
+// Whether there's a candidate, no side has two, and their odds add up to `whole` under each mood.
+pub spec fn is_ballot(candidates: [Candidate], whole: Int) -> Bool {
+  candidates.size >= 1
+    and every later in 0..candidates.size {
+      every earlier in 0..later { candidates[earlier].side < candidates[later].side }
+    }
+    and every candidate in candidates { candidate.odds.size == candidates[0].odds.size }
+    and every mood in 0..candidates[0].odds.size {
+      candidates.sum(candidate => candidate.share(mood)) == whole
+    }
 }
 
-pub data Election { sides: List<Text>, moods: List<Mood>, districts: List<District> }
+pub spec fn Candidate.share(self, mood: Int) -> Int {
+  claim result >= 0
+
+  @odds.get(mood) else 0
+}
+
+pub type District {
+  pub readonly name: Text,
+  pub readonly seats: Positive,
+  pub readonly candidates: List<Candidate>,
+  pub readonly whole: Positive,
+  pub readonly called_for: Side?,
+}
+  claim is_ballot(@candidates, @whole)
+  // A call names a side that's standing.
+  claim if @called_for is some(side) {
+    any candidate in @candidates { candidate.side == side }
+  }
+
+pub fn District.new(
+  take name: Text,
+  seats: Positive,
+  take candidates: List<Candidate>,
+  whole: Positive,
+) -> District {
+  proved require is_ballot(candidates, whole)
+
+  District { name, seats, candidates, whole, called_for: none }
+}
+
+// Whether each candidate is one of the sides, and has odds for each of the moods.
+pub spec fn District.fits(self, side_count: Int, mood_count: Int) -> Bool {
+  every candidate in @candidates {
+    candidate.side < side_count and candidate.odds.size == mood_count
+  }
+}
+
+pub type Election {
+  pub readonly sides: List<Text>,
+  pub readonly moods: List<Mood>,
+  pub readonly districts: List<District>,
+}
+  claim @sides.size >= 2 and @moods.size >= 1 and @districts.size >= 1
+  claim every district in @districts { district.fits(@sides.size, @moods.size) }
+  claim @districts.sum(district => district.seats) <= Int.max_value()
+
+pub fn Election.new(
+  take sides: List<Text>,
+  take moods: List<Mood>,
+  take districts: List<District>,
+) -> Election {
+  proved require sides.size >= 2 and moods.size >= 1 and districts.size >= 1
+  proved require every district in districts { district.fits(sides.size, moods.size) }
+  proved require districts.sum(district => district.seats) <= Int.max_value()
+
+  Election { sides, moods, districts }
+}
 
 pub type Refusal = not_standing(Side) | already_called(Side) | not_called
 
@@ -77,9 +136,13 @@ spec fn only_call_changed(was: Election, now: Election, at: Int, call: Side?) ->
     and now.moods == was.moods
     and now.districts.size == was.districts.size
     and every other, district in was.districts {
-      now.districts[other]
-        == if other == at { District { ..district, called_for: call } } else { district }
+      is_same_race(district, now.districts[other])
+        and now.districts[other].called_for == if other == at { call } else { district.called_for }
     }
+}
+
+spec fn is_same_race(a: District, b: District) -> Bool {
+  a.name == b.name and a.seats == b.seats and a.candidates == b.candidates and a.whole == b.whole
 }
 
 // Repeating a call changes nothing, but one for another side has to be retracted first.
@@ -103,4 +166,15 @@ pub fn Election.retract(edit self, at: Size) {
   edit district = @districts[at]
   if district.called_for is none { fail Refusal.not_called }
   district.called_for = none
+}
+
+pub fn Election.before_any_call(self) -> Election {
+  claim result.sides == @sides and result.moods == @moods
+  claim result.districts.size == @districts.size
+  claim every at, district in result.districts {
+    is_same_race(@districts[at], district) and district.called_for is none
+  }
+
+  districts = @districts.map(district => District { ..district, called_for: none })
+  Election { sides: @sides, moods: @moods, districts }
 }

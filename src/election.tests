@@ -30,7 +30,7 @@ test "retracting an earlier call leaves just the later one" {
 
 test "an unopposed side holds its district without a call" {
   candidates = [Candidate { side: 1, odds: [1] }]
-  district = District { name: "Keep", seats: 3, candidates, whole: 1 }
+  district = District("Keep", 3, candidates, 1)
   expect district.holder() == 1
   expect district.can_go_to(1) and not district.can_go_to(0)
 }

@@ -10,7 +10,7 @@
 //
 // The kinds of line may come in any order. Blank lines, and those that begin with #, are skipped.
 import unicode
-import ./election { Candidate, District, Election, Mood, Positive, Share, Side }
+import ./election { Candidate, District, Election, Mood, Positive, Share, Side, is_ballot }
 
 // `line` is none unless the mistake is in one line of the file.
 pub data Mistake { line: Int?, message: Text }
@@ -90,8 +90,13 @@ fn bad_weight(line: Line, number: Str) -> Mistake {
 
 // Reads one mood's odds, which have a word for each side. A side that isn't standing gets none.
 fn read_odds(line: Line, field: Str, mood: Mood, side_count: Int) -> List<Share?> {
+  claim if succeeds { result.size == side_count }
+  claim if succeeds { result.sum(share => share else 0) == hundred_percent.units }
+
   var odds = List<Share?>(), total: Percent = 0
   for word in field.words() {
+    invariant odds.sum(share => share else 0) == total.units and total <= hundred_percent
+
     if word == "-" {
       odds.push(none)
       continue
@@ -123,32 +128,56 @@ fn bad_percent(line: Line, word: Str) -> Mistake {
   line.mistake("'{word}' isn't a percentage from 0 to 100, with at most 15 decimals")
 }
 
-fn read_district(line: Line, election: Election) -> District {
-  if line.fields.size != 2 + election.moods.size { fail line.misshapen() }
+fn read_district(line: Line, sides: [Text], moods: [Mood]) -> District {
+  require moods.size >= 1
+  claim if succeeds { result.fits(sides.size, moods.size) }
+
+  if line.fields.size != 2 + moods.size { fail line.misshapen() }
   seats = Positive.of(line.fields[1].to_int() else fail bad_seats(line)) else fail bad_seats(line)
 
   var by_mood = List<List<Share?>>()
-  for at, mood in election.moods {
-    by_mood.push(read_odds(line, line.fields[2 + at], mood, election.sides.size))
+  for at, mood in moods {
+    by_mood.push(read_odds(line, line.fields[2 + at], mood, sides.size))
+  }
+
+  (candidates, whole) =
+    in_lowest_terms(read_candidates(line, sides, by_mood), hundred_percent.units)
+  District(line.fields[0], seats, candidates, whole)
+}
+
+// Turns each mood's odds into each candidate's.
+fn read_candidates(line: Line, sides: [Text], by_mood: [List<Share?>]) -> List<Candidate> {
+  proved require by_mood.size >= 1
+  proved require every row in by_mood {
+    row.size == sides.size and row.sum(share => share else 0) == hundred_percent.units
+  }
+
+  claim if succeeds { is_ballot(result, hundred_percent.units) }
+  claim if succeeds {
+    every each in result { each.side < sides.size and each.odds.size == by_mood.size }
   }
 
   var candidates = List<Candidate>()
-  for side, name in election.sides {
-    odds = by_mood.filter_map(row => row[side])
-    if odds.is_empty() { continue }
-    if odds.size < by_mood.size {
+  for side, name in sides {
+    invariant every each in candidates { each.side < side and each.odds.size == by_mood.size }
+    invariant every later in 0..candidates.size {
+      every earlier in 0..later { candidates[earlier].side < candidates[later].side }
+    }
+
+    invariant every mood, row in by_mood {
+      candidates.sum(each => each.share(mood)) == row[..side].sum(share => share else 0)
+    }
+
+    if by_mood.all(row => row[side] is none) { continue }
+    if by_mood.any(row => row[side] is none) {
       fail line.mistake("'{name}' has to have odds under every mood, or - under every mood")
     }
 
+    odds = by_mood.map(row => row[side] else panic("it has odds under every mood"))
     candidates.push(Candidate { side, odds })
   }
 
-  in_lowest_terms(District {
-    name: line.fields[0],
-    seats,
-    candidates,
-    whole: hundred_percent.units,
-  })
+  candidates
 }
 
 fn bad_seats(line: Line) -> Mistake {
@@ -156,18 +185,68 @@ fn bad_seats(line: Line) -> Mistake {
 }
 
 // The forecast multiplies every district's odds together, so smaller numbers make it much faster.
-fn in_lowest_terms(take district: District) -> District {
-  var divisor: Int = district.whole
-  for candidate in district.candidates {
-    for share in candidate.odds { divisor = divisor.gcd(share) }
+fn in_lowest_terms(candidates: [Candidate], whole: Positive) -> (List<Candidate>, Positive) {
+  proved require is_ballot(candidates, whole)
+  claim is_ballot(result.0, result.1) and result.0.size == candidates.size
+
+  // Each candidate has the same chances as before.
+  claim every at, was in candidates {
+    now = result.0[at]
+    now.side == was.side
+      and now.odds.size == was.odds.size
+      and every mood in 0..was.odds.size { now.share(mood) * whole == was.share(mood) * result.1 }
   }
 
-  district.whole /= divisor
-  for edit candidate in district.candidates {
-    for edit share in candidate.odds { share /= divisor }
+  divisor = common_divisor(candidates, whole)
+  reduced = candidates.map(candidate => {
+    Candidate { side: candidate.side, odds: candidate.odds.map(share => share / divisor) }
+  })
+
+  prove every mood in 0..candidates[0].odds.size {
+    candidates.sum(each => each.share(mood)) == divisor * reduced.sum(each => each.share(mood))
+  } by {
+    prove every at in 0..candidates.size {
+      candidates[at].share(mood) == divisor * reduced[at].share(mood)
+    }
+
+    shares_are_scaled(candidates, reduced, mood, divisor)
   }
 
-  district
+  (reduced, whole / divisor)
+}
+
+proof fn shares_are_scaled(large: [Candidate], small: [Candidate], mood: Int, factor: Int) {
+  require large.size == small.size
+  require every at in 0..large.size { large[at].share(mood) == factor * small[at].share(mood) }
+  claim large.sum(each => each.share(mood)) == factor * small.sum(each => each.share(mood))
+}
+
+fn common_divisor(candidates: [Candidate], whole: Positive) -> Positive {
+  claim whole % result == 0
+  claim every candidate in candidates {
+    every share in candidate.odds { share % result == 0 }
+  }
+
+  var divisor: Positive = whole
+  for at, candidate in candidates {
+    invariant whole % divisor == 0
+    invariant every each in candidates[..at] {
+      every share in each.odds { share % divisor == 0 }
+    }
+
+    for mood, share in candidate.odds {
+      invariant whole % divisor == 0
+      invariant every each in candidates[..at] {
+        every other in each.odds { other % divisor == 0 }
+      }
+
+      invariant every other in candidate.odds[..mood] { other % divisor == 0 }
+
+      divisor = divisor.gcd(share)
+    }
+  }
+
+  divisor
 }
 
 fn district_named(election: Election, name: Str) -> Size {
@@ -196,32 +275,33 @@ pub fn parse(text: Str) -> Election {
   lines = read_lines(text)
   check_names(lines)
 
-  var election = Election { sides: [], moods: [], districts: [] }
+  var sides = List<Text>(), moods = List<Mood>()
   for line in lines {
-    if line.keyword is :side { election.sides.push(read_side(line)) }
-    if line.keyword is :mood { election.moods.push(read_mood(line)) }
+    if line.keyword is :side { sides.push(read_side(line)) }
+    if line.keyword is :mood { moods.push(read_mood(line)) }
   }
 
-  if election.sides.size < 2 {
+  if sides.size < 2 {
     fail Mistake { line: none, message: "an election needs two or more sides" }
   }
 
-  if election.moods.is_empty() {
+  if moods.is_empty() {
     fail Mistake { line: none, message: "an election needs a mood" }
   }
 
-  var chamber = 0
+  var districts = List<District>(), chamber = 0
   for line in lines {
     if line.keyword is not :district { continue }
-    district = read_district(line, election)
+    district = read_district(line, sides, moods)
     chamber = chamber.checked_add(district.seats) else fail line.mistake("there are too many seats")
-    election.districts.push(district)
+    districts.push(district)
   }
 
-  if chamber == 0 {
+  if districts.is_empty() {
     fail Mistake { line: none, message: "an election needs a district" }
   }
 
+  var election = Election(sides, moods, districts)
   for line in lines {
     if line.keyword is :call { read_call(line, edit election) }
   }

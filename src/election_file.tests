@@ -10,14 +10,13 @@ fn mistake_in(text: Str) -> Text {
 
 test "a file is read, with its odds in lowest terms" {
   candidates = [Candidate { side: 0, odds: [4, 2] }, Candidate { side: 1, odds: [1, 3] }]
-  expect parse("{heading}{north}call NORTH | blue") == Election {
-    sides: ["Red", "Blue"],
-    moods: [
-      Mood { name: "Calm", weight: 1_000_000_000 },
-      Mood { name: "Storm", weight: 500_000_000 },
-    ],
-    districts: [District { name: "North", seats: 2, candidates, whole: 5, called_for: 1 }],
-  }
+  moods = [
+    Mood { name: "Calm", weight: 1_000_000_000 },
+    Mood { name: "Storm", weight: 500_000_000 },
+  ]
+  var expected = Election(["Red", "Blue"], moods, [District("North", 2, candidates, 5)])
+  expected.call(0, 1)
+  expect parse("{heading}{north}call NORTH | blue") == expected
 }
 
 test "comments, spacing, line endings and the order of the lines don't matter" {

@@ -64,9 +64,7 @@ fn belief_text(belief: Beliefs, mood: Size, style: Style) -> Text {
 }
 
 fn moods_table(election: Election, style: Style) -> Text {
-  var uncalled = election
-  for edit district in uncalled.districts { district.called_for = none }
-  before = beliefs.weigh_moods(uncalled)
+  before = beliefs.weigh_moods(election.before_any_call())
   now = beliefs.weigh_moods(election)
 
   var rows: List<List<Text>> = [["Mood", "At first", "Now"]]

@@ -7,16 +7,13 @@ pub fn duel(name: Str, seats: Positive, odds: [Share]) -> District {
     Candidate { side: 0, odds: copy odds },
     Candidate { side: 1, odds: odds.map(share => 100 - share) },
   ]
-  District { name, seats, candidates, whole: 100 }
+  District(name, seats, candidates, 100)
 }
 
 // Red and Blue, under two moods that are equally believable.
 pub fn red_and_blue(districts: [District]) -> Election {
-  Election {
-    sides: ["Red", "Blue"],
-    moods: [Mood { name: "Red wave", weight: 1 }, Mood { name: "Blue wave", weight: 1 }],
-    districts: copy districts,
-  }
+  moods = [Mood { name: "Red wave", weight: 1 }, Mood { name: "Blue wave", weight: 1 }]
+  Election(["Red", "Blue"], moods, copy districts)
 }
 
 // Four seats: two in the North, and one each in the East and the West.
