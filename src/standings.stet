@@ -1,5 +1,8 @@
 // What can be said by counting seats alone. Nothing here reads the odds, so no chance, however
 // small, can be mistaken for a certainty.
+part proofs/standings
+
+import ./combinations { has_majority, is_combination, possible_winners, remaining, seats_with }
 import ./election { District, Election, Side }
 
 pub type Prospect = certain | open | impossible
@@ -52,37 +55,6 @@ pub fn count_seats(election: Election) -> Standings {
   Standings { chamber: chamber_size(election), won, undeclared }
 }
 
-// Whether the night could still end with these winners: the side that each district was called
-// for, and any candidate at all where there's no call.
-pub spec fn is_combination(districts: [District], winners: [Side]) -> Bool {
-  winners.size == districts.size and every at, district in districts {
-    match district.called_for {
-      some(side) => winners[at] == side
-      none => any candidate in district.candidates { candidate.side == winners[at] }
-    }
-  }
-}
-
-pub spec fn seats_with(districts: [District], winners: [Side], side: Side) -> Int {
-  last = districts.last() else return 0
-  at = districts.size - 1
-  seats_with(districts[..at], winners, side) + if winners.get(at) == side { last.seats } else { 0 }
-}
-
-pub spec fn has_majority(districts: [District], winners: [Side], side: Side) -> Bool {
-  2 * seats_with(districts, winners, side) > districts.sum(district => district.seats)
-}
-
-proof fn seats_are_bounded(districts: [District], winners: [Side], side: Side, n: Int) {
-  require is_combination(districts, winners), 0 <= n <= districts.size
-  claim districts[..n].sum(district => if district.holder() == side { district.seats } else { 0 })
-    <= seats_with(districts[..n], winners, side)
-  claim districts[..n].sum(district => if district.can_go_to(side) { district.seats } else { 0 })
-    >= seats_with(districts[..n], winners, side)
-
-  if n > 0 { seats_are_bounded(districts, winners, side, n - 1) }
-}
-
 pub fn majority_prospect(election: Election, side: Side) -> Prospect {
   claim (result is :certain) == (2 * fewest_seats(election, side) > chamber_size(election))
 
@@ -99,6 +71,15 @@ pub fn majority_prospect(election: Election, side: Side) -> Prospect {
     seats_are_bounded(election.districts, winners, side, election.districts.size)
   }
 
+  // An open one is given by some combination, and undone by another.
+  claim if result is :open {
+    any winners in remaining(election.districts) { has_majority(election.districts, winners, side) }
+      and any winners in remaining(election.districts) {
+        not has_majority(election.districts, winners, side)
+      }
+  }
+
+  proof seats_range(election.districts, side)
   majority = majority_of(chamber_size(election))
   if fewest_seats(election, side) >= majority { return :certain }
   if most_seats(election, side) < majority { :impossible } else { :open }
