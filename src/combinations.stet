@@ -48,6 +48,8 @@ pub proof fn each_is_listed_once(districts: [District], winners: List<Side>) {
 }
 
 pub spec fn seats_with(districts: [District], winners: [Side], side: Side) -> Int {
+  claim 0 <= result <= districts.sum(district => district.seats)
+
   last = districts.last() else return 0
   at = districts.size - 1
   seats_with(districts[..at], winners, side) + if winners.get(at) == side { last.seats } else { 0 }

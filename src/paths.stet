@@ -2,13 +2,16 @@
 // candidates.
 import big { Integer }
 import ./election { District, Election, Side }
+import ./events { Weighing, is_certain, is_impossible, is_race_of, ways_to }
 import ./standings { Prospect }
-import ./tally { Race, Tally }
+import ./tally { Count, Race, Tally, weight_from, weight_reaching }
 
 // `winning` has the number of combinations that give each side a majority.
 pub data Paths { winning: List<Integer>, deadlocked: Integer, all: Integer }
 
 fn race_for(side: Side, district: District) -> Race {
+  claim is_race_of(result, district, side, :equal)
+
   win = if district.can_go_to(side) { 1 } else { 0 }
   outcomes = if district.holder() is none { district.candidates.size } else { 1 }
   Race { seats: district.seats, win, lose: outcomes - win }
@@ -16,10 +19,33 @@ fn race_for(side: Side, district: District) -> Race {
 
 // The number of combinations that give the side each of the totals that it can still end with.
 pub fn by_seats(election: Election, side: Side) -> Tally {
-  Tally.of(election.districts.map(district => race_for(side, district)))
+  claim every needed: Count {
+    weight_from(result.totals, needed) == ways_to(election.districts, :at_least(side, needed))
+  }
+
+  races = election.districts.map(district => race_for(side, district))
+  prove every needed: Count {
+    weight_reaching(races, needed) == ways_to(election.districts, :at_least(side, needed))
+  } by {
+    events.tally_weighs_combinations(races, election.districts, side, :equal, needed)
+    events.equal_weights_count(election.districts, :at_least(side, needed))
+  }
+
+  Tally.of(races)
+}
+
+pub spec fn Paths.are_counts_for(self, election: Election) -> Bool {
+  @winning.size == election.sides.size
+    and every side, wins in @winning {
+      wins.value() == ways_to(election.districts, :majority(side))
+    }
+    and @deadlocked.value() == ways_to(election.districts, :deadlock)
+    and @all.value() == ways_to(election.districts, :anything)
 }
 
 pub fn count(election: Election) -> Paths {
+  claim result.are_counts_for(election)
+
   majority = standings.majority_of(standings.chamber_size(election))
   tallies = List.filled_by(election.sides.size, side => by_seats(election, side))
   winning = tallies.map(counts => counts.at_least(majority))
@@ -27,7 +53,18 @@ pub fn count(election: Election) -> Paths {
 
   // No combination gives two sides a majority, so none is taken away twice.
   var deadlocked = all
-  for wins in winning { deadlocked = deadlocked.sub(wins) }
+  prove every side, wins in winning { wins.value() == ways_to(election.districts, :majority(side)) }
+  for side, wins in winning {
+    invariant deadlocked.value()
+      == all.value() - Weighing.equal.of_majorities(election.districts, side)
+
+    proof events.equal_weights_count(election.districts, :majority(side))
+    deadlocked = deadlocked.sub(wins)
+  }
+
+  proof events.results_cover_everything(election, :equal)
+  proof events.equal_weights_count(election.districts, :anything)
+  proof events.equal_weights_count(election.districts, :deadlock)
 
   Paths { winning, deadlocked, all }
 }

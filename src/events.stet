@@ -1,0 +1,77 @@
+// What the claims mean by an event, and by its weight: the sum over the remaining combinations in
+// which it happens. As in combinations.stet, none of this runs or calls the program's code.
+part proofs/events
+
+import ./combinations { extended, has_majority, possible_winners, remaining, seats_with }
+import ./election { District, Election, Side }
+import ./tally { Race, weight_reaching }
+
+pub spec type Event =
+  | anything
+  | at_least(Side, Int)
+  | exactly(Side, Int)
+  | majority(Side)
+  | deadlock
+
+pub spec fn Event.happens(self, districts: [District], winners: [Side]) -> Bool {
+  match self {
+    :anything => true
+    :at_least(side, seats) => seats_with(districts, winners, side) >= seats
+    :exactly(side, seats) => seats_with(districts, winners, side) == seats
+    :majority(side) => has_majority(districts, winners, side)
+    :deadlock => every side in winners { not has_majority(districts, winners, side) }
+  }
+}
+
+pub spec fn is_certain(districts: [District], event: Event) -> Bool {
+  every winners in remaining(districts) { event.happens(districts, winners) }
+}
+
+pub spec fn is_impossible(districts: [District], event: Event) -> Bool {
+  every winners in remaining(districts) { not event.happens(districts, winners) }
+}
+
+pub spec fn ways_to(districts: [District], event: Event) -> Int {
+  remaining(districts).count(winners => event.happens(districts, winners))
+}
+
+// Combinations are weighed equally to count them, or by their odds under one mood.
+pub spec type Weighing = equal | by_odds(Int)
+
+// The side's share of the district's whole under this mood, which is 0 if it isn't standing.
+pub spec fn share_of(district: District, side: Side, mood: Int) -> Int {
+  claim result >= 0
+
+  district.candidates.sum(each => if each.side == side { each.share(mood) } else { 0 })
+}
+
+pub spec fn is_undeclared(district: District) -> Bool {
+  district.called_for is none and district.candidates.size > 1
+}
+
+// A race that has only one way to go weighs the same in every combination, so it's left out.
+pub spec fn Weighing.of_race(self, district: District, winner: Side) -> Int {
+  claim result >= 0
+
+  if self is :by_odds(mood) and is_undeclared(district) {
+    share_of(district, winner, mood)
+  } else {
+    1
+  }
+}
+
+// Under one mood the races are independent, so their odds multiply.
+pub spec fn Weighing.of_winners(self, districts: [District], winners: [Side]) -> Int {
+  claim result >= 0
+  claim if self is :equal { result == 1 }
+
+  last = districts.last() else return 1
+  at = districts.size - 1
+  @of_winners(districts[..at], winners) * @of_race(last, winners.get(at) else 0)
+}
+
+pub spec fn Weighing.of_event(self, districts: [District], event: Event) -> Int {
+  remaining(districts).sum(winners => {
+    if event.happens(districts, winners) { @of_winners(districts, winners) } else { 0 }
+  })
+}

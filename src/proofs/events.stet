@@ -1,0 +1,227 @@
+part of events
+
+// ---- A tally of wins and losses weighs the same as the combinations.
+
+// Whether this is the district's race as the side sees it.
+pub spec fn is_race_of(race: Race, district: District, side: Side, weighing: Weighing) -> Bool {
+  sides = possible_winners(district)
+  race.seats == district.seats
+    and race.win
+      == sides.sum(each => if each == side { weighing.of_race(district, each) } else { 0 })
+    and race.lose
+      == sides.sum(each => if each == side { 0 } else { weighing.of_race(district, each) })
+}
+
+pub spec fn are_races_of(
+  races: [Race],
+  districts: [District],
+  side: Side,
+  weighing: Weighing,
+) -> Bool {
+  races.size == districts.size
+    and every at, district in districts { is_race_of(races[at], district, side, weighing) }
+}
+
+spec fn reaching(
+  listed: [List<Side>],
+  districts: [District],
+  weighing: Weighing,
+  side: Side,
+  needed: Int,
+) -> Int {
+  listed.sum(winners => {
+    if seats_with(districts, winners, side) >= needed {
+      weighing.of_winners(districts, winners)
+    } else {
+      0
+    }
+  })
+}
+
+proof fn later_winner_is_ignored(
+  districts: [District],
+  winners: [Side],
+  later: Side,
+  weighing: Weighing,
+  side: Side,
+) {
+  require districts.size <= winners.size
+  claim seats_with(districts, winners + [later], side) == seats_with(districts, winners, side)
+  claim weighing.of_winners(districts, winners + [later]) == weighing.of_winners(districts, winners)
+
+  if districts.size > 0 {
+    later_winner_is_ignored(districts[..districts.size - 1], winners, later, weighing, side)
+  }
+}
+
+proof fn reaching_with_winner(
+  starts: [List<Side>],
+  districts: [District],
+  winner: Side,
+  weighing: Weighing,
+  side: Side,
+  needed: Int,
+) {
+  require districts.size > 0, every start in starts { start.size == districts.size - 1 }
+
+  spec earlier = districts[..districts.size - 1]
+  spec last = districts[districts.size - 1]
+  spec left = if winner == side { max(needed - last.seats, 0) } else { needed }
+  claim reaching(starts.map(start => start + [winner]), districts, weighing, side, needed)
+    == weighing.of_race(last, winner) * reaching(starts, earlier, weighing, side, left)
+
+  if starts.last() is some(start) {
+    reaching_with_winner(starts[..starts.size - 1], districts, winner, weighing, side, needed)
+    later_winner_is_ignored(earlier, start, winner, weighing, side)
+    prove seats_with(districts, start + [winner], side)
+      == seats_with(earlier, start, side) + if winner == side { last.seats } else { 0 }
+    prove weighing.of_winners(districts, start + [winner])
+      == weighing.of_winners(earlier, start) * weighing.of_race(last, winner)
+  }
+}
+
+proof fn reaching_extended(
+  starts: [List<Side>],
+  districts: [District],
+  sides: [Side],
+  weighing: Weighing,
+  side: Side,
+  needed: Int,
+) {
+  require districts.size > 0, every start in starts { start.size == districts.size - 1 }
+
+  spec earlier = districts[..districts.size - 1]
+  spec last = districts[districts.size - 1]
+  spec win = sides.sum(each => if each == side { weighing.of_race(last, each) } else { 0 })
+  spec lose = sides.sum(each => if each == side { 0 } else { weighing.of_race(last, each) })
+  claim reaching(extended(starts, sides), districts, weighing, side, needed)
+    == win * reaching(starts, earlier, weighing, side, max(needed - last.seats, 0))
+      + lose * reaching(starts, earlier, weighing, side, needed)
+
+  if sides.last() is some(winner) {
+    reaching_extended(starts, districts, sides[..sides.size - 1], weighing, side, needed)
+    reaching_with_winner(starts, districts, winner, weighing, side, needed)
+  }
+}
+
+pub proof fn tally_weighs_combinations(
+  races: [Race],
+  districts: [District],
+  side: Side,
+  weighing: Weighing,
+  needed: Int,
+) {
+  require are_races_of(races, districts, side, weighing)
+  claim weight_reaching(races, needed) == weighing.of_event(districts, :at_least(side, needed))
+
+  if districts.last() is some(last) {
+    at = districts.size - 1
+    combinations.listed_are_combinations(districts[..at])
+    reaching_extended(
+      remaining(districts[..at]),
+      districts,
+      possible_winners(last),
+      weighing,
+      side,
+      needed,
+    )
+    prove is_race_of(races[at], last, side, weighing)
+    prove weighing.of_event(districts, :at_least(side, needed))
+      == reaching(remaining(districts), districts, weighing, side, needed)
+    prove every n in [needed, max(needed - last.seats, 0)] {
+      weighing.of_event(districts[..at], :at_least(side, n))
+        == reaching(remaining(districts[..at]), districts[..at], weighing, side, n)
+    }
+
+    tally_weighs_combinations(races[..at], districts[..at], side, weighing, needed)
+    tally_weighs_combinations(
+      races[..at],
+      districts[..at],
+      side,
+      weighing,
+      max(needed - last.seats, 0),
+    )
+  }
+}
+
+// ---- Each combination has just one result.
+
+proof fn two_sides_fit(districts: [District], winners: [Side], a: Side, b: Side) {
+  require a != b
+  claim seats_with(districts, winners, a) + seats_with(districts, winners, b)
+    <= districts.sum(district => district.seats)
+  claim if not winners.has(a) { seats_with(districts, winners, a) == 0 }
+
+  if districts.size > 0 {
+    two_sides_fit(districts[..districts.size - 1], winners, a, b)
+  }
+}
+
+spec fn majority_below(districts: [District], winners: [Side], side_count: Int) -> Bool {
+  any side in winners { side < side_count and has_majority(districts, winners, side) }
+}
+
+proof fn one_more_majority(districts: [District], winners: [Side], side: Side) {
+  claim majority_below(districts, winners, side + 1)
+    == (majority_below(districts, winners, side) or has_majority(districts, winners, side))
+  claim not (majority_below(districts, winners, side) and has_majority(districts, winners, side))
+
+  two_sides_fit(districts, winners, side, if side == 0 { 1 } else { 0 })
+  prove every other in winners {
+    other == side
+      or not (has_majority(districts, winners, side) and has_majority(districts, winners, other))
+  } by {
+    if other != side { two_sides_fit(districts, winners, side, other) }
+  }
+}
+
+// The weight of a majority for any of the first sides.
+pub spec fn Weighing.of_majorities(self, districts: [District], side_count: Size) -> Int {
+  if side_count == 0 { return 0 }
+  @of_majorities(districts, side_count - 1) + @of_event(districts, :majority(side_count - 1))
+}
+
+proof fn majorities_are_apart(districts: [District], weighing: Weighing, side_count: Size) {
+  claim weighing.of_majorities(districts, side_count) == remaining(districts).sum(winners => {
+    if majority_below(districts, winners, side_count) {
+      weighing.of_winners(districts, winners)
+    } else {
+      0
+    }
+  })
+
+  if side_count > 0 {
+    side = side_count - 1
+    majorities_are_apart(districts, weighing, side)
+    prove every winners in remaining(districts) {
+      majority_below(districts, winners, side_count)
+          == (majority_below(districts, winners, side) or has_majority(districts, winners, side))
+        and not (majority_below(districts, winners, side)
+          and has_majority(districts, winners, side))
+    } by {
+      one_more_majority(districts, winners, side)
+    }
+  }
+}
+
+pub proof fn results_cover_everything(election: Election, weighing: Weighing) {
+  spec districts = election.districts
+  claim weighing.of_majorities(districts, election.sides.size)
+      + weighing.of_event(districts, :deadlock)
+    == weighing.of_event(districts, :anything)
+
+  majorities_are_apart(districts, weighing, election.sides.size)
+  combinations.listed_are_combinations(districts)
+  prove every winners in remaining(districts) {
+    majority_below(districts, winners, election.sides.size)
+      != Event.deadlock.happens(districts, winners)
+  } by {
+    prove every side in winners { side < election.sides.size }
+  }
+}
+
+pub proof fn equal_weights_count(districts: [District], event: Event) {
+  claim Weighing.equal.of_event(districts, event) == ways_to(districts, event)
+  claim (ways_to(districts, event) == 0) == is_impossible(districts, event)
+  claim (ways_to(districts, event) == ways_to(districts, :anything)) == is_certain(districts, event)
+}
