@@ -1,7 +1,8 @@
 // How believable each mood is after the calls so far, by Bayes' rule: its weight, times the odds
 // that it gave to each call.
 import big { Integer }
-import ./election { Election }
+import ./election { District, Election }
+import ./events { share_of }
 
 // `weights` has one for each mood, and `whole` is their sum, which is above 0.
 //
@@ -10,11 +11,59 @@ import ./election { Election }
 // by the same, ever smaller, chance.
 pub data Beliefs { weights: List<Integer>, whole: Integer, misses: Int }
 
+pub spec fn misses_of(districts: [District], mood: Int) -> Int {
+  districts.count(each => each.called_for is some(side) and share_of(each, side, mood) == 0)
+}
+
+// The product of the odds that the mood gave to the calls, in which a miss counts as 100%.
+pub spec fn likelihood(districts: [District], mood: Int) -> Int {
+  claim result >= 1
+
+  last = districts.last() else return 1
+  earlier = likelihood(districts[..districts.size - 1], mood)
+  winner = last.called_for else return earlier
+  earlier
+    * if share_of(last, winner, mood) == 0 { last.whole } else { share_of(last, winner, mood) }
+}
+
+pub spec fn missed_fewest(election: Election, mood: Int) -> Bool {
+  every other in 0..election.moods.size {
+    misses_of(election.districts, mood) <= misses_of(election.districts, other)
+  }
+}
+
+pub spec fn mood_weight(election: Election, mood: Int) -> Int {
+  claim result >= 0
+
+  described = election.moods.get(mood) else return 0
+  if missed_fewest(election, mood) {
+    described.weight * likelihood(election.districts, mood)
+  } else {
+    0
+  }
+}
+
+pub spec fn Beliefs.are_right_for(self, election: Election) -> Bool {
+  @weights.size == election.moods.size
+    and every mood, weight in @weights { weight.value() == mood_weight(election, mood) }
+    and @whole.value()
+      == range_list(0, election.moods.size).sum(mood => mood_weight(election, mood))
+    and @whole.value() > 0
+}
+
 type Evidence { weight: Integer, misses: Int }
 
 fn evidence_for(election: Election, mood: Size) -> Evidence {
+  require mood < election.moods.size
+  claim result.weight.value() == election.moods[mood].weight * likelihood(election.districts, mood)
+  claim result.misses == misses_of(election.districts, mood)
+
   var weight = Integer.from_int(election.moods[mood].weight), misses = 0
-  for district in election.districts {
+  for at, district in election.districts {
+    invariant weight.value()
+      == election.moods[mood].weight * likelihood(election.districts[..at], mood)
+    invariant misses == misses_of(election.districts[..at], mood)
+
     winner = district.called_for else continue
     odds = district.odds(winner, mood)
     if odds == 0 { misses += 1 }
@@ -27,22 +76,54 @@ fn evidence_for(election: Election, mood: Size) -> Evidence {
 }
 
 pub fn weigh_moods(election: Election) -> Beliefs {
+  claim result.are_right_for(election)
+  claim (result.misses > 0)
+    == every mood in 0..election.moods.size { misses_of(election.districts, mood) > 0 }
+
+  // However unlikely it found the calls, a mood that allowed for them all is never ruled out.
+  claim every mood, weight in result.weights {
+    if misses_of(election.districts, mood) == 0 { weight.value() > 0 }
+  }
+
   evidence = List.filled_by(election.moods.size, mood => evidence_for(election, mood))
   misses = evidence.map(mood => mood.misses).min() else panic("an election has a mood")
   weights =
     evidence.map(mood => if mood.misses == misses { mood.weight } else { Integer.from_int(0) })
+  prove every mood in 0..election.moods.size {
+    evidence[mood].misses == misses_of(election.districts, mood)
+  }
+
+  prove every mood in 0..election.moods.size {
+    missed_fewest(election, mood) == (evidence[mood].misses == misses)
+  }
+
+  prove every mood, weight in weights { weight.value() == mood_weight(election, mood) }
+  prove any mood in 0..election.moods.size { mood_weight(election, mood) > 0 }
 
   var whole = Integer.from_int(0)
-  for weight in weights { whole = whole.add(weight) }
+  for at, weight in weights {
+    invariant whole.value() == range_list(0, at).sum(mood => mood_weight(election, mood))
+    invariant whole.value() >= 0
+      and every mood in 0..at { whole.value() >= mood_weight(election, mood) }
+
+    whole = whole.add(weight)
+  }
 
   Beliefs { weights, whole, misses }
 }
 
-// Adds up a figure over the moods, each in proportion to its weight.
-pub fn Beliefs.mix(self, figure: fn(Size) -> Integer) -> Integer {
+// Adds up a figure for each mood, in proportion to the mood's weight.
+pub fn Beliefs.mix(self, figures: [Integer]) -> Integer {
+  require figures.size == @weights.size
+  claim result.value()
+    == range_list(0, @weights.size).sum(mood => @weights[mood].value() * figures[mood].value())
+
   var sum = Integer.from_int(0)
   for mood, weight in @weights {
-    if not weight.is_zero() { sum = sum.add(weight.mul(figure(mood))) }
+    invariant sum.value()
+      == range_list(0, mood).sum(each => @weights[each].value() * figures[each].value())
+
+    if not weight.is_zero() { sum = sum.add(weight.mul(figures[mood])) }
   }
 
   sum

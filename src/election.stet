@@ -3,6 +3,7 @@
 // A call is kept on its district and nowhere else. Every figure is worked out afresh from an
 // Election, so the order of the calls, and any that were retracted, leave no trace.
 import unicode
+import ./events
 
 pub type Positive = Int where it >= 1
 pub type Share = Int where it >= 0
@@ -105,6 +106,8 @@ pub fn District.can_go_to(self, side: Side) -> Bool {
 
 // Returns the side's share of `whole` under this mood, which is 0 if it isn't standing.
 pub fn District.odds(self, side: Side, mood: Size) -> Share {
+  claim result == events.share_of(self, side, mood)
+
   candidate = @candidates.first_where(each => each.side == side) else return 0
   candidate.odds[mood]
 }

@@ -57,7 +57,7 @@ pub fn Forecast.of(election: Election) -> Forecast {
 pub fn Forecast.majority_chance(self, side: Side) -> Chance {
   claim result.prospect == standings.majority_prospect(@election, side)
 
-  weight = @beliefs.mix(mood => @tallies[side][mood].at_least(@majority))
+  weight = @beliefs.mix(@tallies[side].map(each => each.at_least(@majority)))
   Chance { weight, whole: @whole, prospect: standings.majority_prospect(@election, side) }
 }
 
@@ -80,7 +80,7 @@ pub fn Forecast.distribution(self, side: Side) -> List<SeatTotal> {
 
   var rows = List<SeatTotal>(), so_far = zero
   for at, total in reverse possible {
-    weight = @beliefs.mix(mood => by_mood[mood].get(total.seats) else zero)
+    weight = @beliefs.mix(by_mood.map(weights => weights.get(total.seats) else zero))
     so_far = so_far.add(weight)
     rows.push(SeatTotal {
       seats: total.seats,

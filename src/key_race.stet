@@ -20,7 +20,9 @@ fn stakes(forecast: Forecast, district: District, side: Side, mood: Size) -> Sta
 
 // The chance that an undeclared race goes to this side.
 pub fn win_chance(forecast: Forecast, district: District, side: Side) -> Chance {
-  weight = forecast.beliefs.mix(mood => Integer.from_int(district.odds(side, mood)))
+  moods = forecast.election.moods.size
+  weight =
+    forecast.beliefs.mix(List.filled_by(moods, mood => Integer.from_int(district.odds(side, mood))))
   Chance { weight, whole: forecast.beliefs.whole.mul_int(district.whole), prospect: :open }
 }
 
@@ -40,10 +42,10 @@ fn movement(forecast: Forecast, majorities: [(Side, Integer)], district: Distric
     // Whatever the majorities gain between them, a deadlock loses.
     var net_gain = Integer.from_int(0)
     for at, (side, present) in majorities {
-      together = forecast.beliefs.mix(mood => {
+      together = forecast.beliefs.mix(List.filled_by(winner.odds.size, mood => {
         stake = by_side[at][mood]
         (if side == winner.side { stake.if_won } else { stake.if_lost }).mul_int(winner.odds[mood])
-      })
+      }))
 
       gain = together.mul(forecast.whole).sub(present.mul(winner_weight))
       sum = sum.add(gain.abs())
