@@ -1,10 +1,29 @@
 // An exact chance, and how it's printed.
 import big { Integer }
+import ./beliefs { mood_weight }
+import ./election { Election }
+import ./events { Event, Weighing }
 import ./standings { Prospect }
 
 // The chance is `weight` out of `whole`. The prospect is kept beside it, because a weight of 0
 // doesn't make a thing impossible, nor does the whole weight make it certain.
 pub data Chance { weight: Integer, whole: Integer, prospect: Prospect }
+
+// An event's weight under each mood, times that mood's own.
+pub spec fn weight_of(election: Election, event: Event) -> Int {
+  range_list(0, election.moods.size).sum(mood => {
+    mood_weight(election, mood) * Weighing.by_odds(mood).of_event(election.districts, event)
+  })
+}
+
+// Whether this is exactly the event's chance, and rightly says if it's certain or impossible.
+pub spec fn Chance.is_of(self, election: Election, event: Event) -> Bool {
+  @weight.value() == weight_of(election, event)
+    and @whole.value() == weight_of(election, :anything)
+    and @whole.value() > 0
+    and 0 <= @weight.value() <= @whole.value()
+    and @prospect.is_of(election.districts, event)
+}
 
 pub type Style = rounded | exact
 

@@ -1,13 +1,16 @@
 // The exact chances of each result. Once the mood is known the districts are independent, so each
 // mood is tallied by itself, and the tallies are mixed by how believable the moods now are.
+part proofs/forecast
+
 import big { Integer }
 import parallel
-import ./beliefs { Beliefs }
-import ./chance { Chance }
+import ./beliefs { Beliefs, mood_weight }
+import ./chance { Chance, weight_of }
 import ./election { District, Election, Side }
+import ./events { Event, Weighing, is_race_of, whole_of }
 import ./paths { Paths }
 import ./standings
-import ./tally { Race, Tally }
+import ./tally { Count, Race, Tally, weight_from, weight_reaching }
 
 // Every chance is a weight out of `whole`.
 pub type Forecast {
@@ -18,8 +21,31 @@ pub type Forecast {
   pub readonly tallies: List<List<Tally>>,  // by side, and then by mood
   pub readonly whole: Integer,
 }
+  claim 2 * (@majority - 1) <= @election.districts.sum(district => district.seats) < 2 * @majority
+  claim @beliefs.are_right_for(@election) and @paths.are_counts_for(@election)
+  claim @tallies.size == @election.sides.size
+  claim every side, by_mood in @tallies { are_tallies_for(by_mood, @election, side) }
+  claim @whole.value() == weight_of(@election, :anything) and @whole.value() > 0
+
+pub spec fn are_tallies_for(by_mood: [Tally], election: Election, side: Side) -> Bool {
+  by_mood.size == election.moods.size
+    and every mood, tallied in by_mood { is_tally_for(tallied, election.districts, side, mood) }
+}
+
+pub spec fn is_tally_for(tallied: Tally, districts: [District], side: Side, mood: Int) -> Bool {
+  every needed: Count {
+    weight_from(tallied.totals, needed)
+      == Weighing.by_odds(mood).of_event(districts, :at_least(side, needed))
+  }
+}
 
 pub fn race_for(side: Side, mood: Size, district: District) -> Race {
+  claim if mood < district.candidates[0].odds.size {
+    is_race_of(result, district, side, :by_odds(mood))
+  } by {
+    if events.is_undeclared(district) { events.shares_add_up(district, side, mood) }
+  }
+
   seats = district.seats
   match district.holder() {
     some(holder) if holder == side => Race { seats, win: 1, lose: 0 }
@@ -31,19 +57,40 @@ pub fn race_for(side: Side, mood: Size, district: District) -> Race {
   }
 }
 
+fn tally_for(election: Election, side: Side, mood: Size) -> Tally {
+  require mood < election.moods.size
+  claim is_tally_for(result, election.districts, side, mood)
+
+  races = election.districts.map(district => race_for(side, mood, district))
+  prove events.are_races_of(races, election.districts, side, :by_odds(mood))
+  prove every needed: Count {
+    weight_reaching(races, needed)
+      == Weighing.by_odds(mood).of_event(election.districts, :at_least(side, needed))
+  } by {
+    events.tally_weighs_combinations(races, election.districts, side, :by_odds(mood), needed)
+  }
+
+  Tally.of(races)
+}
+
 fn tallies_for(election: Election, side: Side) -> List<Tally> {
-  parallel.filled_by(election.moods.size, mood => {
-    Tally.of(election.districts.map(district => race_for(side, mood, district)))
-  })
+  claim are_tallies_for(result, election, side)
+
+  parallel.filled_by(election.moods.size, mood => tally_for(election, side, mood))
 }
 
 pub fn Forecast.of(election: Election) -> Forecast {
+  claim result.election == election
+
   belief = beliefs.weigh_moods(election)
   var whole = belief.whole
-  for district in election.districts {
+  for at, district in election.districts {
+    invariant whole.value() == belief.whole.value() * whole_of(election.districts[..at])
+
     if district.holder() is none { whole = whole.mul_int(district.whole) }
   }
 
+  proof whole_weight(election)
   Forecast {
     election,
     majority: standings.majority_of(standings.chamber_size(election)),
@@ -55,17 +102,51 @@ pub fn Forecast.of(election: Election) -> Forecast {
 }
 
 pub fn Forecast.majority_chance(self, side: Side) -> Chance {
+  require side < @election.sides.size
   claim result.prospect == standings.majority_prospect(@election, side)
+  claim result.is_of(@election, :majority(side))
 
-  weight = @beliefs.mix(@tallies[side].map(each => each.at_least(@majority)))
+  by_mood = @tallies[side].map(each => each.at_least(@majority))
+  prove every mood, figure in by_mood {
+    figure.value() == Weighing.by_odds(mood).of_event(@election.districts, :majority(side))
+  } by {
+    prove figure.value()
+      == Weighing.by_odds(mood).of_event(@election.districts, :at_least(side, @majority))
+  }
+
+  proof mixing_weighs_event(@beliefs, by_mood, @election, :majority(side))
+  proof weight_is_bounded(@election, :majority(side))
+  weight = @beliefs.mix(by_mood)
   Chance { weight, whole: @whole, prospect: standings.majority_prospect(@election, side) }
 }
 
 pub fn Forecast.deadlock_chance(self) -> Chance {
-  var weight = @whole
-  for side in 0..@election.sides.size { weight = weight.sub(@majority_chance(side).weight) }
+  claim result.is_of(@election, :deadlock)
 
+  var weight = @whole
+  for side in 0..@election.sides.size {
+    invariant weight.value() == @whole.value() - weight_of_majorities(@election, side)
+
+    weight = weight.sub(@majority_chance(side).weight)
+  }
+
+  proof chances_add_up_to_one(@election)
+  proof weight_is_bounded(@election, :deadlock)
   Chance { weight, whole: @whole, prospect: @paths.deadlock_prospect() }
+}
+
+// The weight of a majority for each of the first sides, added up.
+spec fn weight_of_majorities(election: Election, side_count: Size) -> Int {
+  if side_count == 0 { return 0 }
+  weight_of_majorities(election, side_count - 1) + weight_of(election, :majority(side_count - 1))
+}
+
+// The chances of each side's majority and of a deadlock add up to exactly 1.
+pub proof fn chances_add_up_to_one(election: Election) {
+  claim weight_of_majorities(election, election.sides.size) + weight_of(election, :deadlock)
+    == weight_of(election, :anything)
+
+  results_add_up(election)
 }
 
 // The chances that a side ends with just this many seats, and with this many or more.

@@ -1,6 +1,7 @@
 // Counts the remaining combinations: the ways to give each undeclared race to one of its
 // candidates.
 import big { Integer }
+import ./combinations
 import ./election { District, Election, Side }
 import ./events { Weighing, is_certain, is_impossible, is_race_of, ways_to }
 import ./standings { Prospect }
@@ -70,5 +71,13 @@ pub fn count(election: Election) -> Paths {
 }
 
 pub fn Paths.deadlock_prospect(self) -> Prospect {
+  claim every election: Election {
+    if @are_counts_for(election) { result.is_of(election.districts, :deadlock) }
+  } by {
+    events.equal_weights_count(election.districts, :deadlock)
+    combinations.some_remain(election.districts)
+    @deadlocked.equals_by_value(@all)
+  }
+
   if @deadlocked.is_zero() { :impossible } else if @deadlocked == @all { :certain } else { :open }
 }

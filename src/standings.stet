@@ -3,9 +3,15 @@
 part proofs/standings
 
 import ./combinations { has_majority, is_combination, possible_winners, remaining, seats_with }
+import ./events { Event, is_certain, is_impossible }
 import ./election { District, Election, Side }
 
 pub type Prospect = certain | open | impossible
+
+pub spec fn Prospect.is_of(self, districts: [District], event: Event) -> Bool {
+  (self is :certain) == is_certain(districts, event)
+    and (self is :impossible) == is_impossible(districts, event)
+}
 
 // `won` has the seats that each side holds.
 pub data Standings { chamber: Int, won: List<Int>, undeclared: Int }
@@ -78,6 +84,8 @@ pub fn majority_prospect(election: Election, side: Side) -> Prospect {
         not has_majority(election.districts, winners, side)
       }
   }
+
+  claim result.is_of(election.districts, :majority(side))
 
   proof seats_range(election.districts, side)
   majority = majority_of(chamber_size(election))

@@ -2,14 +2,19 @@ part of events
 
 // ---- A tally of wins and losses weighs the same as the combinations.
 
+pub spec fn win_weight(sides: [Side], district: District, side: Side, weighing: Weighing) -> Int {
+  sides.sum(each => if each == side { weighing.of_race(district, each) } else { 0 })
+}
+
+pub spec fn lose_weight(sides: [Side], district: District, side: Side, weighing: Weighing) -> Int {
+  sides.sum(each => if each == side { 0 } else { weighing.of_race(district, each) })
+}
+
 // Whether this is the district's race as the side sees it.
 pub spec fn is_race_of(race: Race, district: District, side: Side, weighing: Weighing) -> Bool {
-  sides = possible_winners(district)
   race.seats == district.seats
-    and race.win
-      == sides.sum(each => if each == side { weighing.of_race(district, each) } else { 0 })
-    and race.lose
-      == sides.sum(each => if each == side { 0 } else { weighing.of_race(district, each) })
+    and race.win == win_weight(possible_winners(district), district, side, weighing)
+    and race.lose == lose_weight(possible_winners(district), district, side, weighing)
 }
 
 pub spec fn are_races_of(
@@ -92,8 +97,8 @@ proof fn reaching_extended(
 
   spec earlier = districts[..districts.size - 1]
   spec last = districts[districts.size - 1]
-  spec win = sides.sum(each => if each == side { weighing.of_race(last, each) } else { 0 })
-  spec lose = sides.sum(each => if each == side { 0 } else { weighing.of_race(last, each) })
+  spec win = win_weight(sides, last, side, weighing)
+  spec lose = lose_weight(sides, last, side, weighing)
   claim reaching(extended(starts, sides), districts, weighing, side, needed)
     == win * reaching(starts, earlier, weighing, side, max(needed - last.seats, 0))
       + lose * reaching(starts, earlier, weighing, side, needed)
@@ -224,4 +229,81 @@ pub proof fn equal_weights_count(districts: [District], event: Event) {
   claim Weighing.equal.of_event(districts, event) == ways_to(districts, event)
   claim (ways_to(districts, event) == 0) == is_impossible(districts, event)
   claim (ways_to(districts, event) == ways_to(districts, :anything)) == is_certain(districts, event)
+}
+
+// ---- Under each mood, the odds of all the combinations add up to 1.
+
+// The product of the undeclared races' wholes.
+pub spec fn whole_of(districts: [District]) -> Int {
+  claim result >= 1
+
+  last = districts.last() else return 1
+  whole_of(districts[..districts.size - 1]) * if is_undeclared(last) { last.whole } else { 1 }
+}
+
+proof fn share_is_own(district: District, at: Int, mood: Int) {
+  require 0 <= at < district.candidates.size
+
+  spec own = district.candidates[at]
+  claim share_of(district, own.side, mood) == own.share(mood)
+
+  prove every other, each in district.candidates { other == at or each.side != own.side }
+  sum_differs_at(
+    district.candidates,
+    at,
+    each => if each.side == own.side { each.share(mood) } else { 0 },
+    _ => 0,
+  )
+}
+
+pub proof fn shares_add_up(district: District, side: Side, mood: Int) {
+  require is_undeclared(district), 0 <= mood < district.candidates[0].odds.size
+
+  spec sides = possible_winners(district)
+  spec weighing = Weighing.by_odds(mood)
+  claim win_weight(sides, district, side, weighing) == share_of(district, side, mood)
+  claim lose_weight(sides, district, side, weighing)
+    == district.whole - share_of(district, side, mood)
+
+  first_shares_add_up(district, side, mood, district.candidates.size)
+}
+
+proof fn first_shares_add_up(district: District, side: Side, mood: Int, n: Int) {
+  require is_undeclared(district), 0 <= n <= district.candidates.size
+
+  spec sides = possible_winners(district)[..n]
+  spec weighing = Weighing.by_odds(mood)
+  claim win_weight(sides, district, side, weighing)
+    == district.candidates[..n].sum(each => if each.side == side { each.share(mood) } else { 0 })
+  claim win_weight(sides, district, side, weighing) + lose_weight(sides, district, side, weighing)
+    == district.candidates[..n].sum(each => each.share(mood))
+
+  if n > 0 {
+    first_shares_add_up(district, side, mood, n - 1)
+    share_is_own(district, n - 1, mood)
+  }
+}
+
+pub proof fn odds_add_up(districts: [District], mood: Int) {
+  require every district in districts { 0 <= mood < district.candidates[0].odds.size }
+  claim Weighing.by_odds(mood).of_event(districts, :anything) == whole_of(districts)
+
+  if districts.last() is some(last) {
+    earlier = districts[..districts.size - 1]
+    weighing = Weighing.by_odds(mood)
+    sides = possible_winners(last)
+    odds_add_up(earlier, mood)
+    if is_undeclared(last) { shares_add_up(last, 0, mood) }
+    prove win_weight(sides, last, 0, weighing) + lose_weight(sides, last, 0, weighing)
+      == if is_undeclared(last) { last.whole } else { 1 }
+    combinations.listed_are_combinations(earlier)
+    reaching_extended(remaining(earlier), districts, sides, weighing, 0, 0)
+    prove weighing.of_event(districts, :anything)
+      == reaching(remaining(districts), districts, weighing, 0, 0)
+    prove weighing.of_event(earlier, :anything)
+      == reaching(remaining(earlier), earlier, weighing, 0, 0)
+    prove weighing.of_event(districts, :anything)
+      == (win_weight(sides, last, 0, weighing) + lose_weight(sides, last, 0, weighing))
+        * whole_of(earlier)
+  }
 }
