@@ -64,6 +64,8 @@ pub fn Chance.text(self, style: Style) -> Text {
 }
 
 pub fn divide_exactly(dividend: Integer, divisor: Integer) -> Integer {
+  claim result.value() * divisor.value() == dividend.value()
+
   division = dividend.div_rem_truncated(divisor) else panic("a divisor isn't 0")
   if not division.remainder.is_zero() { panic("this division leaves nothing over") }
   take division.quotient

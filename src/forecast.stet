@@ -33,7 +33,7 @@ pub spec fn are_tallies_for(by_mood: [Tally], election: Election, side: Side) ->
 }
 
 pub spec fn is_tally_for(tallied: Tally, districts: [District], side: Side, mood: Int) -> Bool {
-  every needed: Count {
+  events.are_races_of(tallied.races, districts, side, :by_odds(mood)) and every needed: Count {
     weight_from(tallied.totals, needed)
       == Weighing.by_odds(mood).of_event(districts, :at_least(side, needed))
   }

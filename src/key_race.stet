@@ -4,14 +4,31 @@ import big { Integer }
 import parallel
 import ./chance { Chance, divide_exactly }
 import ./election { District, Side }
+import ./events
 import ./forecast { Forecast, race_for }
+import ./tally { all_but, weight_reaching }
 
 // The weight with which the other races leave a side with a majority, if it wins this race and if
 // it loses it.
 type Stakes { if_won: Integer, if_lost: Integer }
 
-fn stakes(forecast: Forecast, district: District, side: Side, mood: Size) -> Stakes {
-  others = forecast.tallies[side][mood].without(race_for(side, mood, district))
+fn stakes(forecast: Forecast, at: Size, side: Side, mood: Size) -> Stakes {
+  spec own = forecast.election.districts[at]
+  spec other_races = all_but(forecast.tallies[side][mood].races, race_for(side, mood, own))
+  claim result.if_won.value() == weight_reaching(other_races, max(forecast.majority - own.seats, 0))
+  claim result.if_lost.value() == weight_reaching(other_races, forecast.majority)
+
+  district = forecast.election.districts[at]
+  tallied = forecast.tallies[side][mood]
+  race = race_for(side, mood, district)
+  prove tallied.races[at] == race
+  proof events.races_have_the_seats(
+    tallied.races,
+    forecast.election.districts,
+    side,
+    :by_odds(mood),
+  )
+  others = tallied.without(race)
   Stakes {
     if_won: others.at_least(forecast.majority - district.seats),
     if_lost: others.at_least(forecast.majority),
@@ -29,9 +46,10 @@ pub fn win_chance(forecast: Forecast, district: District, side: Side) -> Chance 
 // The sum of P(winner) * |P(result, given winner) - P(result)| over each winner of this race and
 // each result, out of the square of the forecast's whole. `majorities` has the present weight of
 // each side that can still win.
-fn movement(forecast: Forecast, majorities: [(Side, Integer)], district: District) -> Integer {
+fn movement(forecast: Forecast, majorities: [(Side, Integer)], race_at: Size) -> Integer {
+  district = forecast.election.districts[race_at]
   by_side = majorities.map(((side, _)) => {
-    List.filled_by(forecast.election.moods.size, mood => stakes(forecast, district, side, mood))
+    List.filled_by(forecast.election.moods.size, mood => stakes(forecast, race_at, side, mood))
   })
 
   var sum = Integer.from_int(0)
@@ -76,7 +94,7 @@ pub fn find(forecast: Forecast) -> Size? {
   }
 
   open.sort_by(at => -districts[at].seats)
-  movements = parallel.map(open, at => movement(forecast, majorities, districts[at]))
+  movements = parallel.map(open, at => movement(forecast, majorities, at))
 
   var best = 0
   for rank, moved in movements {

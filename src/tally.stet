@@ -1,6 +1,8 @@
 // Adds up the combinations of wins and losses by the seats that they give one side, without listing
 // them. A combination's weight is the product of its races' weights. So with odds for weights this
 // gives exact chances, and with 1s it counts the combinations.
+part proofs/tally
+
 import big { Integer }
 import ./chance { divide_exactly }
 import ./election { Positive, Share }
@@ -14,7 +16,17 @@ pub data Race { seats: Positive, win: Share, lose: Share }
 pub data Total { seats: Count, weight: Integer }
 
 // The totals rise, and those with no weight are left out, so huge districts cost nothing extra.
-pub type Tally { pub readonly totals: List<Total> }
+pub type Tally { pub readonly totals: List<Total>, pub readonly races: ProofOnly<List<Race>> }
+  claim are_in_order(@totals)
+  claim every needed: Count {
+    weight_from(@totals, needed) == weight_reaching(@races, needed)
+  }
+
+pub spec fn are_in_order(totals: [Total]) -> Bool {
+  every later, total in totals {
+    total.weight.value() > 0 and every earlier in 0..later { totals[earlier].seats < total.seats }
+  }
+}
 
 // The weight of the combinations that give at least `needed` seats, found by trying each of them.
 pub spec fn weight_reaching(races: [Race], needed: Int) -> Int {
@@ -28,7 +40,12 @@ pub spec fn weight_from(totals: [Total], needed: Int) -> Int {
   totals.sum(total => if total.seats >= needed { total.weight.value() } else { 0 })
 }
 
+pub spec fn weight_at(totals: [Total], seats: Int) -> Int {
+  totals.sum(total => if total.seats == seats { total.weight.value() } else { 0 })
+}
+
 pub fn Tally.of(races: [Race]) -> Tally {
+  claim result.races == races
   claim every needed: Count {
     weight_from(result.totals, needed) == weight_reaching(races, needed)
   }
@@ -36,22 +53,26 @@ pub fn Tally.of(races: [Race]) -> Tally {
   var totals: List<Total> = [Total { seats: 0, weight: Integer.from_int(1) }]
   for race in races { totals = after_race(totals, race) }
 
-  Tally { totals }
+  Tally { totals, races: proof_only(races) }
 }
 
 // Merges the totals after a loss with those after a win.
 fn after_race(totals: [Total], race: Race) -> List<Total> {
+  proved require are_in_order(totals)
+  claim are_in_order(result)
   claim every needed: Count {
     weight_from(result, needed) == mixed(totals, totals, race, needed)
   }
 
   var merged = List<Total>(), won = 0
   for lost, total in totals {
+    invariant can_go_on(merged, totals, race, won, lost)
     invariant every needed: Count {
       weight_from(merged, needed) == mixed(totals[..won], totals[..lost], race, needed)
     }
 
     while won < totals.size and totals[won].seats + race.seats <= total.seats {
+      invariant can_go_on(merged, totals, race, won, lost)
       invariant every needed: Count {
         weight_from(merged, needed) == mixed(totals[..won], totals[..lost], race, needed)
       }
@@ -64,6 +85,7 @@ fn after_race(totals: [Total], race: Race) -> List<Total> {
   }
 
   while won < totals.size {
+    invariant can_go_on(merged, totals, race, won, totals.size)
     invariant every needed: Count {
       weight_from(merged, needed) == mixed(totals[..won], totals, race, needed)
     }
@@ -75,6 +97,14 @@ fn after_race(totals: [Total], race: Race) -> List<Total> {
   merged
 }
 
+// Whether `merged` will stay in order with either of the totals that may come next.
+spec fn can_go_on(merged: [Total], totals: [Total], race: Race, won: Size, lost: Size) -> Bool {
+  are_in_order(merged) and every total in merged {
+    (won >= totals.size or total.seats <= totals[won].seats + race.seats)
+      and (lost >= totals.size or total.seats <= totals[lost].seats)
+  }
+}
+
 // The weight that reaches `needed` if the race is won after each of `won` and lost after each of
 // `lost`.
 spec fn mixed(won: [Total], lost: [Total], race: Race, needed: Int) -> Int {
@@ -82,6 +112,16 @@ spec fn mixed(won: [Total], lost: [Total], race: Race, needed: Int) -> Int {
 }
 
 fn add_weight(edit totals: List<Total>, seats: Count, take weight: Integer) {
+  proved require are_in_order(totals) and weight.value() >= 0
+  proved require every total in totals { total.seats <= seats }
+  claim are_in_order(totals) and totals.size >= old totals.size
+  claim every total in totals { total.seats <= seats }
+  claim every at, total in old totals { totals[at].seats == total.seats }
+  claim every other: Count {
+    weight_at(totals, other)
+      == weight_at(old totals, other) + if seats == other { (old weight).value() } else { 0 }
+  }
+
   claim every needed: Count {
     weight_from(totals, needed)
       == weight_from(old totals, needed) + if seats >= needed { (old weight).value() } else { 0 }
@@ -110,32 +150,125 @@ pub fn Tally.at_least(self, needed: Int) -> Integer {
 // be one of those that were tallied.
 pub fn Tally.without(self, race: Race) -> Tally {
   require race.win > 0 or race.lose > 0
+  proved require @races.has(race) and @races.sum(each => each.seats) <= Int.max_value()
+  claim result.races == all_but(@races, race)
 
-  var others = List<Total>()
-  if race.lose == 0 {
-    win = Integer.from_int(race.win)
-    for total in @totals {
-      add_weight(edit others, total.seats - race.seats, divide_exactly(total.weight, win))
-    }
-
-    return Tally { totals: others }
+  races: ProofOnly<List<Race>> = proof_only(all_but(@races, race))
+  proof race_can_be_undone(self, race)
+  totals = if race.lose == 0 {
+    before_sure_win(@totals, race, races)
+  } else {
+    before_race(@totals, race, races)
   }
 
-  // Each total came from losing the race at the same total, and from winning it at a lower one,
-  // which has been recovered already.
+  prove every needed: Count {
+    weight_from(totals, needed) == weight_reaching(races, needed)
+  } by {
+    same_from_each_total(totals, races, needed)
+  }
+
+  Tally { totals, races }
+}
+
+// The races, with one that's equal to `race` left out.
+pub spec fn all_but(races: [Race], race: Race) -> [Race] {
+  at = races.find(race) else return races
+  races.without(at)
+}
+
+// The weight of the combinations that give just this many seats.
+spec fn weight_giving(races: [Race], seats: Int) -> Int {
+  weight_reaching(races, seats) - weight_reaching(races, seats + 1)
+}
+
+// Whether these are the totals of `others` and then `race`.
+spec fn came_from(totals: [Total], others: [Race], race: Race) -> Bool {
+  are_in_order(totals)
+    and others.sum(each => each.seats) + race.seats <= Int.max_value()
+    and every seats: Count {
+      weight_at(totals, seats)
+        == race.win * weight_giving(others, seats - race.seats)
+          + race.lose * weight_giving(others, seats)
+    }
+}
+
+spec fn are_totals_of(totals: [Total], races: [Race]) -> Bool {
+  are_in_order(totals)
+    and every seats: Count { weight_at(totals, seats) == weight_giving(races, seats) }
+}
+
+fn before_sure_win(totals: [Total], race: Race, races: ProofOnly<List<Race>>) -> List<Total> {
+  proved require race.win > 0 and race.lose == 0 and came_from(totals, races, race)
+  claim are_totals_of(result, races)
+
+  win = Integer.from_int(race.win)
+  var others = List<Total>()
+  for at, total in totals {
+    invariant are_in_order(others)
+    invariant at == totals.size
+      or every other in others { other.seats <= totals[at].seats - race.seats }
+    invariant every seats: Count {
+      weight_at(others, seats) * race.win == weight_at(totals[..at], seats + race.seats)
+    }
+
+    add_weight(edit others, total.seats - race.seats, divide_exactly(total.weight, win))
+  }
+
+  prove every seats: Count { weight_at(others, seats) == weight_giving(races, seats) } by {
+    shifted_by_win(totals, races, race, seats)
+  }
+
+  others
+}
+
+// Each total came from losing the race at the same total, and from winning it at a lower one, which
+// has been recovered already.
+fn before_race(totals: [Total], race: Race, races: ProofOnly<List<Race>>) -> List<Total> {
+  proved require race.lose > 0 and came_from(totals, races, race)
+  claim are_totals_of(result, races)
+
   lose = Integer.from_int(race.lose)
-  var lower = 0
-  for total in @totals {
+  var others = List<Total>(), lower = 0
+  for at, total in totals {
+    invariant are_in_order(others) and 0 <= lower <= others.size
+    invariant at == totals.size or every other in others { other.seats < totals[at].seats }
+    invariant at == totals.size
+      or every passed in 0..lower { others[passed].seats < totals[at].seats - race.seats }
+    invariant is_recovered(others, totals[..at], races)
+
     before_win = total.seats - race.seats
-    while lower < others.size and others[lower].seats < before_win { lower += 1 }
+    while lower < others.size and others[lower].seats < before_win {
+      invariant 0 <= lower <= others.size
+        and every passed in 0..lower { others[passed].seats < before_win }
+
+      lower += 1
+    }
+
     from_loss = if lower < others.size and others[lower].seats == before_win {
       total.weight.sub(others[lower].weight.mul_int(race.win))
     } else {
       total.weight
     }
 
-    add_weight(edit others, total.seats, divide_exactly(from_loss, lose))
+    proof weight_found_at(others, lower, before_win)
+    proof loss_is_what_is_left(totals, others, races, race, at)
+    prove from_loss.value() == race.lose * weight_giving(races, total.seats)
+    weight = divide_exactly(from_loss, lose)
+    prove weight.value() == weight_giving(races, total.seats)
+    add_weight(edit others, total.seats, weight)
   }
 
-  Tally { totals: others }
+  prove every seats: Count { weight_at(others, seats) == weight_giving(races, seats) } by {
+    none_is_skipped(totals, races, race, seats)
+  }
+
+  others
+}
+
+// Whether `others` has the races' weights at the totals that are `done`, and nothing else.
+spec fn is_recovered(others: [Total], done: [Total], races: [Race]) -> Bool {
+  every seats: Count {
+    weight_at(others, seats)
+      == if done.any(total => total.seats == seats) { weight_giving(races, seats) } else { 0 }
+  }
 }

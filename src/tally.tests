@@ -45,6 +45,6 @@ test "taking a race out gives the tally of the others" (drawn: FewRaces) {
   races = races_from(drawn).filter(race => race.win + race.lose > 0)
   tally = Tally.of(races)
   for at, race in races {
-    expect tally.without(race) == Tally.of(races[..at] + races[at + 1..])
+    expect tally.without(race).totals == Tally.of(races[..at] + races[at + 1..]).totals
   }
 }

@@ -1,0 +1,186 @@
+part of tally
+
+// ---- The weights of some races.
+
+proof fn reaching_falls(races: [Race], needed: Int) {
+  claim weight_reaching(races, needed) >= weight_reaching(races, needed + 1)
+  claim if needed <= 0 { weight_reaching(races, needed) == weight_reaching(races, 0) }
+
+  if races.last() is some(last) {
+    reaching_falls(races[..races.size - 1], needed)
+    reaching_falls(races[..races.size - 1], max(needed - last.seats, 0))
+    reaching_falls(races[..races.size - 1], needed + 1)
+  }
+}
+
+proof fn giving_is_natural(races: [Race], seats: Int) {
+  claim weight_giving(races, seats) >= 0
+  claim if seats < 0 { weight_giving(races, seats) == 0 }
+
+  reaching_falls(races, seats)
+  reaching_falls(races, seats + 1)
+}
+
+proof fn out_of_reach(races: [Race], needed: Int) {
+  require needed > races.sum(each => each.seats)
+  claim weight_reaching(races, needed) == 0
+
+  if races.last() is some(last) {
+    out_of_reach(races[..races.size - 1], needed)
+    out_of_reach(races[..races.size - 1], needed - last.seats)
+  }
+}
+
+proof fn last_race(races: [Race], needed: Int) {
+  require races.size > 0
+
+  spec last = races[races.size - 1]
+  spec others = races[..races.size - 1]
+  claim weight_reaching(races, needed)
+    == last.win * weight_reaching(others, needed - last.seats)
+      + last.lose * weight_reaching(others, needed)
+
+  reaching_falls(others, needed - last.seats)
+}
+
+// The order of the races makes no difference.
+proof fn any_race_can_be_last(races: [Race], at: Int, needed: Int) {
+  require 0 <= at < races.size
+
+  spec race = races[at]
+  spec others = races.without(at)
+  claim weight_reaching(races, needed)
+    == race.win * weight_reaching(others, needed - race.seats)
+      + race.lose * weight_reaching(others, needed)
+
+  last_race(races, needed)
+  earlier = races[..races.size - 1]
+  if at < earlier.size {
+    last = races[earlier.size]
+    any_race_can_be_last(earlier, at, needed)
+    any_race_can_be_last(earlier, at, needed - last.seats)
+    prove others[..others.size - 1] == earlier.without(at) and others[others.size - 1] == last
+    last_race(others, needed)
+    last_race(others, needed - race.seats)
+  } else {
+    prove others == earlier
+  }
+}
+
+// ---- Looking up a total.
+
+pub proof fn weight_at_is_a_step(totals: [Total], seats: Int) {
+  claim weight_at(totals, seats) == weight_from(totals, seats) - weight_from(totals, seats + 1)
+  claim if seats > Int.max_value() { weight_from(totals, seats) == 0 }
+}
+
+pub proof fn weight_of_total(totals: [Total], at: Int) {
+  require are_in_order(totals), 0 <= at < totals.size
+  claim weight_at(totals, totals[at].seats) == totals[at].weight.value()
+
+  prove every other, total in totals { other == at or total.seats != totals[at].seats }
+
+  sum_differs_at(
+    totals,
+    at,
+    total => if total.seats == totals[at].seats { total.weight.value() } else { 0 },
+    _ => 0,
+  )
+}
+
+pub proof fn weight_of_no_total(totals: [Total], seats: Int) {
+  claim if not totals.any(total => total.seats == seats) { weight_at(totals, seats) == 0 }
+}
+
+proof fn weight_found_at(totals: [Total], at: Int, seats: Int) {
+  require are_in_order(totals), 0 <= at <= totals.size
+  require every passed in 0..at { totals[passed].seats < seats },
+    at == totals.size or totals[at].seats >= seats
+  claim weight_at(totals, seats)
+    == if at < totals.size and totals[at].seats == seats { totals[at].weight.value() } else { 0 }
+
+  if at < totals.size { weight_of_total(totals, at) }
+  weight_of_no_total(totals, seats)
+}
+
+// ---- Taking a race out.
+
+proof fn race_can_be_undone(tally: Tally, race: Race) {
+  require tally.races.has(race), tally.races.sum(each => each.seats) <= Int.max_value()
+
+  spec others = all_but(tally.races, race)
+  claim came_from(tally.totals, others, race)
+
+  if tally.races.find(race) is some(at) {
+    out_of_reach(tally.races, Int.max_value() + 1)
+    prove every seats: Count {
+      weight_at(tally.totals, seats)
+        == race.win * weight_giving(others, seats - race.seats)
+          + race.lose * weight_giving(others, seats)
+    } by {
+      weight_at_is_a_step(tally.totals, seats)
+      weight_at_is_a_step(tally.totals, seats + 1)
+      prove weight_at(tally.totals, seats) == weight_giving(tally.races, seats)
+      any_race_can_be_last(tally.races, at, seats)
+      any_race_can_be_last(tally.races, at, seats + 1)
+    }
+  }
+}
+
+proof fn shifted_by_win(totals: [Total], races: [Race], race: Race, seats: Count) {
+  require race.lose == 0, came_from(totals, races, race)
+  claim weight_at(totals, seats + race.seats) == race.win * weight_giving(races, seats)
+
+  if seats + race.seats > Int.max_value() {
+    out_of_reach(races, seats)
+    out_of_reach(races, seats + 1)
+    weight_of_no_total(totals, seats + race.seats)
+  }
+}
+
+proof fn none_is_skipped(totals: [Total], races: [Race], race: Race, seats: Count) {
+  require race.lose > 0, came_from(totals, races, race)
+  claim totals.any(total => total.seats == seats) or weight_giving(races, seats) == 0
+
+  weight_of_no_total(totals, seats)
+  giving_is_natural(races, seats)
+  giving_is_natural(races, seats - race.seats)
+}
+
+proof fn loss_is_what_is_left(
+  totals: [Total],
+  others: [Total],
+  races: [Race],
+  race: Race,
+  at: Int,
+) {
+  require race.lose > 0, came_from(totals, races, race), 0 <= at < totals.size
+  require is_recovered(others, totals[..at], races)
+
+  spec seats = totals[at].seats
+  claim totals[at].weight.value() - weight_at(others, seats - race.seats) * race.win
+    == race.lose * weight_giving(races, seats)
+  claim weight_giving(races, seats) >= 0 and weight_at(others, seats) == 0
+
+  weight_of_total(totals, at)
+  giving_is_natural(races, seats)
+  giving_is_natural(races, seats - race.seats)
+  weight_of_no_total(others, seats - race.seats)
+  if seats >= race.seats { none_is_skipped(totals, races, race, seats - race.seats) }
+  prove weight_at(others, seats - race.seats) == weight_giving(races, seats - race.seats)
+}
+
+proof fn same_from_each_total(totals: [Total], races: [Race], needed: Int) {
+  require are_totals_of(totals, races),
+    races.sum(each => each.seats) <= Int.max_value(),
+    needed >= 0
+  decreases max(Int.max_value() + 1 - needed, 0)
+  claim weight_from(totals, needed) == weight_reaching(races, needed)
+
+  weight_at_is_a_step(totals, needed)
+  if needed > Int.max_value() {
+    out_of_reach(races, needed)
+  } else {
+    same_from_each_total(totals, races, needed + 1)
+  }
+}
