@@ -4,7 +4,7 @@ part proofs/events
 
 import ./combinations { extended, has_majority, possible_winners, remaining, seats_with }
 import ./election { District, Election, Side }
-import ./tally { Race, weight_reaching }
+import ./tally { Count, Race, Total, weight_at, weight_from, weight_reaching }
 
 pub spec type Event =
   | anything

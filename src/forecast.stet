@@ -6,11 +6,12 @@ import big { Integer }
 import parallel
 import ./beliefs { Beliefs, mood_weight }
 import ./chance { Chance, weight_of }
+import ./combinations { remaining, seats_with }
 import ./election { District, Election, Side }
-import ./events { Event, Weighing, is_race_of, whole_of }
-import ./paths { Paths }
+import ./events { Event, Weighing, is_certain, is_impossible, is_race_of, is_split, whole_of }
+import ./paths { Paths, lists_every_total }
 import ./standings
-import ./tally { Count, Race, Tally, weight_from, weight_reaching }
+import ./tally { Count, Race, Tally, Total, are_in_order, weight_at, weight_from, weight_reaching }
 
 // Every chance is a weight out of `whole`.
 pub type Forecast {
@@ -152,16 +153,59 @@ pub proof fn chances_add_up_to_one(election: Election) {
 // The chances that a side ends with just this many seats, and with this many or more.
 pub data SeatTotal { seats: Int, exactly: Chance, at_least: Chance }
 
+pub spec fn SeatTotal.is_right_for(self, election: Election, side: Side) -> Bool {
+  @exactly.is_of(election, :exactly(side, @seats))
+    and @at_least.is_of(election, :at_least(side, @seats))
+    and not is_impossible(election.districts, :exactly(side, @seats))
+}
+
 // Lists every total that a remaining combination gives the side, however unlikely, from the most
 // seats to the fewest.
 pub fn Forecast.distribution(self, side: Side) -> List<SeatTotal> {
+  require side < @election.sides.size
+  claim every row in result { row.is_right_for(@election, side) }
+  claim every at in 1..result.size { result[at - 1].seats > result[at].seats }
+  claim every winners in remaining(@election.districts) {
+    result.any(row => row.seats == seats_with(@election.districts, winners, side))
+  }
+
+  // The chances of the totals add up to exactly 1.
+  claim result.sum(row => row.exactly.weight.value()) == @whole.value()
+
   zero = Integer.from_int(0)
-  by_mood = @tallies[side].map(each => Map.of(each.totals, total => (total.seats, total.weight)))
+  by_mood = @tallies[side].map(each => each.weights())
   possible = paths.by_seats(@election, side).totals
 
+  proof totals_cover_everything(possible, @election, side)
   var rows = List<SeatTotal>(), so_far = zero
   for at, total in reverse possible {
-    weight = @beliefs.mix(by_mood.map(weights => weights.get(total.seats) else zero))
+    invariant rows.size == possible.size - at
+    invariant every done, row in rows { row.seats == possible[possible.size - 1 - done].seats }
+    invariant every row in rows { row.is_right_for(@election, side) }
+    invariant so_far.value() == weight_from_total(possible, @election, side, at)
+    invariant so_far.value() == rows.sum(row => row.exactly.weight.value())
+
+    figures = by_mood.map(weights => weights.get(total.seats) else zero)
+    prove every mood, figure in figures {
+      figure.value()
+        == Weighing.by_odds(mood).of_event(@election.districts, :exactly(side, total.seats))
+    } by {
+      prove figure.value() == weight_at(@tallies[side][mood].totals, total.seats)
+      events.weight_of_one_total(
+        @tallies[side][mood].totals,
+        @election,
+        :by_odds(mood),
+        side,
+        total.seats,
+      )
+    }
+
+    proof mixing_weighs_event(@beliefs, figures, @election, :exactly(side, total.seats))
+    proof one_total_lower(possible, @election, side, at)
+    proof prospects_of_total(possible, @election.districts, side, at)
+    proof weight_is_bounded(@election, :exactly(side, total.seats))
+    proof weight_is_bounded(@election, :at_least(side, total.seats))
+    weight = @beliefs.mix(figures)
     so_far = so_far.add(weight)
     rows.push(SeatTotal {
       seats: total.seats,
@@ -178,5 +222,6 @@ pub fn Forecast.distribution(self, side: Side) -> List<SeatTotal> {
     })
   }
 
+  prove every at, total in possible { rows[possible.size - 1 - at].seats == total.seats }
   rows
 }

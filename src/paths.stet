@@ -1,11 +1,13 @@
 // Counts the remaining combinations: the ways to give each undeclared race to one of its
 // candidates.
+part proofs/paths
+
 import big { Integer }
-import ./combinations
+import ./combinations { remaining, seats_with }
 import ./election { District, Election, Side }
 import ./events { Weighing, is_certain, is_impossible, is_race_of, ways_to }
 import ./standings { Prospect }
-import ./tally { Count, Race, Tally, weight_from, weight_reaching }
+import ./tally { Count, Race, Tally, Total, weight_from, weight_reaching }
 
 // `winning` has the number of combinations that give each side a majority.
 pub data Paths { winning: List<Integer>, deadlocked: Integer, all: Integer }
@@ -18,10 +20,21 @@ fn race_for(side: Side, district: District) -> Race {
   Race { seats: district.seats, win, lose: outcomes - win }
 }
 
+// Whether these are just the totals that the side can still end with.
+pub spec fn lists_every_total(totals: [Total], districts: [District], side: Side) -> Bool {
+  every winners in remaining(districts) {
+    totals.any(total => total.seats == seats_with(districts, winners, side))
+  } and every total in totals { not is_impossible(districts, :exactly(side, total.seats)) }
+}
+
 // The number of combinations that give the side each of the totals that it can still end with.
 pub fn by_seats(election: Election, side: Side) -> Tally {
   claim every needed: Count {
     weight_from(result.totals, needed) == ways_to(election.districts, :at_least(side, needed))
+  }
+
+  claim lists_every_total(result.totals, election.districts, side) by {
+    counts_list_every_total(result, election, side)
   }
 
   races = election.districts.map(district => race_for(side, district))

@@ -146,6 +146,20 @@ pub fn Tally.at_least(self, needed: Int) -> Integer {
   sum
 }
 
+// The weight of each total, by its seats.
+pub fn Tally.weights(self) -> Map<Count, Integer> {
+  claim every seats: Count {
+    weight_at(@totals, seats) == if result.get(seats) is some(weight) { weight.value() } else { 0 }
+  } by {
+    weight_of_no_total(@totals, seats)
+    if @totals.find_where(total => total.seats == seats) is some(at) {
+      weight_of_total(@totals, at)
+    }
+  }
+
+  Map.of(@totals, total => (total.seats, total.weight))
+}
+
 // Returns the tally of the other races, in about the time that it took to add this one. It has to
 // be one of those that were tallied.
 pub fn Tally.without(self, race: Race) -> Tally {

@@ -159,6 +159,54 @@ pub proof fn tally_weighs_combinations(
   }
 }
 
+pub proof fn weight_of_one_total(
+  totals: [Total],
+  election: Election,
+  weighing: Weighing,
+  side: Side,
+  seats: Count,
+) {
+  require every needed: Count {
+    weight_from(totals, needed) == weighing.of_event(election.districts, :at_least(side, needed))
+  }
+
+  claim weight_at(totals, seats) == weighing.of_event(election.districts, :exactly(side, seats))
+
+  tally.weight_at_is_a_step(totals, seats)
+  tally.weight_at_is_a_step(totals, seats + 1)
+  weights_add(
+    election.districts,
+    weighing,
+    :at_least(side, seats),
+    :exactly(side, seats),
+    :at_least(side, seats + 1),
+  )
+  if seats == Int.max_value() {
+    prove weighing.of_event(election.districts, :at_least(side, seats + 1)) == 0
+  }
+}
+
+// Whether `either` happens just when `a` or `b` does, and those never happen together.
+pub spec fn is_split(districts: [District], either: Event, a: Event, b: Event) -> Bool {
+  every winners in remaining(districts) {
+    either.happens(districts, winners)
+        == (a.happens(districts, winners) or b.happens(districts, winners))
+      and not (a.happens(districts, winners) and b.happens(districts, winners))
+  }
+}
+
+pub proof fn weights_add(
+  districts: [District],
+  weighing: Weighing,
+  either: Event,
+  a: Event,
+  b: Event,
+) {
+  require is_split(districts, either, a, b)
+  claim weighing.of_event(districts, either)
+    == weighing.of_event(districts, a) + weighing.of_event(districts, b)
+}
+
 // ---- Each combination has just one result.
 
 proof fn two_sides_fit(districts: [District], winners: [Side], a: Side, b: Side) {

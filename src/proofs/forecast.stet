@@ -77,3 +77,69 @@ proof fn results_add_up(election: Election) {
     events.results_cover_everything(election, :by_odds(mood))
   }
 }
+
+// ---- The distribution of seats.
+
+proof fn chances_add(election: Election, either: Event, a: Event, b: Event) {
+  require is_split(election.districts, either, a, b)
+  claim weight_of(election, either) == weight_of(election, a) + weight_of(election, b)
+
+  prove every mood in range_list(0, election.moods.size) {
+    weighing = Weighing.by_odds(mood)
+    weighing.of_event(election.districts, either)
+      == weighing.of_event(election.districts, a) + weighing.of_event(election.districts, b)
+  } by {
+    events.weights_add(election.districts, :by_odds(mood), either, a, b)
+  }
+}
+
+// The weight of the total at `at` and all those above it.
+spec fn weight_from_total(possible: [Total], election: Election, side: Side, at: Int) -> Int {
+  total = possible.get(at) else return 0
+  weight_of(election, :at_least(side, total.seats))
+}
+
+proof fn one_total_lower(possible: [Total], election: Election, side: Side, at: Int) {
+  require are_in_order(possible), lists_every_total(possible, election.districts, side)
+  require 0 <= at < possible.size
+
+  spec seats = possible[at].seats
+  claim weight_of(election, :at_least(side, seats))
+    == weight_of(election, :exactly(side, seats))
+      + weight_from_total(possible, election, side, at + 1)
+
+  next = if at + 1 < possible.size { possible[at + 1].seats } else { seats + 1 }
+  prove every total in possible { total.seats <= seats or total.seats >= next }
+  chances_add(election, :at_least(side, seats), :exactly(side, seats), :at_least(side, next))
+  if at + 1 == possible.size {
+    chances_add(election, :at_least(side, next), :at_least(side, next), :at_least(side, next))
+  }
+}
+
+proof fn totals_cover_everything(possible: [Total], election: Election, side: Side) {
+  require are_in_order(possible), lists_every_total(possible, election.districts, side)
+  claim weight_from_total(possible, election, side, 0) == weight_of(election, :anything)
+
+  combinations.some_remain(election.districts)
+  prove possible.any(
+    total => total.seats == seats_with(election.districts, remaining(election.districts)[0], side)
+  )
+  prospects_of_total(possible, election.districts, side, 0)
+  nothing = Event.exactly(side, -1)
+  chances_add(election, nothing, nothing, nothing)
+  chances_add(election, :anything, :at_least(side, possible[0].seats), nothing)
+}
+
+proof fn prospects_of_total(possible: [Total], districts: [District], side: Side, at: Int) {
+  require are_in_order(possible), lists_every_total(possible, districts, side)
+  require 0 <= at < possible.size
+
+  spec seats = possible[at].seats
+  claim is_certain(districts, :exactly(side, seats)) == (possible.size == 1)
+  claim is_certain(districts, :at_least(side, seats)) == (at == 0)
+  claim not is_impossible(districts, :exactly(side, seats))
+  claim not is_impossible(districts, :at_least(side, seats))
+
+  prove not is_impossible(districts, :exactly(side, possible[0].seats))
+  prove not is_impossible(districts, :exactly(side, possible[possible.size - 1].seats))
+}
