@@ -34,6 +34,18 @@ fn Chance.rounded(self) -> Rounded {
   claim (result is :certain) == (@prospect is :certain)
   claim (result is :impossible) == (@prospect is :impossible)
 
+  // A percentage is within half a hundredth of the chance, and the two bounds are true.
+  spec scaled_weight = 10_000 * @weight.value()
+  claim if @whole.value() > 0 {
+    match result {
+      :about(percent) =>
+        2 * (scaled_weight - percent.units * @whole.value()).abs() <= @whole.value()
+      :tiny => scaled_weight < @whole.value()
+      :nearly_sure => scaled_weight > 9_999 * @whole.value()
+      :certain | :impossible => true
+    }
+  }
+
   if @prospect is :certain { return :certain }
   if @prospect is :impossible { return :impossible }
   scaled = @weight.mul_int(10_000).div_rounded(@whole, :half_even) else panic("a whole is above 0")
@@ -46,6 +58,8 @@ fn Chance.rounded(self) -> Rounded {
 }
 
 fn Chance.fraction(self) -> Text {
+  claim result != "certain" and result != "impossible"
+
   if @weight.is_zero() { return "0 (not impossible)" }
   if @weight == @whole { return "1 (not certain)" }
   common = @weight.magnitude.gcd(@whole.magnitude).to_integer()
@@ -53,6 +67,9 @@ fn Chance.fraction(self) -> Text {
 }
 
 pub fn Chance.text(self, style: Style) -> Text {
+  claim (result == "certain") == (@prospect is :certain)
+  claim (result == "impossible") == (@prospect is :impossible)
+
   match @rounded() {
     :certain => "certain"
     :impossible => "impossible"

@@ -31,6 +31,12 @@ pub spec fn is_impossible(districts: [District], event: Event) -> Bool {
   every winners in remaining(districts) { not event.happens(districts, winners) }
 }
 
+// Whether every remaining combination has the same result.
+pub spec fn is_settled(election: Election) -> Bool {
+  is_certain(election.districts, :deadlock)
+    or any side in 0..election.sides.size { is_certain(election.districts, :majority(side)) }
+}
+
 pub spec fn ways_to(districts: [District], event: Event) -> Int {
   remaining(districts).count(winners => event.happens(districts, winners))
 }

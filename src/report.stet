@@ -6,6 +6,7 @@ import unicode
 import ./beliefs { Beliefs }
 import ./chance { Chance, Style }
 import ./election { Election, Side }
+import ./events { Event, is_certain, is_impossible, is_settled }
 import ./forecast { Forecast }
 import ./key_race
 import ./standings
@@ -27,25 +28,65 @@ fn headline(election: Election) -> Text {
     + "{open_races} of {election.districts.size.with_noun("race", "races")} undeclared."
 }
 
-fn sides_table(forecast: Forecast, style: Style) -> Text {
+// Whether the cell says "certain" just when every remaining combination gives the event, and
+// "impossible" just when none does.
+spec fn is_truthful(cell: Text, election: Election, event: Event) -> Bool {
+  (cell == "certain") == is_certain(election.districts, event)
+    and (cell == "impossible") == is_impossible(election.districts, event)
+}
+
+// The chance of each side's majority, and then of a deadlock.
+fn result_chances(forecast: Forecast, style: Style) -> List<Text> {
+  spec side_count = forecast.election.sides.size
+  claim result.size == side_count + 1
+  claim every side in 0..side_count {
+    is_truthful(result[side], forecast.election, :majority(side))
+  }
+
+  claim is_truthful(result[side_count], forecast.election, :deadlock)
+
+  var cells =
+    List.filled_by(forecast.election.sides.size, side => forecast.majority_chance(side).text(style))
+  cells.push(forecast.deadlock_chance().text(style))
+  cells
+}
+
+spec fn is_row_for(row: [Text], name: Str, election: Election, event: Event) -> Bool {
+  row.size == 5 and row[0] == name and is_truthful(row[3], election, event)
+}
+
+fn sides_rows(forecast: Forecast, style: Style) -> List<List<Text>> {
+  spec sides = forecast.election.sides
+  claim result.size == sides.size + 3
+  claim every side, name in sides {
+    is_row_for(result[side + 1], name, forecast.election, :majority(side))
+  }
+
+  claim is_row_for(result[sides.size + 1], "Deadlock", forecast.election, :deadlock)
+
+  chances = result_chances(forecast, style)
   seats = standings.count_seats(forecast.election)
   var rows: List<List<Text>> = [["", "Seats", "Needs", "Chance", "Combinations"]]
   for side, name in forecast.election.sides {
+    invariant rows.size == side + 1
+    invariant every done in 0..side {
+      is_row_for(rows[done + 1], sides[done], forecast.election, :majority(done))
+    }
+
     needs = max(forecast.majority - seats.won[side], 0)
-    odds = forecast.majority_chance(side).text(style)
     rows.push([
       name,
       "{seats.won[side]}",
       "{needs}",
-      odds,
+      chances[side],
       count_text(forecast.paths.winning[side], style),
     ])
   }
 
-  odds = forecast.deadlock_chance().text(style)
+  odds = chances[forecast.election.sides.size]
   rows.push(["Deadlock", "", "", odds, count_text(forecast.paths.deadlocked, style)])
   rows.push(["Undeclared", "{seats.undeclared}"])
-  table_text(rows)
+  rows
 }
 
 // A large chamber's counts have hundreds of digits, so they're only given in full on request.
@@ -94,12 +135,10 @@ fn key_race_table(forecast: Forecast, style: Style) -> Text {
   for winner in district.candidates {
     var called = copy election
     called.call(at, winner.side) catch _ { panic("an undeclared race can go to any candidate") }
-    after = Forecast.of(called)
 
     odds = key_race.win_chance(forecast, district, winner.side)
     var row: List<Text> = [election.sides[winner.side], odds.text(style)]
-    for side in 0..election.sides.size { row.push(after.majority_chance(side).text(style)) }
-    row.push(after.deadlock_chance().text(style))
+    row.append(result_chances(Forecast.of(called), style))
     rows.push(row)
   }
 
@@ -107,11 +146,26 @@ fn key_race_table(forecast: Forecast, style: Style) -> Text {
     + "with {district.seats.with_noun("seat", "seats")}.\n{table_text(rows)}"
 }
 
+fn majority_verdict(name: Str) -> Text {
+  "A majority for {printf.replace_control_chars(name)} is certain."
+}
+
 // Says who has won, if that's certain.
 fn verdict(forecast: Forecast) -> Text {
+  spec districts = forecast.election.districts
+  claim every side, name in forecast.election.sides {
+    if is_certain(districts, :majority(side)) { result == majority_verdict(name) }
+  }
+
+  claim if is_certain(districts, :deadlock) { result == "A deadlock is certain." }
+  claim if not is_settled(forecast.election) { result == "The result is still open." }
+
   for side, name in forecast.election.sides {
+    invariant every done in 0..side { not is_certain(districts, :majority(done)) }
+
     if forecast.majority_chance(side).prospect is :certain {
-      return "A majority for {printf.replace_control_chars(name)} is certain."
+      proof events.certain_result_is_alone(districts, side)
+      return majority_verdict(name)
     }
   }
 
@@ -123,10 +177,12 @@ fn verdict(forecast: Forecast) -> Text {
 }
 
 pub fn summary(election: Election, style: Style) -> Text uses nothing {
+  claim result.starts_with("{headline(election)} {verdict(Forecast.of(election))}\n")
+
   forecast = Forecast.of(election)
   sections = [
     "{headline(election)} {verdict(forecast)}\n",
-    sides_table(forecast, style),
+    table_text(sides_rows(forecast, style)),
     moods_table(election, style),
     key_race_table(forecast, style),
   ]
@@ -141,8 +197,28 @@ fn bar(weight: Integer, tallest: Integer) -> Text {
   "#".repeat(length else panic("a weight is from 0 to the tallest, which is above 0"))
 }
 
+// Whether the row splits the chamber at this many seats, and tells the truth about that total.
+spec fn is_row_of_total(row: [Text], election: Election, side: Side, seats: Int) -> Bool {
+  row.size == 6
+    and row[0] == signed_decimal(seats)
+    and row[1] == signed_decimal(election.districts.sum(district => district.seats) - seats)
+    and is_truthful(row[2], election, :exactly(side, seats))
+    and is_truthful(row[3], election, :at_least(side, seats))
+}
+
 // One side's seats beside the rest of the chamber's, which are headed `rest_name`.
-fn distribution_table(forecast: Forecast, side: Side, rest_name: Str, style: Style) -> Text {
+fn distribution_rows(
+  forecast: Forecast,
+  side: Side,
+  rest_name: Str,
+  style: Style,
+) -> List<List<Text>> {
+  spec listed = forecast.distribution(side)
+  claim result.size == listed.size + 1
+  claim every at, total in listed {
+    is_row_of_total(result[at + 1], forecast.election, side, total.seats)
+  }
+
   chamber = standings.chamber_size(forecast.election)
   totals = forecast.distribution(side)
   var tallest = Integer.from_int(0)
@@ -152,7 +228,12 @@ fn distribution_table(forecast: Forecast, side: Side, rest_name: Str, style: Sty
 
   name = forecast.election.sides[side]
   var rows: List<List<Text>> = [[name, rest_name, "Chance", "At least", "Majority"]]
-  for total in totals {
+  for at, total in totals {
+    invariant rows.size == at + 1
+    invariant every done in 0..at {
+      is_row_of_total(rows[done + 1], forecast.election, side, totals[done].seats)
+    }
+
     rest = chamber - total.seats
     winner = if total.seats >= forecast.majority {
       name
@@ -172,6 +253,11 @@ fn distribution_table(forecast: Forecast, side: Side, rest_name: Str, style: Sty
     ])
   }
 
+  rows
+}
+
+fn distribution_table(forecast: Forecast, side: Side, rest_name: Str, style: Style) -> Text {
+  rows = distribution_rows(forecast, side, rest_name, style)
   unicode.format_table(rows, [:right, :right, :right, :right])
 }
 

@@ -238,6 +238,19 @@ proof fn one_more_majority(districts: [District], winners: [Side], side: Side) {
   }
 }
 
+pub proof fn certain_result_is_alone(districts: [District], side: Side) {
+  require is_certain(districts, :majority(side))
+  claim not is_certain(districts, :deadlock)
+  claim every other: Side { other == side or not is_certain(districts, :majority(other)) }
+
+  combinations.some_remain(districts)
+  winners = remaining(districts)[0]
+  one_more_majority(districts, winners, side)
+  prove every other: Side { other == side or not has_majority(districts, winners, other) } by {
+    if other != side { two_sides_fit(districts, winners, side, other) }
+  }
+}
+
 // The weight of a majority for any of the first sides.
 pub spec fn Weighing.of_majorities(self, districts: [District], side_count: Size) -> Int {
   if side_count == 0 { return 0 }
