@@ -31,6 +31,10 @@ pub spec fn is_impossible(districts: [District], event: Event) -> Bool {
   every winners in remaining(districts) { not event.happens(districts, winners) }
 }
 
+pub spec fn is_decided(districts: [District], event: Event) -> Bool {
+  is_certain(districts, event) or is_impossible(districts, event)
+}
+
 // Whether every remaining combination has the same result.
 pub spec fn is_settled(election: Election) -> Bool {
   is_certain(election.districts, :deadlock)

@@ -2,9 +2,10 @@
 // the results furthest. A result is a side's majority, or a deadlock.
 import big { Integer }
 import parallel
+import ./beliefs { mood_weight }
 import ./chance { Chance, divide_exactly }
 import ./election { District, Side }
-import ./events
+import ./events { is_decided, is_settled, is_undeclared, share_of }
 import ./forecast { Forecast, race_for }
 import ./tally { all_but, weight_reaching }
 
@@ -37,6 +38,13 @@ fn stakes(forecast: Forecast, at: Size, side: Side, mood: Size) -> Stakes {
 
 // The chance that an undeclared race goes to this side.
 pub fn win_chance(forecast: Forecast, district: District, side: Side) -> Chance {
+  spec each_mood = range_list(0, forecast.election.moods.size)
+  claim result.weight.value()
+    == each_mood.sum(mood => mood_weight(forecast.election, mood) * share_of(district, side, mood))
+  claim result.whole.value()
+    == each_mood.sum(mood => mood_weight(forecast.election, mood)) * district.whole
+  claim result.prospect is :open
+
   moods = forecast.election.moods.size
   weight =
     forecast.beliefs.mix(List.filled_by(moods, mood => Integer.from_int(district.odds(side, mood))))
@@ -79,12 +87,21 @@ fn movement(forecast: Forecast, majorities: [(Side, Integer)], race_at: Size) ->
 // Returns the race's position among the districts, or none if the result is settled. A tie goes to
 // the race with more seats, and then to the earlier one.
 pub fn find(forecast: Forecast) -> Size? {
+  claim (result is none) == is_settled(forecast.election)
+  claim if result is some(at) {
+    forecast.election.districts.get(at) is some(district) and is_undeclared(district)
+  }
+
   var majorities = List<(Side, Integer)>()
   for side in 0..forecast.election.sides.size {
+    invariant majorities.is_empty()
+      == every done in 0..side { is_decided(forecast.election.districts, :majority(done)) }
+
     majority = forecast.majority_chance(side)
     if majority.prospect is :open { majorities.push((side, majority.weight)) }
   }
 
+  proof events.settled_when_each_is_decided(forecast.election)
   if majorities.is_empty() { return none }
 
   districts = forecast.election.districts

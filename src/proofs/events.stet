@@ -251,6 +251,36 @@ pub proof fn certain_result_is_alone(districts: [District], side: Side) {
   }
 }
 
+pub proof fn settled_when_each_is_decided(election: Election) {
+  spec districts = election.districts
+  claim is_settled(election)
+    == every side in 0..election.sides.size { is_decided(districts, :majority(side)) }
+
+  combinations.listed_are_combinations(districts)
+  prove every winners in remaining(districts) {
+    every side in winners { side < election.sides.size }
+  }
+
+  prove every side in 0..election.sides.size {
+    if is_settled(election) { is_decided(districts, :majority(side)) }
+  } by {
+    prove every winners in remaining(districts) {
+      if has_majority(districts, winners, side) {
+        not Event.deadlock.happens(districts, winners) and every other in 0..election.sides.size {
+          other == side or not has_majority(districts, winners, other)
+        }
+      }
+    } by {
+      one_more_majority(districts, winners, side)
+      prove every other in 0..election.sides.size {
+        other == side or not has_majority(districts, winners, other)
+      } by {
+        if other != side { two_sides_fit(districts, winners, side, other) }
+      }
+    }
+  }
+}
+
 // The weight of a majority for any of the first sides.
 pub spec fn Weighing.of_majorities(self, districts: [District], side_count: Size) -> Int {
   if side_count == 0 { return 0 }
