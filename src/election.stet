@@ -134,7 +134,7 @@ pub fn Election.explain(self, refusal: Refusal, at: Size) -> Text {
 }
 
 // Whether `now` is `was` with nothing changed but the call in the district at `at`.
-spec fn only_call_changed(was: Election, now: Election, at: Int, call: Side?) -> Bool {
+pub spec fn only_call_changed(was: Election, now: Election, at: Int, call: Side?) -> Bool {
   now.sides == was.sides
     and now.moods == was.moods
     and now.districts.size == was.districts.size
@@ -145,7 +145,7 @@ spec fn only_call_changed(was: Election, now: Election, at: Int, call: Side?) ->
 }
 
 spec fn is_same_race(a: District, b: District) -> Bool {
-  a.name == b.name and a.seats == b.seats and a.candidates == b.candidates and a.whole == b.whole
+  District { ..a, called_for: none } == District { ..b, called_for: none }
 }
 
 // Repeating a call changes nothing, but one for another side has to be retracted first.
@@ -169,6 +169,17 @@ pub fn Election.retract(edit self, at: Size) {
   edit district = @districts[at]
   if district.called_for is none { fail Refusal.not_called }
   district.called_for = none
+}
+
+// Two elections with the same races and the same standing calls can't be told apart, whatever was
+// called and retracted on the way.
+pub proof fn history_leaves_no_trace(a: Election, b: Election) {
+  require a.sides == b.sides and a.moods == b.moods and a.districts.size == b.districts.size
+  require every at, district in a.districts {
+    is_same_race(district, b.districts[at]) and district.called_for == b.districts[at].called_for
+  }
+
+  claim identical(a, b)
 }
 
 pub fn Election.before_any_call(self) -> Election {

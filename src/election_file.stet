@@ -10,7 +10,9 @@
 //
 // The kinds of line may come in any order. Blank lines, and those that begin with #, are skipped.
 import unicode
-import ./election { Candidate, District, Election, Mood, Positive, Share, Side, is_ballot }
+import ./election {
+  Candidate, District, Election, Mood, Positive, Share, Side, is_ballot, only_call_changed,
+}
 
 // `line` is none unless the mistake is in one line of the file.
 pub data Mistake { line: Int?, message: Text }
@@ -254,8 +256,20 @@ fn district_named(election: Election, name: Str) -> Size {
     else fail Mistake { line: none, message: "no district is named '{name}'" }
 }
 
+// Whether the named district is at `at` and is now called for the named side, with no call replaced
+// and nothing else changed.
+spec fn is_new_call(was: Election, now: Election, at: Int, district: Str, side: Str) -> Bool {
+  was.districts.get(at) is some(race)
+    and was.find_district(district) == at
+    and was.find_side(side) is some(winner)
+    and (race.called_for is none or race.called_for == winner)
+    and only_call_changed(was, now, at, winner)
+}
+
 // Makes a call by name, whether it's in the file or new, and returns the district's position.
 fn make_call(edit election: Election, district: Str, side: Str) -> Size {
+  claim if succeeds { is_new_call(old election, election, result, district, side) }
+
   at = district_named(election, district)
   winner = election.find_side(side)
     else fail Mistake { line: none, message: "no side is named '{side}'" }
@@ -311,6 +325,8 @@ pub fn parse(text: Str) -> Election {
 
 // A file's new text, and the election that it describes.
 pub type Revision { pub readonly text: Text, pub readonly election: Election }
+  // This holds because `Revision.new` checks it on every call.
+  claim parse(@text) returns read_back and read_back == @election
 
 // This check keeps a bug from saving a file that says anything but what was meant.
 fn Revision.new(take text: Text, take election: Election) -> Revision {
@@ -321,6 +337,13 @@ fn Revision.new(take text: Text, take election: Election) -> Revision {
 
 // Adds a line for the call to the end of the text, unless it has that call already.
 pub fn with_call(text: Str, district: Str, side: Str) -> Revision {
+  // A call only adds to the file, and changes no other call.
+  claim if succeeds { result.text.starts_with(text) }
+  claim if succeeds {
+    parse(text).find_district(district) is some(at)
+      and is_new_call(parse(text), result.election, at, district, side)
+  }
+
   before = parse(text)
   var election = before, revised: Text = text
   at = make_call(edit election, district, side)
@@ -336,6 +359,11 @@ pub fn with_call(text: Str, district: Str, side: Str) -> Revision {
 
 // Removes the lines that call this district, and leaves every other line as it was.
 pub fn without_call(text: Str, district: Str) -> Revision {
+  claim if succeeds {
+    parse(text).find_district(district) is some(at)
+      and only_call_changed(parse(text), result.election, at, none)
+  }
+
   var election = parse(text)
   at = district_named(election, district)
   election.retract(at) catch refusal {

@@ -7,6 +7,9 @@ import ./election { Election }
 import ./election_file { Mistake, Revision }
 import ./report
 
+// `revise` is the only way to change a file.
+claim never uses files except [files.read, revise]
+
 // Works out each side's exact chance of a majority, as races are called.
 data Options {
   exact: Bool,  // print chances as exact fractions, and every digit of each count
