@@ -62,7 +62,6 @@ fn evidence_for(election: Election, mood: Size) -> Evidence {
   for at, district in election.districts {
     invariant weight.value()
       == election.moods[mood].weight * likelihood(election.districts[..at], mood)
-    invariant misses == misses_of(election.districts[..at], mood)
 
     winner = district.called_for else continue
     odds = district.odds(winner, mood)
@@ -98,7 +97,6 @@ pub fn weigh_moods(election: Election) -> Beliefs {
   }
 
   prove every mood, weight in weights { weight.value() == mood_weight(election, mood) }
-  prove any mood in 0..election.moods.size { mood_weight(election, mood) > 0 }
 
   var whole = Integer.from_int(0)
   for at, weight in weights {

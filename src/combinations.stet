@@ -43,7 +43,6 @@ pub proof fn each_is_listed_once(districts: [District], winners: List<Side>) {
     == if is_combination(districts, winners) { 1 } else { 0 }
   claim remaining(districts).size >= 1
 
-  some_remain(districts)
   counted_once(districts, winners)
 }
 

@@ -162,10 +162,6 @@ fn read_candidates(line: Line, sides: [Text], by_mood: [List<Share?>]) -> List<C
   var candidates = List<Candidate>()
   for side, name in sides {
     invariant every each in candidates { each.side < side and each.odds.size == by_mood.size }
-    invariant every later in 0..candidates.size {
-      every earlier in 0..later { candidates[earlier].side < candidates[later].side }
-    }
-
     invariant every mood, row in by_mood {
       candidates.sum(each => each.share(mood)) == row[..side].sum(share => share else 0)
     }
@@ -207,10 +203,6 @@ fn in_lowest_terms(candidates: [Candidate], whole: Positive) -> (List<Candidate>
   prove every mood in 0..candidates[0].odds.size {
     candidates.sum(each => each.share(mood)) == divisor * reduced.sum(each => each.share(mood))
   } by {
-    prove every at in 0..candidates.size {
-      candidates[at].share(mood) == divisor * reduced[at].share(mood)
-    }
-
     shares_are_scaled(candidates, reduced, mood, divisor)
   }
 
@@ -230,22 +222,8 @@ fn common_divisor(candidates: [Candidate], whole: Positive) -> Positive {
   }
 
   var divisor: Positive = whole
-  for at, candidate in candidates {
-    invariant whole % divisor == 0
-    invariant every each in candidates[..at] {
-      every share in each.odds { share % divisor == 0 }
-    }
-
-    for mood, share in candidate.odds {
-      invariant whole % divisor == 0
-      invariant every each in candidates[..at] {
-        every other in each.odds { other % divisor == 0 }
-      }
-
-      invariant every other in candidate.odds[..mood] { other % divisor == 0 }
-
-      divisor = divisor.gcd(share)
-    }
+  for candidate in candidates {
+    for share in candidate.odds { divisor = divisor.gcd(share) }
   }
 
   divisor

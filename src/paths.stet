@@ -42,7 +42,6 @@ pub fn by_seats(election: Election, side: Side) -> Tally {
     weight_reaching(races, needed) == ways_to(election.districts, :at_least(side, needed))
   } by {
     events.tally_weighs_combinations(races, election.districts, side, :equal, needed)
-    events.equal_weights_count(election.districts, :at_least(side, needed))
   }
 
   Tally.of(races)
@@ -87,7 +86,6 @@ pub fn Paths.deadlock_prospect(self) -> Prospect {
   claim every election: Election {
     if @are_counts_for(election) { result.is_of(election.districts, :deadlock) }
   } by {
-    events.equal_weights_count(election.districts, :deadlock)
     combinations.some_remain(election.districts)
     @deadlocked.equals_by_value(@all)
   }

@@ -68,7 +68,6 @@ fn sides_rows(forecast: Forecast, style: Style) -> List<List<Text>> {
   seats = standings.count_seats(forecast.election)
   var rows: List<List<Text>> = [["", "Seats", "Needs", "Chance", "Combinations"]]
   for side, name in forecast.election.sides {
-    invariant rows.size == side + 1
     invariant every done in 0..side {
       is_row_for(rows[done + 1], sides[done], forecast.election, :majority(done))
     }
@@ -161,8 +160,6 @@ fn verdict(forecast: Forecast) -> Text {
   claim if not is_settled(forecast.election) { result == "The result is still open." }
 
   for side, name in forecast.election.sides {
-    invariant every done in 0..side { not is_certain(districts, :majority(done)) }
-
     if forecast.majority_chance(side).prospect is :certain {
       proof events.certain_result_is_alone(districts, side)
       return majority_verdict(name)

@@ -66,7 +66,7 @@ fn after_race(totals: [Total], race: Race) -> List<Total> {
 
   var merged = List<Total>(), won = 0
   for lost, total in totals {
-    invariant can_go_on(merged, totals, race, won, lost)
+    // `merged` has a win after the first `won` totals, and a loss after the first `lost`.
     invariant every needed: Count {
       weight_from(merged, needed) == mixed(totals[..won], totals[..lost], race, needed)
     }
@@ -150,11 +150,6 @@ pub fn Tally.at_least(self, needed: Int) -> Integer {
 pub fn Tally.weights(self) -> Map<Count, Integer> {
   claim every seats: Count {
     weight_at(@totals, seats) == if result.get(seats) is some(weight) { weight.value() } else { 0 }
-  } by {
-    weight_of_no_total(@totals, seats)
-    if @totals.find_where(total => total.seats == seats) is some(at) {
-      weight_of_total(@totals, at)
-    }
   }
 
   Map.of(@totals, total => (total.seats, total.weight))
@@ -218,9 +213,6 @@ fn before_sure_win(totals: [Total], race: Race, races: ProofOnly<List<Race>>) ->
   win = Integer.from_int(race.win)
   var others = List<Total>()
   for at, total in totals {
-    invariant are_in_order(others)
-    invariant at == totals.size
-      or every other in others { other.seats <= totals[at].seats - race.seats }
     invariant every seats: Count {
       weight_at(others, seats) * race.win == weight_at(totals[..at], seats + race.seats)
     }
@@ -245,9 +237,10 @@ fn before_race(totals: [Total], race: Race, races: ProofOnly<List<Race>>) -> Lis
   var others = List<Total>(), lower = 0
   for at, total in totals {
     invariant are_in_order(others) and 0 <= lower <= others.size
-    invariant at == totals.size or every other in others { other.seats < totals[at].seats }
     invariant at == totals.size
       or every passed in 0..lower { others[passed].seats < totals[at].seats - race.seats }
+
+    // The other races' weights are known at each total so far.
     invariant is_recovered(others, totals[..at], races)
 
     before_win = total.seats - race.seats
@@ -264,7 +257,6 @@ fn before_race(totals: [Total], race: Race, races: ProofOnly<List<Race>>) -> Lis
       total.weight
     }
 
-    proof weight_found_at(others, lower, before_win)
     proof loss_is_what_is_left(totals, others, races, race, at)
     prove from_loss.value() == race.lose * weight_giving(races, total.seats)
     weight = divide_exactly(from_loss, lose)

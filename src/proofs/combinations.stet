@@ -6,17 +6,6 @@ pub proof fn some_remain(districts: [District]) {
   if districts.size > 0 { some_remain(districts[..districts.size - 1]) }
 }
 
-proof fn count_after(starts: [List<Side>], side: Side, winners: List<Side>) {
-  claim starts.map(start => start + [side]).count(each => each == winners)
-    == if winners.last() == side {
-      starts.count(each => each == winners[..winners.size - 1])
-    } else {
-      0
-    }
-
-  if starts.size > 0 { count_after(starts[..starts.size - 1], side, winners) }
-}
-
 proof fn count_extended(starts: [List<Side>], sides: [Side], winners: List<Side>) {
   require every later in 0..sides.size {
     every earlier in 0..later { sides[earlier] < sides[later] }
@@ -29,18 +18,7 @@ proof fn count_extended(starts: [List<Side>], sides: [Side], winners: List<Side>
       0
     }
 
-  if sides.last() is some(last) {
-    count_extended(starts, sides[..sides.size - 1], winners)
-    count_after(starts, last, winners)
-  }
-}
-
-proof fn last_winner_is_possible(districts: [District], winners: [Side]) {
-  require districts.size > 0
-  claim is_combination(districts, winners)
-    == (winners.size > 0
-      and possible_winners(districts[districts.size - 1]).has(winners[winners.size - 1])
-      and is_combination(districts[..districts.size - 1], winners[..winners.size - 1]))
+  if sides.last() is some(last) { count_extended(starts, sides[..sides.size - 1], winners) }
 }
 
 proof fn counted_once(districts: [District], winners: List<Side>) {
@@ -50,7 +28,6 @@ proof fn counted_once(districts: [District], winners: List<Side>) {
   if districts.last() is some(last) {
     earlier = districts[..districts.size - 1]
     count_extended(remaining(earlier), possible_winners(last), winners)
-    last_winner_is_possible(districts, winners)
     if winners.size > 0 { counted_once(earlier, winners[..winners.size - 1]) }
   }
 }

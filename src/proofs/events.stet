@@ -53,22 +53,6 @@ spec fn reaching(
   })
 }
 
-proof fn later_winner_is_ignored(
-  districts: [District],
-  winners: [Side],
-  later: Side,
-  weighing: Weighing,
-  side: Side,
-) {
-  require districts.size <= winners.size
-  claim seats_with(districts, winners + [later], side) == seats_with(districts, winners, side)
-  claim weighing.of_winners(districts, winners + [later]) == weighing.of_winners(districts, winners)
-
-  if districts.size > 0 {
-    later_winner_is_ignored(districts[..districts.size - 1], winners, later, weighing, side)
-  }
-}
-
 proof fn reaching_with_winner(
   starts: [List<Side>],
   districts: [District],
@@ -87,7 +71,6 @@ proof fn reaching_with_winner(
 
   if starts.last() is some(start) {
     reaching_with_winner(starts[..starts.size - 1], districts, winner, weighing, side, needed)
-    later_winner_is_ignored(earlier, start, winner, weighing, side)
     prove seats_with(districts, start + [winner], side)
       == seats_with(earlier, start, side) + if winner == side { last.seats } else { 0 }
     prove weighing.of_winners(districts, start + [winner])
@@ -173,7 +156,6 @@ pub proof fn weight_of_one_total(
   claim weight_at(totals, seats) == weighing.of_event(election.districts, :exactly(side, seats))
 
   tally.weight_at_is_a_step(totals, seats)
-  tally.weight_at_is_a_step(totals, seats + 1)
   weights_add(
     election.districts,
     weighing,
@@ -181,9 +163,6 @@ pub proof fn weight_of_one_total(
     :exactly(side, seats),
     :at_least(side, seats + 1),
   )
-  if seats == Int.max_value() {
-    prove weighing.of_event(election.districts, :at_least(side, seats + 1)) == 0
-  }
 }
 
 // Whether `either` happens just when `a` or `b` does, and those never happen together.
@@ -229,7 +208,6 @@ proof fn one_more_majority(districts: [District], winners: [Side], side: Side) {
     == (majority_below(districts, winners, side) or has_majority(districts, winners, side))
   claim not (majority_below(districts, winners, side) and has_majority(districts, winners, side))
 
-  two_sides_fit(districts, winners, side, if side == 0 { 1 } else { 0 })
   prove every other in winners {
     other == side
       or not (has_majority(districts, winners, side) and has_majority(districts, winners, other))
@@ -245,7 +223,6 @@ pub proof fn certain_result_is_alone(districts: [District], side: Side) {
 
   combinations.some_remain(districts)
   winners = remaining(districts)[0]
-  one_more_majority(districts, winners, side)
   prove every other: Side { other == side or not has_majority(districts, winners, other) } by {
     if other != side { two_sides_fit(districts, winners, side, other) }
   }
@@ -257,9 +234,6 @@ pub proof fn settled_when_each_is_decided(election: Election) {
     == every side in 0..election.sides.size { is_decided(districts, :majority(side)) }
 
   combinations.listed_are_combinations(districts)
-  prove every winners in remaining(districts) {
-    every side in winners { side < election.sides.size }
-  }
 
   prove every side in 0..election.sides.size {
     if is_settled(election) { is_decided(districts, :majority(side)) }
@@ -271,7 +245,6 @@ pub proof fn settled_when_each_is_decided(election: Election) {
         }
       }
     } by {
-      one_more_majority(districts, winners, side)
       prove every other in 0..election.sides.size {
         other == side or not has_majority(districts, winners, other)
       } by {
@@ -347,14 +320,6 @@ proof fn share_is_own(district: District, at: Int, mood: Int) {
 
   spec own = district.candidates[at]
   claim share_of(district, own.side, mood) == own.share(mood)
-
-  prove every other, each in district.candidates { other == at or each.side != own.side }
-  sum_differs_at(
-    district.candidates,
-    at,
-    each => if each.side == own.side { each.share(mood) } else { 0 },
-    _ => 0,
-  )
 }
 
 pub proof fn shares_add_up(district: District, side: Side, mood: Int) {
@@ -403,8 +368,5 @@ pub proof fn odds_add_up(districts: [District], mood: Int) {
       == reaching(remaining(districts), districts, weighing, 0, 0)
     prove weighing.of_event(earlier, :anything)
       == reaching(remaining(earlier), earlier, weighing, 0, 0)
-    prove weighing.of_event(districts, :anything)
-      == (win_weight(sides, last, 0, weighing) + lose_weight(sides, last, 0, weighing))
-        * whole_of(earlier)
   }
 }

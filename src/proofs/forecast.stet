@@ -36,10 +36,6 @@ proof fn mixing_weighs_event(
     == weight_of(election, event)
 }
 
-proof fn mood_is_bounded(districts: [District], weighing: Weighing, event: Event) {
-  claim 0 <= weighing.of_event(districts, event) <= weighing.of_event(districts, :anything)
-}
-
 proof fn weight_is_bounded(election: Election, event: Event) {
   claim 0 <= weight_of(election, event) <= weight_of(election, :anything)
 
@@ -48,8 +44,6 @@ proof fn weight_is_bounded(election: Election, event: Event) {
       <= mood_weight(election, mood) * Weighing.by_odds(mood).of_event(election.districts, event)
       <= mood_weight(election, mood)
         * Weighing.by_odds(mood).of_event(election.districts, :anything)
-  } by {
-    mood_is_bounded(election.districts, :by_odds(mood), event)
   }
 }
 
@@ -88,8 +82,6 @@ proof fn chances_add(election: Election, either: Event, a: Event, b: Event) {
     weighing = Weighing.by_odds(mood)
     weighing.of_event(election.districts, either)
       == weighing.of_event(election.districts, a) + weighing.of_event(election.districts, b)
-  } by {
-    events.weights_add(election.districts, :by_odds(mood), either, a, b)
   }
 }
 
@@ -109,7 +101,6 @@ proof fn one_total_lower(possible: [Total], election: Election, side: Side, at: 
       + weight_from_total(possible, election, side, at + 1)
 
   next = if at + 1 < possible.size { possible[at + 1].seats } else { seats + 1 }
-  prove every total in possible { total.seats <= seats or total.seats >= next }
   chances_add(election, :at_least(side, seats), :exactly(side, seats), :at_least(side, next))
   if at + 1 == possible.size {
     chances_add(election, :at_least(side, next), :at_least(side, next), :at_least(side, next))
@@ -121,10 +112,6 @@ proof fn totals_cover_everything(possible: [Total], election: Election, side: Si
   claim weight_from_total(possible, election, side, 0) == weight_of(election, :anything)
 
   combinations.some_remain(election.districts)
-  prove possible.any(
-    total => total.seats == seats_with(election.districts, remaining(election.districts)[0], side)
-  )
-  prospects_of_total(possible, election.districts, side, 0)
   nothing = Event.exactly(side, -1)
   chances_add(election, nothing, nothing, nothing)
   chances_add(election, :anything, :at_least(side, possible[0].seats), nothing)
@@ -141,5 +128,4 @@ proof fn prospects_of_total(possible: [Total], districts: [District], side: Side
   claim not is_impossible(districts, :at_least(side, seats))
 
   prove not is_impossible(districts, :exactly(side, possible[0].seats))
-  prove not is_impossible(districts, :exactly(side, possible[possible.size - 1].seats))
 }

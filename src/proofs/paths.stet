@@ -9,28 +9,14 @@ proof fn counts_list_every_total(counts: Tally, election: Election, side: Side) 
 
   claim lists_every_total(counts.totals, districts, side)
 
-  prove every needed: Count {
-    weight_from(counts.totals, needed)
-      == Weighing.equal.of_event(districts, :at_least(side, needed))
-  } by {
-    events.equal_weights_count(districts, :at_least(side, needed))
-  }
-
   prove every seats: Count {
     counts.totals.any(total => total.seats == seats)
       != is_impossible(districts, :exactly(side, seats))
   } by {
     events.weight_of_one_total(counts.totals, election, :equal, side, seats)
     events.equal_weights_count(districts, :exactly(side, seats))
-    tally.weight_of_no_total(counts.totals, seats)
     if counts.totals.find_where(total => total.seats == seats) is some(at) {
       tally.weight_of_total(counts.totals, at)
     }
-  }
-
-  prove every winners in remaining(districts) {
-    counts.totals.any(total => total.seats == seats_with(districts, winners, side))
-  } by {
-    prove not is_impossible(districts, :exactly(side, seats_with(districts, winners, side)))
   }
 }

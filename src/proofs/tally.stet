@@ -16,9 +16,6 @@ proof fn reaching_falls(races: [Race], needed: Int) {
 proof fn giving_is_natural(races: [Race], seats: Int) {
   claim weight_giving(races, seats) >= 0
   claim if seats < 0 { weight_giving(races, seats) == 0 }
-
-  reaching_falls(races, seats)
-  reaching_falls(races, seats + 1)
 }
 
 proof fn out_of_reach(races: [Race], needed: Int) {
@@ -59,11 +56,8 @@ proof fn any_race_can_be_last(races: [Race], at: Int, needed: Int) {
     last = races[earlier.size]
     any_race_can_be_last(earlier, at, needed)
     any_race_can_be_last(earlier, at, needed - last.seats)
-    prove others[..others.size - 1] == earlier.without(at) and others[others.size - 1] == last
     last_race(others, needed)
     last_race(others, needed - race.seats)
-  } else {
-    prove others == earlier
   }
 }
 
@@ -77,30 +71,10 @@ pub proof fn weight_at_is_a_step(totals: [Total], seats: Int) {
 pub proof fn weight_of_total(totals: [Total], at: Int) {
   require are_in_order(totals), 0 <= at < totals.size
   claim weight_at(totals, totals[at].seats) == totals[at].weight.value()
-
-  prove every other, total in totals { other == at or total.seats != totals[at].seats }
-
-  sum_differs_at(
-    totals,
-    at,
-    total => if total.seats == totals[at].seats { total.weight.value() } else { 0 },
-    _ => 0,
-  )
 }
 
 pub proof fn weight_of_no_total(totals: [Total], seats: Int) {
   claim if not totals.any(total => total.seats == seats) { weight_at(totals, seats) == 0 }
-}
-
-proof fn weight_found_at(totals: [Total], at: Int, seats: Int) {
-  require are_in_order(totals), 0 <= at <= totals.size
-  require every passed in 0..at { totals[passed].seats < seats },
-    at == totals.size or totals[at].seats >= seats
-  claim weight_at(totals, seats)
-    == if at < totals.size and totals[at].seats == seats { totals[at].weight.value() } else { 0 }
-
-  if at < totals.size { weight_of_total(totals, at) }
-  weight_of_no_total(totals, seats)
 }
 
 // ---- Taking a race out.
@@ -118,8 +92,6 @@ proof fn race_can_be_undone(tally: Tally, race: Race) {
         == race.win * weight_giving(others, seats - race.seats)
           + race.lose * weight_giving(others, seats)
     } by {
-      weight_at_is_a_step(tally.totals, seats)
-      weight_at_is_a_step(tally.totals, seats + 1)
       prove weight_at(tally.totals, seats) == weight_giving(tally.races, seats)
       any_race_can_be_last(tally.races, at, seats)
       any_race_can_be_last(tally.races, at, seats + 1)
@@ -131,11 +103,7 @@ proof fn shifted_by_win(totals: [Total], races: [Race], race: Race, seats: Count
   require race.lose == 0, came_from(totals, races, race)
   claim weight_at(totals, seats + race.seats) == race.win * weight_giving(races, seats)
 
-  if seats + race.seats > Int.max_value() {
-    out_of_reach(races, seats)
-    out_of_reach(races, seats + 1)
-    weight_of_no_total(totals, seats + race.seats)
-  }
+  if seats + race.seats > Int.max_value() { out_of_reach(races, seats) }
 }
 
 proof fn none_is_skipped(totals: [Total], races: [Race], race: Race, seats: Count) {
@@ -162,12 +130,9 @@ proof fn loss_is_what_is_left(
     == race.lose * weight_giving(races, seats)
   claim weight_giving(races, seats) >= 0 and weight_at(others, seats) == 0
 
-  weight_of_total(totals, at)
   giving_is_natural(races, seats)
   giving_is_natural(races, seats - race.seats)
-  weight_of_no_total(others, seats - race.seats)
   if seats >= race.seats { none_is_skipped(totals, races, race, seats - race.seats) }
-  prove weight_at(others, seats - race.seats) == weight_giving(races, seats - race.seats)
 }
 
 proof fn same_from_each_total(totals: [Total], races: [Race], needed: Int) {
@@ -177,7 +142,6 @@ proof fn same_from_each_total(totals: [Total], races: [Race], needed: Int) {
   decreases max(Int.max_value() + 1 - needed, 0)
   claim weight_from(totals, needed) == weight_reaching(races, needed)
 
-  weight_at_is_a_step(totals, needed)
   if needed > Int.max_value() {
     out_of_reach(races, needed)
   } else {
