@@ -77,11 +77,15 @@ fn sides_rows(night: Night, style: Style) -> Rows {
   var rows: Rows = [["Seats", "Needs", "Chance", "Combinations"]]
   for side in 0..night.side_count {
     held = night.contests.sum(each => if each.winners() == [side] { each.seats } else { 0 })
-    wins = endings.count(each => each.result == side)
-    rows.push(["S{side}", "{held}", "{max(majority(night) - held, 0)}", chances[side], "{wins}"])
+    wins = endings.count(each => each.result == side).with_commas()
+    rows.push(["S{side}", "{held}", "{max(majority(night) - held, 0)}", chances[side], wins])
   }
 
-  rows.push(["Deadlock", chances[night.side_count], "{endings.count(each => each.result is none)}"])
+  rows.push([
+    "Deadlock",
+    chances[night.side_count],
+    endings.count(each => each.result is none).with_commas(),
+  ])
   undeclared = night.contests.filter(each => each.is_open()).sum(each => each.seats)
   rows + [["Undeclared", "{undeclared}"]]
 }

@@ -8,7 +8,7 @@ type MoodCount = Int where 1 <= it <= 4
 type DistrictCount = Int where 1 <= it <= 9
 
 // Coarse numbers give ties, deadlocks and odds of 0%, and fine ones give the largest fractions.
-type Grain = coarse | mixed | fine
+pub type Grain = coarse | mixed | fine
 
 // The details come from the seed, since generated numbers would lean toward 0.
 pub data Draw {

@@ -25,6 +25,11 @@ test "every cell that's printed on the fixed nights is the model's" {
   expect_cells_of_model(fixed_night(each(0..fixed_count)), each(Style.all))
 }
 
+test "a night with thousands of combinations is printed as the model says" {
+  night = Draw { sides: 5, moods: 3, districts: 8, grain: :coarse, seed: 4 }.night()
+  expect_cells_of_model(night.with_call(3, none).with_call(6, none), each(Style.all))
+}
+
 fn figures(file: Str) -> Text {
   election = election_file.parse(file)
   summary(election, :exact) + distributions(election, :exact)
