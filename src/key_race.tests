@@ -31,6 +31,20 @@ test "a race is still named when the odds leave no doubt but the seats do" {
   expect name_of_key_race(red_and_blue(districts)) == "Large"
 }
 
+// Red needs one seat, and stands only in Port. Neither call is expected to move the odds.
+test "the race that decides the result is named before a larger one that can't" {
+  election = election_file.parse("""
+    side Red
+    side Blue
+    side Green
+    mood Calm | 1
+    district Heartland | 3 | 100 - -
+    district Isles | 2 | - 50 50
+    district Port | 1 | 100 0 -
+    """)
+  expect name_of_key_race(election) == "Port"
+}
+
 test "the key race is the model's" (draw: Draw) {
   night = draw.night()
   election = election_file.parse(night.file())
