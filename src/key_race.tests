@@ -1,5 +1,6 @@
 import ./election { Election }
 import ./election_file
+import ./model { Night, can_change_result }
 import ./nights { Draw }
 import ./samples { duel, red_and_blue, three_races }
 
@@ -49,4 +50,27 @@ test "the key race is the model's" (draw: Draw) {
   night = draw.night()
   election = election_file.parse(night.file())
   expect find(Forecast.of(election)) == night.key_race()
+}
+
+fn expect_key_race_to_matter(night: Night) {
+  at = find(Forecast.of(election_file.parse(night.file()))) else return
+  endings = night.endings()
+  expect can_change_result(endings, at) or not night.movement(endings, at).is_zero()
+}
+
+test "the key race can change the result, or at least the odds" (draw: Draw) {
+  expect_key_race_to_matter(draw.night())
+}
+
+test "among safe seats too, the key race can change the result or the odds" {
+  draw = Draw {
+    sides: each(3, 5),
+    moods: each(1, 2),
+    districts: 5,
+    grain: :safe_seats,
+    seed: u64(each(0..200)),
+  }
+
+  expect_key_race_to_matter(draw.night())
+  expect find(Forecast.of(election_file.parse(draw.night().file()))) == draw.night().key_race()
 }

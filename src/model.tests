@@ -105,8 +105,19 @@ pub fn weight_where(endings: [Ending], holds: fn(Ending) -> Bool) -> Integer {
   sum
 }
 
+// Whether two combinations that differ only in this race have different results.
+pub fn can_change_result(endings: [Ending], at: Int) -> Bool {
+  var results = Map<List<Int>, Int?>()
+  for ending in endings {
+    others = ending.winners[..at] + ending.winners[at + 1..]
+    if results.get_or_insert(others, ending.result) != ending.result { return true }
+  }
+
+  false
+}
+
 // How far this race's call is expected to move the odds, out of the square of the whole weight.
-fn Night.movement(self, endings: [Ending], at: Int) -> Integer {
+pub fn Night.movement(self, endings: [Ending], at: Int) -> Integer {
   whole = weight_where(endings, _ => true)
   var sum = Integer.from_int(0)
   for result in Set.of(endings.map(ending => ending.result)) {

@@ -7,8 +7,9 @@ type SideCount = Int where 2 <= it <= 5
 type MoodCount = Int where 1 <= it <= 4
 type DistrictCount = Int where 1 <= it <= 9
 
-// Coarse numbers give ties, deadlocks and odds of 0%, and fine ones give the largest fractions.
-pub type Grain = coarse | mixed | fine
+// Coarse numbers give ties, deadlocks and odds of 0%, and fine ones give the largest fractions. On
+// a night of safe seats, all the odds are 0% or 100%.
+pub type Grain = coarse | mixed | fine | safe_seats
 
 // The details come from the seed, since generated numbers would lean toward 0.
 pub data Draw {
@@ -23,7 +24,7 @@ pub data Draw {
 const most_combinations = 256
 
 fn Grain.pick(self, edit rng: Rng, coarse: Int, others: [Int]) -> Int {
-  if self is :coarse or (self is :mixed and rng.below(2) == 0) { return coarse }
+  if self is :coarse | :safe_seats or (self is :mixed and rng.below(2) == 0) { return coarse }
   others[rng.below(others.size)]
 }
 
@@ -41,7 +42,7 @@ fn Draw.contest(self, edit rng: Rng) -> Contest {
   sides.truncate(if rng.below(6) == 0 { 1 } else { 2 + rng.below(@sides - 1) })
   sides.sort()
 
-  steps = @grain.pick(edit rng, 4, [1, 100, 1000, all_odds])
+  steps = if @grain is :safe_seats { 1 } else { @grain.pick(edit rng, 4, [1, 100, 1000, all_odds]) }
   by_mood = List.filled_by(@moods, _ => draw_shares(edit rng, sides.size, steps))
   var odds = Map<Int, List<Int>>()
   for at, side in sides { odds[side] = by_mood.map(shares => shares[at]) }
@@ -73,7 +74,7 @@ pub fn Draw.night(self) -> Night {
 
 pub const fixed_count = 300
 
-// The same nights on every run, which go through each size and grain.
+// The same nights on every run, which go through each size, from the coarsest grain to the finest.
 pub fn fixed_night(n: Int) -> Night {
   sides = 2 + n % 4
   moods = 1 + n / 4 % 4
