@@ -13,10 +13,11 @@ The spec is a short brief. Each of these was decided here, and the owner may wan
 3. Retracting a call restores exactly the figures that would have held without it.
 4. The chances and the counts of combinations are exact. Only printing rounds them, and never to 0% or 100% while the result is open.
 5. A call that was accepted is never lost or silently replaced, and saving one never damages the editors' file.
+6. The race that's said to matter most can change the result, or at least the odds.
 
 ## Other rules
 - A side that's unopposed holds its district from the start. The race isn't undeclared, and calling it changes no figure.
-- If races tie for mattering most, the one with more seats is named, and then the earlier one in the file. None is named once the result is certain.
+- If races tie for mattering most, one whose winner can change the result comes first, then the one with more seats, and then the earlier one in the file. None is named once the result is certain.
 - The distance between two sets of odds, which picks that race, is the sum of the changes in each side's majority chance and in the chance of a deadlock.
 - When every race is declared, one combination remains: the result itself.
 - Percentages are rounded one by one, half to even, so a column may not add up to exactly 100.

@@ -7,6 +7,7 @@ import ./chance { Chance, divide_exactly }
 import ./election { District, Side }
 import ./events { is_decided, is_settled, is_undeclared, share_of }
 import ./forecast { Forecast, race_for }
+import ./paths
 import ./tally { all_but, weight_reaching }
 
 // The weight with which the other races leave a side with a majority, if it wins this race and if
@@ -85,7 +86,7 @@ fn movement(forecast: Forecast, majorities: [(Side, Integer)], race_at: Size) ->
 }
 
 // Returns the race's position among the districts, or none if the result is settled. A tie goes to
-// the race with more seats, and then to the earlier one.
+// a race that can change the result, then to the one with more seats, and then to the earlier one.
 pub fn find(forecast: Forecast) -> Size? {
   claim (result is none) == is_settled(forecast.election)
   claim if result is some(at) {
@@ -113,10 +114,19 @@ pub fn find(forecast: Forecast) -> Size? {
   open.sort_by(at => -districts[at].seats)
   movements = parallel.map(open, at => movement(forecast, majorities, at))
 
-  var best = 0
+  var furthest = movements[0], tied = List<Size>()
   for rank, moved in movements {
-    if moved.compare(movements[best]) > 0 { best = rank }
+    invariant every at in tied {
+      districts.get(at) is some(district) and is_undeclared(district)
+    }
+
+    if moved.compare(furthest) > 0 {
+      furthest = moved
+      tied.clear()
+    }
+
+    if moved == furthest { tied.push(open[rank]) }
   }
 
-  open[best]
+  paths.first_decisive(forecast.election, tied) else tied[0]
 }

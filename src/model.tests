@@ -136,13 +136,14 @@ pub fn Night.key_race(self) -> Int? {
   endings = @endings()
   if endings.all(ending => ending.result == endings[0].result) { return none }
 
-  var best = 0, furthest = Integer.from_int(-1)
+  var best = 0, furthest = Integer.from_int(-1), best_in_tie = (false, 0)
   for at, contest in @contests {
     if not contest.is_open() { continue }
     moved = @movement(endings, at)
-    if moved.compare(furthest) > 0
-        or (moved == furthest and contest.seats > @contests[best].seats) {
+    in_tie = (can_change_result(endings, at), contest.seats)
+    if moved.compare(furthest) > 0 or (moved == furthest and in_tie > best_in_tie) {
       best = at
+      best_in_tie = in_tie
       furthest = moved
     }
   }

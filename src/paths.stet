@@ -29,6 +29,7 @@ pub spec fn lists_every_total(totals: [Total], districts: [District], side: Side
 
 // The number of combinations that give the side each of the totals that it can still end with.
 pub fn by_seats(election: Election, side: Side) -> Tally {
+  claim events.are_races_of(result.races, election.districts, side, :equal)
   claim every needed: Count {
     weight_from(result.totals, needed) == ways_to(election.districts, :at_least(side, needed))
   }
@@ -80,6 +81,28 @@ pub fn count(election: Election) -> Paths {
   proof events.equal_weights_count(election.districts, :deadlock)
 
   Paths { winning, deadlocked, all }
+}
+
+// Returns the first of these undeclared races that can change the result. That takes a combination
+// of the other races in which one of its candidates has a majority with it, and none without.
+pub fn first_decisive(election: Election, races: [Size]) -> Size? {
+  claim if result is some(at) { races.has(at) }
+
+  majority = standings.majority_of(standings.chamber_size(election))
+  tallies = List.filled_by(election.sides.size, side => by_seats(election, side))
+  for at in races {
+    district = election.districts[at]
+    for candidate in district.candidates {
+      counts = tallies[candidate.side]
+      race = race_for(candidate.side, district)
+      prove counts.races[at] == race
+      proof events.races_have_the_seats(counts.races, election.districts, candidate.side, :equal)
+      others = counts.without(race)
+      if others.at_least(majority - district.seats) != others.at_least(majority) { return at }
+    }
+  }
+
+  none
 }
 
 pub fn Paths.deadlock_prospect(self) -> Prospect {
