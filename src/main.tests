@@ -87,6 +87,29 @@ test "with three sides, seats has a table for each" with scenarios {
   })
 }
 
+test "the rest of the chamber isn't headed by the name of a side called Others" with scenarios {
+  file = """
+    side Red
+    side Blue
+    side Others
+    mood Calm | 1
+    district North | 2 | 50 50 -
+    district South | 1 | 40 40 20
+    """
+  expected = """
+    Red  All other sides  Chance  At least  Majority
+      3                0  20.00%    20.00%  Red       ####################
+      2                1  30.00%    50.00%  Red       ##############################
+      1                2  20.00%    70.00%            ####################
+      0                3  30.00%   certain            ##############################
+
+    """
+  with_tool(() => {
+    write_file("others", file)
+    expect run_command("seats others").stdout.starts_with(expected)
+  })
+}
+
 test "the report says when the result is settled" with scenarios {
   with_tool(() => {
     write_file("won", "{night}call North | Blue\ncall West | Blue\n")
