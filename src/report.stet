@@ -64,6 +64,9 @@ fn sides_rows(forecast: Forecast, style: Style) -> List<List<Text>> {
 
   claim is_row_for(result[sides.size + 1], "Deadlock", forecast.election, :deadlock)
 
+  // Only a side's own row has its name.
+  claim every row in result[sides.size + 1..] { forecast.election.find_side(row[0]) is none }
+
   chances = result_chances(forecast, style)
   seats = standings.count_seats(forecast.election)
   var rows: List<List<Text>> = [["", "Seats", "Needs", "Chance", "Combinations"]]
@@ -254,6 +257,9 @@ fn distribution_rows(
 }
 
 fn distribution_table(forecast: Forecast, side: Side, rest_name: Str, style: Style) -> Text {
+  // The rest of the chamber has a side's name only if it's all that side's.
+  proved require forecast.election.sides.size == 2 or forecast.election.find_side(rest_name) is none
+
   rows = distribution_rows(forecast, side, rest_name, style)
   unicode.format_table(rows, [:right, :right, :right, :right])
 }
