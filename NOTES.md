@@ -19,6 +19,7 @@ The spec is a short brief. Each of these was decided here, and the owner may wan
 - A side that's unopposed holds its district from the start. The race isn't undeclared, and calling it changes no figure.
 - If races tie for mattering most, one whose winner can change the result comes first, then the one with more seats, and then the earlier one in the file. None is named once the result is certain.
 - The distance between two sets of odds, which picks that race, is the sum of the changes in each side's majority chance and in the chance of a deadlock.
+- If a side is named Others, Undeclared or Deadlock, the table's own label becomes "All other sides", "Undeclared seats" or "Deadlocked chamber". If a side has that name too, the label gets a `*`.
 - When every race is declared, one combination remains: the result itself.
 - Percentages are rounded one by one, half to even, so a column may not add up to exactly 100.
 - With `--exact`, a chance of exactly 0 or 1 that a combination could still upset is marked "(not impossible)" or "(not certain)".

@@ -20,6 +20,22 @@ fn table_text(rows: [List<Text>]) -> Text {
   }))
 }
 
+// The report's own words that stand where a side's name might.
+table Label  | short: Str   | long: Str {
+  deadlock   | "Deadlock"   | "Deadlocked chamber"
+  undeclared | "Undeclared" | "Undeclared seats"
+  others     | "Others"     | "All other sides"
+}
+
+// Editors may give a side any name, and then it's the label that gives way.
+fn Label.wording(self, election: Election) -> Text {
+  claim election.find_side(result) is none
+
+  var text: Text = if election.find_side(@short) is none { @short } else { @long }
+  while election.find_side(text) is not none { text.add("*") }
+  text
+}
+
 fn headline(election: Election) -> Text {
   chamber = standings.chamber_size(election)
   majority = standings.majority_of(chamber)
@@ -62,7 +78,8 @@ fn sides_rows(forecast: Forecast, style: Style) -> List<List<Text>> {
     is_row_for(result[side + 1], name, forecast.election, :majority(side))
   }
 
-  claim is_row_for(result[sides.size + 1], "Deadlock", forecast.election, :deadlock)
+  spec deadlock = Label.deadlock.wording(forecast.election)
+  claim is_row_for(result[sides.size + 1], deadlock, forecast.election, :deadlock)
 
   // Only a side's own row has its name.
   claim every row in result[sides.size + 1..] { forecast.election.find_side(row[0]) is none }
@@ -86,8 +103,9 @@ fn sides_rows(forecast: Forecast, style: Style) -> List<List<Text>> {
   }
 
   odds = chances[forecast.election.sides.size]
-  rows.push(["Deadlock", "", "", odds, count_text(forecast.paths.deadlocked, style)])
-  rows.push(["Undeclared", "{seats.undeclared}"])
+  ways = count_text(forecast.paths.deadlocked, style)
+  rows.push([Label.deadlock.wording(forecast.election), "", "", odds, ways])
+  rows.push([Label.undeclared.wording(forecast.election), "{seats.undeclared}"])
   rows
 }
 
@@ -271,7 +289,8 @@ pub fn distributions(election: Election, style: Style) -> Text uses nothing {
     return distribution_table(forecast, 0, election.sides[1], style)
   }
 
+  others = Label.others.wording(election)
   tables =
-    List.filled_by(election.sides.size, side => distribution_table(forecast, side, "Others", style))
+    List.filled_by(election.sides.size, side => distribution_table(forecast, side, others, style))
   tables.join("\n")
 }

@@ -11,6 +11,18 @@ test "a count of over 18 digits is shortened, unless it has to be exact" {
   expect count_text(ten.pow(18), :exact) == "1,000,000,000,000,000,000"
 }
 
+test "a label gives way to a side of the same name, in any case" {
+  election = election_file.parse("""
+    side undeclared
+    side Deadlock
+    side Deadlocked chamber
+    mood Calm | 1
+    district North | 1 | 50 50 0
+    """)
+  expect sides_rows(Forecast.of(election), :rounded)[1..].map(row => row[0])
+    == ["undeclared", "Deadlock", "Deadlocked chamber", "Deadlocked chamber*", "Undeclared seats"]
+}
+
 fn expect_cells_of_model(night: Night, style: Style) {
   election = election_file.parse(night.file())
   expect cells(summary(election, style)) == model_report.summary(night, style)
