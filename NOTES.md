@@ -4,15 +4,18 @@
 The spec is a short brief. Each of these was decided here, and the owner may want it otherwise.
 - **How many sides are there?** Two or more. A district gives all its seats to one of them. A majority is more than half the chamber, and a deadlock is any result in which no side has one.
 - **What is a winning combination?** One winner for every undeclared race, such that the side ends with a majority. The odds play no part, so a combination counts even if it needs a win that was given 0%.
-- **Which race matters most?** The one whose call is expected to move the majority and deadlock odds furthest, through its seats and through what it reveals about the mood.
-- **What if a race is called for a side that was given 0%?** The call stands, since it's news. It rules out the moods that gave it 0%. If that would leave no mood, those that missed the fewest calls are kept and weighed by their other calls, and the report says so.
+- **Which race matters most?** The one whose call is expected to move the majority and deadlock odds furthest, through its seats and through what it reveals about the mood. So a bellwether can be named though its own seats can't change the result, as with one seat beside five districts of two. The alternative is to name only a race that can.
+- **What if a race is called for a side that was given 0%?** The call stands, since it's news. It rules out the moods that gave it 0%. If that would leave no mood, those that missed the fewest calls are kept and weighed by their other calls, and the report says so. A mood that was shown as "ruled out" can come back that way.
+- **Should the calls have a file of their own?** They're kept in the editors' file. So someone who opens it, and saves it after a desk has made a call, erases that call with no warning. A separate file would prevent that, but there would be two to keep together.
+- **Should the file state the chamber's size?** It's taken to be the sum of the districts' seats. So a file that has lost some district lines is read as a smaller chamber, with a smaller majority. A `chamber` line would catch that.
+- **Should an election that's too large be refused?** None is. Districts with millions of seats each, as in a vote by shares, give so many totals that each one more doubles the time and memory.
 
 ## Rules that must always hold
 1. A majority is called certain only when no remaining combination can undo it, however small the odds. Nor is one called impossible while a combination still gives it.
 2. Seat totals always add up to the chamber.
 3. Retracting a call restores exactly the figures that would have held without it.
 4. The chances and the counts of combinations are exact. Only printing rounds them, and never to 0% or 100% while the result is open.
-5. A call that was accepted is never lost or silently replaced, and saving one never damages the editors' file.
+5. The command never loses or silently replaces a call that was accepted, and saving one never damages the editors' file.
 6. The race that's said to matter most can change the result, or at least the odds.
 
 ## Other rules
@@ -25,4 +28,5 @@ The spec is a short brief. Each of these was decided here, and the owner may wan
 - With `--exact`, a chance of exactly 0 or 1 that a combination could still upset is marked "(not impossible)" or "(not certain)".
 - Repeating a call succeeds and changes nothing. Retracting a race that has no call is refused.
 - `call` and `retract` save before they print, so the change stands even if the output is lost.
+- A save replaces the file. It follows a symbolic link, but another hard link keeps the old text.
 - A file with any mistake is refused whole, by every command, and the first mistake that's found is reported.
