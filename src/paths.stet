@@ -95,7 +95,6 @@ pub fn first_decisive(election: Election, races: [Size]) -> Size? {
     for candidate in district.candidates {
       counts = tallies[candidate.side]
       race = race_for(candidate.side, district)
-      prove counts.races[at] == race
       proof events.races_have_the_seats(counts.races, election.districts, candidate.side, :equal)
       others = counts.without(race)
       if others.at_least(majority - district.seats) != others.at_least(majority) { return at }

@@ -221,6 +221,7 @@ pub proof fn certain_result_is_alone(districts: [District], side: Side) {
   claim not is_certain(districts, :deadlock)
   claim every other: Side { other == side or not is_certain(districts, :majority(other)) }
 
+  // Some combination remains, and no two sides have a majority in it.
   combinations.some_remain(districts)
   winners = remaining(districts)[0]
   prove every other: Side { other == side or not has_majority(districts, winners, other) } by {

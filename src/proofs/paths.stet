@@ -16,6 +16,7 @@ proof fn counts_list_every_total(counts: Tally, election: Election, side: Side) 
     events.weight_of_one_total(counts.totals, election, :equal, side, seats)
     events.equal_weights_count(districts, :exactly(side, seats))
     if counts.totals.find_where(total => total.seats == seats) is some(at) {
+      // A total that's listed has a weight above 0, so some combination gives it.
       tally.weight_of_total(counts.totals, at)
     }
   }
