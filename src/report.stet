@@ -233,6 +233,7 @@ fn distribution_rows(
 ) -> List<List<Text>> {
   spec listed = forecast.distribution(side)
   claim result.size == listed.size + 1
+  claim result[0].size == 5 and result[0][1] == rest_name
   claim every at, total in listed {
     is_row_of_total(result[at + 1], forecast.election, side, total.seats)
   }
