@@ -2,13 +2,8 @@
 
 ## Open questions about the spec
 The spec is a short brief. Each of these was decided here, and the owner may want it otherwise.
-- **How many sides are there?** Two or more. A district gives all its seats to one of them. A majority is more than half the chamber, and a deadlock is any result in which no side has one.
-- **What is a winning combination?** One winner for every undeclared race, such that the side ends with a majority. The odds play no part, so a combination counts even if it needs a win that was given 0%.
-- **Which race matters most?** The one whose call is expected to move the majority and deadlock odds furthest, through its seats and through what it reveals about the mood. So a bellwether can be named though its own seats can't change the result, as with one seat beside five districts of two. The alternative is to name only a race that can.
-- **What if a race is called for a side that was given 0%?** The call stands, since it's news. It rules out the moods that gave it 0%. If that would leave no mood, those that missed the fewest calls are kept and weighed by their other calls, and the report says so. A mood that was shown as "ruled out" can come back that way.
 - **Should the calls have a file of their own?** They're kept in the editors' file. So someone who opens it, and saves it after a desk has made a call, erases that call with no warning. A separate file would prevent that, but there would be two to keep together.
 - **Should the file state the chamber's size?** It's taken to be the sum of the districts' seats. So a file that has lost some district lines is read as a smaller chamber, with a smaller majority. A `chamber` line would catch that.
-- **Should an election that's too large be refused?** None is. Districts with millions of seats each, as in a vote by shares, give so many totals that each one more doubles the time and memory.
 
 ## Rules that must always hold
 1. A majority is called certain only when no remaining combination can undo it, however small the odds. Nor is one called impossible while a combination still gives it.
@@ -19,6 +14,11 @@ The spec is a short brief. Each of these was decided here, and the owner may wan
 6. The race that's said to matter most can change the result, or at least the odds.
 
 ## Other rules
+- There are two or more sides. A district gives all its seats to one of them. A majority is more than half the chamber, and a deadlock is any result in which no side has one.
+- A winning combination is one winner for every undeclared race, such that the side ends with a majority. The odds play no part, so a combination counts even if it needs a win that was given 0%.
+- The race that matters most is the one whose call is expected to move the majority and deadlock odds furthest, through its seats and through what it reveals about the mood. So a bellwether may be named though its own seats can't change the result, as with one seat beside five districts of two.
+- A call for a side that was given 0% stands, since it's news. It rules out the moods that gave it 0%. If that would leave no mood, those that missed the fewest calls are kept and weighed by their other calls, and the report says so. A mood that was shown as "ruled out" may come back that way.
+- No election is refused as too large. Districts with millions of seats each, as in a vote by shares, give so many totals that each one more doubles the time and memory.
 - A side that's unopposed holds its district from the start. The race isn't undeclared, and calling it changes no figure.
 - If races tie for mattering most, one whose winner can change the result comes first, then the one with more seats, and then the earlier one in the file. None is named once the result is certain.
 - The distance between two sets of odds, which picks that race, is the sum of the changes in each side's majority chance and in the chance of a deadlock.
