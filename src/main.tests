@@ -182,6 +182,16 @@ test "a call is saved, and changes the moods and the odds" with scenarios {
   })
 }
 
+test "a call stands when an older copy of the editors' file is saved over it" with scenarios {
+  with_tool(() => {
+    edited = night.replace("Blue wave | 1", "Blue wave | 3")
+    expect run_command("call night North Red").exit_code == 0
+    expect run_command("call night West Red").exit_code == 0
+    write_file("night", edited)
+    expect run_command("report night").stdout.contains("A majority for Red is certain.")
+  })
+}
+
 fn refused(message: Str) -> CommandResult {
   CommandResult { exit_code: 1, stderr: "majority: {message}\n" }
 }
