@@ -1,5 +1,6 @@
 // The command: it reads the arguments and the election's file, and prints the figures.
 import cli
+import file_details
 import io
 import system
 import ./chance { Style }
@@ -9,6 +10,17 @@ import ./report
 
 // `revise` is the only way to change a file.
 claim never uses files except [files.read, revise]
+
+// The only file that's ever written is the calls file, which editors have no copy of to save.
+claim never uses files except [files.read, io.update]
+
+claim before io.update(path, _, _, _) {
+  any cli.read<Options>(_, _, _, _, _) returned options {
+    any file_details.resolve_link(named) returned editors {
+      named == options.command.file().path() and path == calls_beside(editors)
+    }
+  }
+}
 
 // Works out each side's exact chance of a majority, as races are called.
 data Options {
@@ -23,6 +35,14 @@ type Command =
   | retract(file: cli.File, district: Text)           // remove a race's call, and report
 
 Options is cli.Cli { command as "COMMAND" }
+
+fn Command.file(self) -> cli.File {
+  match self {
+    :report(file) | :seats(file) | :call(file, _, _) | :retract(file, _) => file
+  }
+}
+
+fn calls_beside(editors: Path) -> Path { "{editors}.calls" }
 
 fn load(file: cli.File) -> Election { election_file.parse(io.read_text(file.path())) }
 

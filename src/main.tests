@@ -3,6 +3,7 @@ import tasks
 import server/scenarios {
   CommandResult, check_all_or_nothing, check_concurrent, read_file, run_command, write_file,
 }
+import ./model { Night }
 import ./model_report { cells }
 import ./nights { Draw }
 
@@ -249,6 +250,14 @@ test "after any calls and retractions, the figures are those of the calls that s
 type Move { district: u8, side: u8? }
 type Moves = List<Move> where it.size <= 10
 
+fn Move.on(self, drawn: Night) -> (Int, Int?) {
+  (Int(@district) % drawn.contests.size, @side.map(side => Int(side) % drawn.side_count))
+}
+
+fn command_for(at: Int, call: Int?) -> Text {
+  if call is some(side) { "call any D{at} S{side}" } else { "retract any D{at}" }
+}
+
 // These nights have calls from the start, unopposed races, and calls that were given 0%.
 test "on any night, each command prints the model's figures for the calls that stand" (
   draw: Draw,
@@ -258,16 +267,15 @@ test "on any night, each command prints the model's figures for the calls that s
     var expected = draw.night()
     write_file("any", expected.file())
     for move in moves {
-      at = Int(move.district) % expected.contests.size
+      (at, call) = move.on(expected)
       contest = expected.contests[at]
-      call: Int? = move.side.map(side => Int(side) % expected.side_count)
-      (command, is_allowed) = match call {
-        some(side) => ("call any D{at} S{side}", contest.winners().has(side))
-        none => ("retract any D{at}", contest.call is not none)
+      is_allowed = match call {
+        some(side) => contest.winners().has(side)
+        none => contest.call is not none
       }
 
       before = read_file("any")
-      result = run_command("{command} --exact")
+      result = run_command("{command_for(at, call)} --exact")
       expect result.exit_code == if is_allowed { 0 } else { 1 }
       if is_allowed {
         expected = expected.with_call(at, call)
@@ -280,6 +288,65 @@ test "on any night, each command prints the model's figures for the calls that s
     write_file("fresh", expected.file())
     expect run_command("report any --exact") == run_command("report fresh --exact")
     expect run_command("seats any --exact") == run_command("seats fresh --exact")
+  })
+}
+
+// The editors may save their file at any time, from a copy of any age. With a side, they've typed
+// that call into it, and with none they've deleted that district's call.
+type Event = desk(Move) | editors(Move) | save_older_copy(u8)
+type Events = List<Event> where it.size <= 12
+
+// The editors' night with the desks' calls too, or none if the two disagree about a race.
+fn merged(typed: Night, accepted: Map<Int, Int>) -> Night? {
+  var both = copy typed
+  for at, side in accepted {
+    if not typed.contests[at].winners().has(side) { return none }
+    both = both.with_call(at, side)
+  }
+
+  both
+}
+
+test "whatever the editors save, an accepted call stands and their file is left alone" (
+  draw: Draw,
+  events: Events,
+) with scenarios {
+  with_tool(() => {
+    var copies: List<Night> = [draw.night()], accepted = Map<Int, Int>()
+    write_file("any", copies[0].file())
+    for event in events {
+      typed = copy copies[copies.size - 1]
+      match event {
+        :desk(move) => {
+          (at, call) = move.on(typed)
+          is_allowed = merged(typed, accepted) is some(both) and match call {
+            some(side) => both.contests[at].winners().has(side)
+            none => accepted.has(at) and typed.contests[at].call is none
+          }
+
+          expect run_command(command_for(at, call)).exit_code == if is_allowed { 0 } else { 1 }
+          expect read_file("any") == typed.file()
+          if not is_allowed { continue }
+          if call is some(side) { accepted[at] = side } else { _ = accepted.swap_remove(at) }
+        }
+        :editors(move) => {
+          (at, call) = move.on(typed)
+          if call is some(side) and not typed.contests[at].odds.has(side) { continue }
+          copies.push(typed.with_call(at, call))
+        }
+        :save_older_copy(age) => copies.push(copy copies[Int(age) % copies.size])
+      }
+
+      saved = copies[copies.size - 1]
+      if event is not :desk(_) { write_file("any", saved.file()) }
+      result = run_command("report any --exact")
+      expect read_file("any") == saved.file()
+      if merged(saved, accepted) is some(both) {
+        expect cells(result.stdout) == model_report.summary(both, :exact)
+      } else {
+        expect result.exit_code == 1 and result.stdout == ""
+      }
+    }
   })
 }
 
