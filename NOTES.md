@@ -2,7 +2,6 @@
 
 ## Open questions about the spec
 The spec is a short brief. Each of these was decided here, and the owner may want it otherwise.
-- **Should the calls have a file of their own?** They're kept in the editors' file. So someone who opens it, and saves it after a desk has made a call, erases that call with no warning. A separate file would prevent that, but there would be two to keep together.
 - **Should the file state the chamber's size?** It's taken to be the sum of the districts' seats. So a file that has lost some district lines is read as a smaller chamber, with a smaller majority. A `chamber` line would catch that.
 
 ## Rules that must always hold
@@ -10,8 +9,10 @@ The spec is a short brief. Each of these was decided here, and the owner may wan
 2. Seat totals always add up to the chamber.
 3. Retracting a call restores exactly the figures that would have held without it.
 4. The chances and the counts of combinations are exact. Only printing rounds them, and never to 0% or 100% while the result is open.
-5. The command never loses or silently replaces a call that was accepted, and saving one never damages the editors' file.
+5. A call that was accepted is never lost or silently replaced, even when an older copy of the editors' file is saved over it.
 6. The race that's said to matter most can change the result, or at least the odds.
+7. No command changes the editors' file.
+8. The figures are the same whichever file a call is in.
 
 ## Other rules
 - There are two or more sides. A district gives all its seats to one of them. A majority is more than half the chamber, and a deadlock is any result in which no side has one.
@@ -26,7 +27,10 @@ The spec is a short brief. Each of these was decided here, and the owner may wan
 - When every race is declared, one combination remains: the result itself.
 - Percentages are rounded one by one, half to even, so a column may not add up to exactly 100.
 - With `--exact`, a chance of exactly 0 or 1 that a combination could still upset is marked "(not impossible)" or "(not certain)".
-- Repeating a call succeeds and changes nothing. Retracting a race that has no call is refused.
+- Repeating a call that's in the calls file succeeds and changes nothing. Retracting a race that has no call is refused.
+- If the editors' file calls a race on several lines, a refused retraction gives the first. If the calls file has that call too, it stands until it's retracted after those lines are deleted.
 - `call` and `retract` save before they print, so the change stands even if the output is lost.
-- A save replaces the file. It follows a symbolic link, but another hard link keeps the old text.
-- A file with any mistake is refused whole, by every command, and the first mistake that's found is reported.
+- A save replaces the calls file, so it needs leave to write in that folder. The first call creates the file with the user's default permissions, and the last retraction leaves it there.
+- A calls file that isn't UTF-8, or is a link that leads nowhere, can't be read, and so gives 2. So does a FILE whose name is too long to add `.calls` to, or that is another user's link in a shared folder such as /tmp.
+- The calls go by the file's name, so a copy or a hard link under another name doesn't have them. Nor does a file that's piped in or given as /dev/stdin, and `call` and `retract` refuse those with 2.
+- A file with any mistake is refused whole, by every command, and the first mistake that's found is reported. That goes for `retract` too, so a call that an editor's save has made a mistake is mended by hand.

@@ -2,4 +2,7 @@ stet 55 sha384:26ddffcae810c9e652173bd82c143449b901fbec22662ef3d37be99e9c436ea6b
 
 // All that this program may access. If its code needs more, stet check says what to add.
 limits src/main.stet
-  may edit args
+  // The calls file is beside whatever file FILE leads to, and no narrower line can name that. The
+  // claims at the top of src/main.stet say that it's the only file that's written.
+  may edit anything
+  only src/main may use files

@@ -1,5 +1,5 @@
-// Reads the editors' file, and adds and removes its calls. Each line is a keyword and then fields,
-// with | between them:
+// Reads the editors' file and the calls file, and adds and removes the calls file's calls. Each
+// line is a keyword and then fields, with | between them:
 //
 //     side Red
 //     side Blue
@@ -9,16 +9,21 @@
 //     call North | Blue
 //
 // The kinds of line may come in any order. Blank lines, and those that begin with #, are skipped.
+// The calls file has no kind of line but `call`.
 import unicode
 import ./election {
   Candidate, District, Election, Mood, Positive, Share, Side, is_ballot, only_call_changed,
 }
 
-// `line` is none unless the mistake is in one line of the file.
-pub data Mistake { line: Int?, message: Text }
+// The text of both files. A calls file that's absent is empty.
+pub data Files { editors: Text, calls: Text, calls_name: Text }
+
+// `line` is none unless the mistake is in one line, and `file` unless that's in the calls file.
+pub data Mistake { file: Text? = none, line: Int?, message: Text }
 
 pub fn Mistake.text(self) -> Text {
-  if @line is some(line) { "line {line}: {@message}" } else { @message }
+  located = if @line is some(line) { "line {line}: {@message}" } else { @message }
+  if @file is some(file) { "{file}: {located}" } else { located }
 }
 
 table Keyword | usage: Str {
@@ -263,6 +268,13 @@ fn read_call(line: Line, edit election: Election) {
   _ = make_call(edit election, district, side) catch mistake { fail line.mistake(mistake.message) }
 }
 
+fn read_calls(lines: [Line], edit election: Election) {
+  for line in lines {
+    if line.keyword is :call { read_call(line, edit election) }
+  }
+}
+
+// Reads the editors' file by itself.
 pub fn parse(text: Str) -> Election {
   lines = read_lines(text)
   check_names(lines)
@@ -294,71 +306,108 @@ pub fn parse(text: Str) -> Election {
   }
 
   var election = Election(sides, moods, districts)
-  for line in lines {
-    if line.keyword is :call { read_call(line, edit election) }
+  read_calls(lines, edit election)
+  election
+}
+
+fn read_calls_file(text: Str, edit election: Election) {
+  lines = read_lines(text) catch mistake { fail not_a_call(mistake.line) }
+  if lines.first_where(line => line.keyword is not :call) is some(other) {
+    fail not_a_call(other.number)
+  }
+
+  read_calls(lines, edit election)
+}
+
+fn not_a_call(line: Int?) -> Mistake {
+  Mistake { line, message: "expected `{Keyword.call.usage}`" }
+}
+
+// Returns the editors' election, with the calls of both files.
+pub fn parse_both(files: Files) -> Election {
+  var election = parse(files.editors)
+  read_calls_file(files.calls, edit election) catch mistake {
+    fail Mistake { ..mistake, file: files.calls_name }
   }
 
   election
 }
 
-// A file's new text, and the election that it describes.
-pub type Revision { pub readonly text: Text, pub readonly election: Election }
+// The files with the calls file's new text, and the election that they describe.
+pub type Revision { pub readonly files: Files, pub readonly election: Election }
   // This holds because `Revision.new` checks it on every call.
-  claim parse(@text) returns read_back and read_back == @election
+  claim parse_both(@files) returns read_back and read_back == @election
 
 // This check keeps a bug from saving a file that says anything but what was meant.
-fn Revision.new(take text: Text, take election: Election) -> Revision {
-  read_back = parse(text) catch _ { panic("a revised file can be read") }
+fn Revision.new(was: Files, take calls: Text, take election: Election) -> Revision {
+  files = Files { ..was, calls }
+  read_back = parse_both(files) catch _ { panic("a revised file can be read") }
   if read_back != election { panic("a revised file describes the revised election") }
-  Revision { text, election }
+  Revision { files, election }
 }
 
-// Adds a line for the call to the end of the text, unless it has that call already.
-pub fn with_call(text: Str, district: Str, side: Str) -> Revision {
-  // A call only adds to the file, and changes no other call.
-  claim if succeeds { result.text.starts_with(text) }
+// Returns the numbers of the lines in the text that call the district at `at`.
+fn lines_calling(text: Str, election: Election, at: Size) -> List<Int> {
+  read_lines(text)
+    .filter(line => line.keyword is :call and election.find_district(line.fields[0]) == at)
+    .map(line => line.number)
+}
+
+// Adds a line for the call to the end of the calls file, unless it has that call already. One in
+// the editors' file isn't enough, since their next save could erase it.
+pub fn with_call(files: Files, district: Str, side: Str) -> Revision {
+  // A call only adds to the calls file, and changes no other call.
   claim if succeeds {
-    parse(text).find_district(district) is some(at)
-      and is_new_call(parse(text), result.election, at, district, side)
+    result.files.editors == files.editors and result.files.calls.starts_with(files.calls)
   }
 
-  before = parse(text)
-  var election = before, revised: Text = text
+  claim if succeeds {
+    parse_both(files).find_district(district) is some(at)
+      and is_new_call(parse_both(files), result.election, at, district, side)
+  }
+
+  var election = parse_both(files), revised = copy files.calls
   at = make_call(edit election, district, side)
-  if election != before {
-    ending = if text.contains("\r\n") { "\r\n" } else { "\n" }
-    if not text.ends_with("\n") { revised.add(ending) }
+  if lines_calling(files.calls, election, at).is_empty() {
+    ending = if revised.contains("\r\n") { "\r\n" } else { "\n" }
+    if not revised.is_empty() and not revised.ends_with("\n") { revised.add(ending) }
     winner = election.districts[at].called_for else panic("it has just been called")
     revised.add("call {election.districts[at].name} | {election.sides[winner]}{ending}")
   }
 
-  Revision(revised, election)
+  Revision(files, revised, election)
 }
 
-// Removes the lines that call this district, and leaves every other line as it was.
-pub fn without_call(text: Str, district: Str) -> Revision {
+// Removes the calls file's lines that call this district, and leaves every other line as it was.
+pub fn without_call(files: Files, district: Str) -> Revision {
+  claim if succeeds { result.files.editors == files.editors }
   claim if succeeds {
-    parse(text).find_district(district) is some(at)
-      and only_call_changed(parse(text), result.election, at, none)
+    parse_both(files).find_district(district) is some(at)
+      and only_call_changed(parse_both(files), result.election, at, none)
   }
 
-  var election = parse(text)
+  var election = parse_both(files)
   at = district_named(election, district)
+  if lines_calling(files.editors, election, at).first() is some(line) {
+    name = election.districts[at].name
+    fail Mistake {
+      line,
+      message: "{name} is called in the editors' file; delete this line by hand",
+    }
+  }
+
   election.retract(at) catch refusal {
     fail Mistake { line: none, message: election.explain(refusal, at) }
   }
 
-  retracted = read_lines(text)
-    .filter(line => line.keyword is :call and election.find_district(line.fields[0]) == at)
-    .map(line => line.number)
-
+  retracted = lines_calling(files.calls, election, at)
   var revised = ""
-  pieces = text.split('\n').list()
+  pieces = files.calls.split('\n').list()
   for index, piece in pieces {
     if retracted.has(index + 1) { continue }
     revised.add(piece)
     if index + 1 < pieces.size { revised.push('\n') }
   }
 
-  Revision(revised, election)
+  Revision(files, revised, election)
 }

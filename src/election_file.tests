@@ -1,4 +1,5 @@
 import ./nights { Draw }
+import ./samples { files_of }
 
 const heading = "side Red\nside Blue\nmood Calm | 1\nmood Storm | 0.5\n"
 const north = "district North | 2 | 80 20 | 40 60\n"
@@ -78,21 +79,54 @@ test "a bad call is refused" {
     == "line 8: North is already called for Red"
 }
 
+test "a bad line in the calls file is refused, with that file's name" {
+  editors = "{heading}{north}district Keep | 1 | 100 - | 100 -\n"
+    + "district Hill | 1 | 10 90 | 10 90\ncall Hill | Red"
+  (line, message) = each(
+    ("call South | Red", "no district is named 'South'"),
+    ("call North | Green", "no side is named 'Green'"),
+    ("call Keep | Blue", "Blue isn't standing in Keep"),
+    ("call North | Blue", "North is already called for Red"),
+    ("call Hill | Blue", "Hill is already called for Red"),
+    ("call North", "expected `call DISTRICT | SIDE`"),
+    ("side Green", "expected `call DISTRICT | SIDE`"),
+    ("Keep | Red", "expected `call DISTRICT | SIDE`"),
+  )
+  expect parse_both(files_of(editors, "# Late\n\ncall North | Red\n{line}\n")) fails Mistake {
+    file: "night.calls",
+    line: 4,
+    message,
+  }
+}
+
+type Home = editors | calls | both
+
+test "the election is the same whichever file each call is in" (draw: Draw, homes: [Home; 9]) {
+  night = draw.night()
+  (uncalled, lines) = night.split_calls()
+  var files = files_of(uncalled.file())
+  for at, line in lines {
+    if homes[at] is :editors | :both { files.editors.add("{line}\n") }
+    if homes[at] is :calls | :both { files.calls.add("{line}\n") }
+  }
+
+  expect parse_both(files) == parse(night.file())
+}
+
 test "a call and its retraction leave the text as it was" {
-  text = "# Tonight\n{heading}\n{north}".replace("\n", each("\n", "\r\n"))
-  expect without_call(with_call(text, "north", "RED").text, "North").text == text
+  files = files_of("{heading}{north}", each("", "# Tonight\n\n", "# Tonight\r\n\r\n"))
+  expect without_call(with_call(files, "north", "RED").files, "North").files == files
 }
 
 test "a call goes on a line of its own, with the file's line ending, and only once" {
-  text = "{heading}{north}".replace("\n", "\r\n")
-  called = with_call(text.trim_end(), "north", "red").text
-  expect called == "{text}call North | Red\r\n"
-  expect with_call(called, "North", "Red").text == called
+  called = with_call(files_of("{heading}{north}", "# Late\r\n# desk"), "north", "red").files
+  expect called.calls == "# Late\r\n# desk\r\ncall North | Red\r\n"
+  expect with_call(called, "North", "Red").files == called
 }
 
 test "a retraction removes every copy of a call that was typed by hand" {
-  text = "call north|red\n{heading}# call North | Red\n{north}  call NORTH | Red"
-  expect without_call(text, "North").text == "{heading}# call North | Red\n{north}"
+  files = files_of("{heading}{north}", "call north|red\n# call North | Red\n  call NORTH | Red")
+  expect without_call(files, "North").files.calls == "# call North | Red\n"
 }
 
 // The check before a save only compares elections, so it wouldn't notice a lost comment.
@@ -114,20 +148,22 @@ test "a call and a retraction leave every other line as it was" (
 ) {
   night = draw.night()
   ending = if has_returns { "\r\n" } else { "\n" }
-  var lines = night.file().lines().map(line => "{line}{ending}")
+  (uncalled, call_lines) = night.split_calls()
+  var lines = call_lines.map(line => "{line}{ending}")
+  lines.insert(0, "# Tonight{ending}")
   for (place, aside) in asides {
     lines.insert(Int(place) % lines.size, "{aside.text}{ending}")
   }
 
-  text = lines.join("")
-
+  files = files_of(uncalled.file(), lines.join(""))
   for at, contest in night.contests {
     side = contest.winners()[0]
     call_line = "call D{at} | S{side}{ending}"
     if contest.call is none {
-      expect with_call(text, "d{at}", "s{side}").text == "{text}{call_line}"
+      expect with_call(files, "d{at}", "s{side}").files.calls == "{files.calls}{call_line}"
     } else {
-      expect without_call(text, "d{at}").text == lines.filter(line => line != call_line).join("")
+      expect without_call(files, "d{at}").files.calls
+        == lines.filter(line => line != call_line).join("")
     }
   }
 }

@@ -1,11 +1,11 @@
-// The command: it reads the arguments and the election's file, and prints the figures.
+// The command: it reads the arguments and the election's files, and prints the figures.
 import cli
 import file_details
 import io
 import system
 import ./chance { Style }
 import ./election { Election }
-import ./election_file { Mistake, Revision }
+import ./election_file { Files, Mistake, Revision }
 import ./report
 
 // `revise` is the only way to change a file.
@@ -36,7 +36,7 @@ type Command =
 
 Options is cli.Cli { command as "COMMAND" }
 
-fn Command.file(self) -> cli.File {
+spec fn Command.file(self) -> cli.File {
   match self {
     :report(file) | :seats(file) | :call(file, _, _) | :retract(file, _) => file
   }
@@ -44,16 +44,37 @@ fn Command.file(self) -> cli.File {
 
 fn calls_beside(editors: Path) -> Path { "{editors}.calls" }
 
-fn load(file: cli.File) -> Election { election_file.parse(io.read_text(file.path())) }
+fn read_files(editors: Path) -> Files {
+  editors_text = io.read_text(editors)
+  calls = calls_beside(editors)
+  calls_text = io.read_text(calls) catch io.Error { reason: :missing, .. } {
+    // A link that leads nowhere isn't absent: its calls may be on a disk that isn't mounted.
+    if io.stat_no_follow(calls)?.kind == :link { fail io.error(calls, :missing) }
+    ""
+  }
 
-// Runs that change the same file take turns, and each saves all of its change or none of it.
-fn revise(file: cli.File, change: pure fn(Str) -> Revision fails Mistake) -> Election {
+  Files { editors: editors_text, calls: calls_text, calls_name: calls.display() }
+}
+
+fn load(file: cli.File) -> Election {
+  editors = file_details.resolve_link(file.path()) catch e {
+    // A shell may pass a pipe as a link such as /proc/self/fd/11, which leads to no name.
+    if io.stat(file.path())?.kind == :pipe { file.path() } else { fail e }
+  }
+
+  election_file.parse_both(read_files(editors))
+}
+
+// Runs that change the same calls take turns, and each saves all of its change or none of it.
+fn revise(file: cli.File, change: pure fn(Files) -> Revision fails Mistake) -> Election {
+  editors = file_details.resolve_link(file.path())
+  _ = file_details.open_regular_file(editors)  // Reading a pipe would hold up the other desks.
+
   var saved: Election? = none
-  io.update(file.path(), contents => {
-    bytes = contents else fail io.error(file.path(), :missing)
-    revision = change(bytes.utf8() else fail io.error(file.path(), :not_utf8))
+  io.update(calls_beside(editors), _ => {
+    revision = change(read_files(editors))
     saved = revision.election
-    copy revision.text.bytes
+    copy revision.files.calls.bytes
   })
 
   saved else panic("an update that succeeds has run its closure")
@@ -64,9 +85,9 @@ fn answer(command: Command, style: Style) -> Text {
     :report(file) => report.summary(load(file), style)
     :seats(file) => report.distributions(load(file), style)
     :call(file, district, side) =>
-      report.summary(revise(file, text => election_file.with_call(text, district, side)), style)
+      report.summary(revise(file, files => election_file.with_call(files, district, side)), style)
     :retract(file, district) =>
-      report.summary(revise(file, text => election_file.without_call(text, district)), style)
+      report.summary(revise(file, files => election_file.without_call(files, district)), style)
   }
 }
 

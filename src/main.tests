@@ -22,7 +22,7 @@ fn with_tool(scene: fn()) {
   scenarios.run(
     main,
     autostart: false,
-    files: [("night", night), ("late", "{night}call West | Red\n")],
+    files: [("night", night), ("late", night), ("late.calls", "call West | Red\n")],
     scene,
   )
 }
@@ -179,7 +179,8 @@ test "a call is saved, and changes the moods and the odds" with scenarios {
   with_tool(() => {
     expect run_command("call night north red") == CommandResult { stdout: expected }
     expect run_command("report night") == CommandResult { stdout: expected }
-    expect read_file("night") == "{night}call North | Red\n"
+    expect read_file("night") == night
+    expect read_file("night.calls") == "call North | Red\n"
   })
 }
 
@@ -197,15 +198,17 @@ fn refused(message: Str) -> CommandResult {
   CommandResult { exit_code: 1, stderr: "majority: {message}\n" }
 }
 
-test "a refused call or retraction leaves the file alone" with scenarios {
+test "a refused call or retraction leaves the files alone" with scenarios {
   with_tool(() => {
     expect run_command("call late West Blue") == refused("West is already called for Red")
     expect run_command("call late South Red") == refused("no district is named 'South'")
     expect run_command("call late East Green") == refused("no side is named 'Green'")
     expect run_command("retract late East") == refused("East hasn't been called")
-    expect read_file("late") == "{night}call West | Red\n"
+    expect read_file("late") == night and read_file("late.calls") == "call West | Red\n"
+    expect run_command("retract night East") == refused("East hasn't been called")
+    expect read_file("night.calls") is none
     expect run_command("call x West Red").exit_code == 2
-    expect read_file("x") is none
+    expect read_file("x") is none and read_file("x.calls") is none
   })
 }
 
@@ -265,7 +268,9 @@ test "on any night, each command prints the model's figures for the calls that s
 ) with scenarios {
   with_tool(() => {
     var expected = draw.night()
-    write_file("any", expected.file())
+    (uncalled, call_lines) = expected.split_calls()
+    write_file("any", uncalled.file())
+    write_file("any.calls", call_lines.join("\n"))
     for move in moves {
       (at, call) = move.on(expected)
       contest = expected.contests[at]
@@ -274,14 +279,14 @@ test "on any night, each command prints the model's figures for the calls that s
         none => contest.call is not none
       }
 
-      before = read_file("any")
+      before = read_file("any.calls")
       result = run_command("{command_for(at, call)} --exact")
       expect result.exit_code == if is_allowed { 0 } else { 1 }
       if is_allowed {
         expected = expected.with_call(at, call)
         expect cells(result.stdout) == model_report.summary(expected, :exact)
       } else {
-        expect read_file("any") == before
+        expect read_file("any.calls") == before
       }
     }
 

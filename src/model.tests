@@ -58,6 +58,17 @@ pub fn Night.file(self) -> Text {
   text
 }
 
+// The night with its calls taken out, and the lines of a calls file that has them.
+pub fn Night.split_calls(self) -> (Night, List<Text>) {
+  var uncalled = copy self, lines = List<Text>()
+  for at, contest in @contests {
+    if contest.call is some(side) { lines.push("call D{at} | S{side}") }
+    uncalled.contests[at].call = none
+  }
+
+  (uncalled, lines)
+}
+
 pub fn Night.misses(self, mood: Int) -> Int {
   @contests.count(contest => contest.call is some(side) and contest.odds[side][mood] == 0)
 }

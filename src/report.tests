@@ -2,6 +2,7 @@ import ./election_file
 import ./model { Night }
 import ./model_report { cells }
 import ./nights { Draw, fixed_count, fixed_night }
+import ./samples { files_of }
 
 test "a count of over 18 digits is shortened, unless it has to be exact" {
   ten = Integer.from_int(10)
@@ -42,8 +43,8 @@ test "a night with thousands of combinations is printed as the model says" {
   expect_cells_of_model(night.with_call(3, none).with_call(6, none), each(Style.all))
 }
 
-fn figures(file: Str) -> Text {
-  election = election_file.parse(file)
+fn figures(file: Str, calls: Str = "") -> Text {
+  election = election_file.parse_both(files_of(file, calls))
   summary(election, :exact) + distributions(election, :exact)
 }
 
@@ -57,9 +58,10 @@ test "retracting any call gives the figures without it" (draw: Draw, later: u8) 
     without = night.with_call(at, none)
     expected = figures(without.with_call(other, other_winner).file())
     for side, _ in contest.odds {
-      once = election_file.with_call(without.file(), "D{at}", "S{side}").text
-      twice = election_file.with_call(once, "D{other}", "S{other_winner}").text
-      expect figures(election_file.without_call(twice, "D{at}").text) == expected
+      once = election_file.with_call(files_of(without.file()), "D{at}", "S{side}").files
+      twice = election_file.with_call(once, "D{other}", "S{other_winner}").files
+      retracted = election_file.without_call(twice, "D{at}").files
+      expect figures(retracted.editors, retracted.calls) == expected
     }
   }
 }

@@ -1,5 +1,6 @@
 // Small elections for the other tests.
 import ./election { Candidate, District, Election, Mood, Positive, Share }
+import ./election_file { Files }
 
 // A race between sides 0 and 1, with side 0's percentage under each mood.
 pub fn duel(name: Str, seats: Positive, odds: [Share]) -> District {
@@ -19,4 +20,8 @@ pub fn red_and_blue(districts: [District]) -> Election {
 // Four seats: two in the North, and one each in the East and the West.
 pub fn three_races() -> Election {
   red_and_blue([duel("North", 2, [80, 40]), duel("East", 1, [60, 20]), duel("West", 1, [50, 50])])
+}
+
+pub fn files_of(editors: Str, calls: Str = "") -> Files {
+  Files { editors, calls, calls_name: "night.calls" }
 }
