@@ -1,7 +1,9 @@
 // These tests run the real main on a simulated machine.
+import file_details
 import tasks
 import server/scenarios {
-  CommandResult, check_all_or_nothing, check_concurrent, read_file, run_command, write_file,
+  CommandResult, check_all_or_nothing, check_concurrent, main_host, read_file, run_command,
+  write_file,
 }
 import ./model { Night }
 import ./model_report { cells }
@@ -212,6 +214,179 @@ test "a refused call or retraction leaves the files alone" with scenarios {
   })
 }
 
+const seven_seats = """
+  # Seven seats
+  side Red
+  side Blue
+  mood Red wave | 1
+  mood Blue wave | 3
+  district North | 2 | 80 20 | 40 60
+  district South | 2 | 70 30 | 30 70
+  district East | 3 | 60 40 | 20 80
+
+  """
+
+test "a call counts under the editors' new weights, until it's retracted" with scenarios {
+  called = """
+    7 seats, 4 for a majority. 2 of 3 races undeclared. The result is still open.
+
+                Seats  Needs      Chance  Combinations
+    Red             0      4       9.60%             1
+    Blue            2      2      90.40%             3
+    Deadlock                  impossible             0
+    Undeclared      5
+
+    Mood       At first     Now
+    Red wave     25.00%  10.00%
+    Blue wave    75.00%  90.00%
+
+    The race that matters most is East, with 3 seats.
+    If it goes to  Chance  Red majority  Blue majority    Deadlock
+    Red            24.00%        40.00%         60.00%  impossible
+    Blue           76.00%    impossible        certain  impossible
+
+    """
+  reweighed = """
+    7 seats, 4 for a majority. 2 of 3 races undeclared. The result is still open.
+
+                Seats  Needs      Chance  Combinations
+    Red             0      4      15.00%             1
+    Blue            2      2      85.00%             3
+    Deadlock                  impossible             0
+    Undeclared      5
+
+    Mood       At first     Now
+    Red wave     50.00%  25.00%
+    Blue wave    50.00%  75.00%
+
+    The race that matters most is East, with 3 seats.
+    If it goes to  Chance  Red majority  Blue majority    Deadlock
+    Red            30.00%        50.00%         50.00%  impossible
+    Blue           70.00%    impossible        certain  impossible
+
+    """
+  retracted = """
+    7 seats, 4 for a majority. 3 of 3 races undeclared. The result is still open.
+
+                Seats  Needs      Chance  Combinations
+    Red             0      4      50.00%             4
+    Blue            0      4      50.00%             4
+    Deadlock                  impossible             0
+    Undeclared      7
+
+    Mood       At first     Now
+    Red wave     50.00%  50.00%
+    Blue wave    50.00%  50.00%
+
+    The race that matters most is South, with 2 seats.
+    If it goes to  Chance  Red majority  Blue majority    Deadlock
+    Red            50.00%        80.00%         20.00%  impossible
+    Blue           50.00%        20.00%         80.00%  impossible
+
+    """
+  with_tool(() => {
+    write_file("seven", seven_seats)
+    expect run_command("call seven North Blue") == CommandResult { stdout: called }
+    write_file("seven", seven_seats.replace("Blue wave | 3", "Blue wave | 1"))
+    expect run_command("report seven") == CommandResult { stdout: reweighed }
+    expect run_command("retract seven North") == CommandResult { stdout: retracted }
+  })
+}
+
+test "both files' calls count, and the editors' can't be retracted" with scenarios {
+  expected = """
+    7 seats, 4 for a majority. 1 of 3 races undeclared. The result is still open.
+
+                Seats  Needs      Chance  Combinations
+    Red             2      2      28.24%             1
+    Blue            2      2      71.76%             1
+    Deadlock                  impossible             0
+    Undeclared      3
+
+    Mood       At first     Now
+    Red wave     25.00%  20.59%
+    Blue wave    75.00%  79.41%
+
+    The race that matters most is East, with 3 seats.
+    If it goes to  Chance  Red majority  Blue majority    Deadlock
+    Red            28.24%       certain     impossible  impossible
+    Blue           71.76%    impossible        certain  impossible
+
+    """
+  calls = "# The late desk\ncall south | red\n\ncall North | Blue\n"
+  with_tool(() => {
+    write_file("seven", "{seven_seats}call North | Blue\n")
+    write_file("seven.calls", calls)
+    expect run_command("report seven") == CommandResult { stdout: expected }
+    expect run_command("retract seven North")
+      == refused("line 9: North is called in the editors' file; delete this line by hand")
+    expect read_file("seven.calls") == calls
+  })
+}
+
+test "a call that the editors' file has too is saved, and outlasts that line" with scenarios {
+  with_tool(() => {
+    write_file("night", "{night}call North | Blue\n")
+    called = run_command("call night North Blue")
+    expect read_file("night.calls") == "call North | Blue\n"
+    write_file("night", night)
+    expect run_command("report night") == called
+  })
+}
+
+fn each_command(file: Str) -> Text {
+  each("report {file}", "seats {file}", "call {file} East Red", "retract {file} North")
+}
+
+test "every command refuses files that contradict each other" with scenarios {
+  with_tool(() => {
+    write_file("seven", "{seven_seats}call North | Blue\n")
+    write_file("seven.calls", "call North | Red\n")
+    expect run_command(each_command("seven"))
+      == refused("seven.calls: line 1: North is already called for Blue")
+    expect read_file("seven.calls") == "call North | Red\n"
+  })
+}
+
+type Unreadable = denied | not_utf8 | folder | broken_link
+
+test "a calls file that can't be read isn't taken for an absent one" with scenarios {
+  with_tool(() => {
+    match each(Unreadable.all) {
+      :denied => {
+        write_file("night.calls", "call North | Red\n")
+        main_host().edit_disk(disk => disk.denied.push("night.calls"))
+      }
+      :not_utf8 => write_file("night.calls", [0xff])
+      :folder => write_file("night.calls/inside", "")
+      :broken_link => file_details.make_symlink("elsewhere", "night.calls")
+    }
+
+    result = run_command(each_command("night"))
+    expect result.exit_code == 2 and result.stdout == "" and result.stderr.contains("night.calls")
+  })
+}
+
+test "a link shares the calls of the file that it leads to" with scenarios {
+  with_tool(() => {
+    file_details.make_symlink("late", "link")
+    file_details.make_symlink("link", "tonight")
+    called = run_command("call tonight North Red")
+    expect read_file("late.calls") == "call West | Red\ncall North | Red\n"
+    expect run_command("report late") == called and run_command("report link") == called
+    expect read_file("tonight.calls") is none and read_file("link.calls") is none
+  })
+}
+
+test "a calls file that's a link to the editors' file doesn't get it written" with scenarios {
+  with_tool(() => {
+    file_details.make_symlink("night", "night.calls")
+    expect run_command("call night North Red")
+      == refused("night.calls: line 1: expected `call DISTRICT | SIDE`")
+    expect read_file("night") == night
+  })
+}
+
 type Race = north | east | west
 type Winner = red | blue
 type Step = call(Race, Winner) | retract(Race)
@@ -368,8 +543,14 @@ test "two desks at once act as if one went after the other" (first: Concurrent, 
   with_tool(() => check_concurrent(first.arguments, second.arguments))
 }
 
+test "two desks may both find that there's no calls file yet" with scenarios {
+  second = each("call night East Blue", "call night North Blue", "report night")
+  with_tool(() => check_concurrent("call night North Red", second))
+}
+
 test "whatever fails, a call is saved whole or not at all" with scenarios {
-  with_tool(() => check_all_or_nothing("call late North Red", reads: ["report late"]))
+  file = each("late", "night")
+  with_tool(() => check_all_or_nothing("call {file} North Red", reads: ["report {file}"]))
 }
 
 test "whatever fails, a retraction is saved whole or not at all" with scenarios {

@@ -32,14 +32,31 @@ expect_text err 'Midwick is already called for Orchard'
 expect_exit 0 "$PROGRAM" retract isles.txt Midwick
 diff report.before out
 
-# Five desks call races at the same moment, and every call is kept.
-for district in 'Port Ansel' Saltmarsh 'Gull Point' Midwick 'Tern Island'; do
+# Five desks call races at the same moment, two through a link, and every call is kept.
+mkdir desk
+ln -s ../isles.txt desk/tonight
+for district in 'Port Ansel' Saltmarsh 'Gull Point'; do
   "$PROGRAM" call isles.txt "$district" Harbour > /dev/null &
+done
+for district in Midwick 'Tern Island'; do
+  "$PROGRAM" call desk/tonight "$district" Harbour > /dev/null &
 done
 wait
 expect_exit 0 "$PROGRAM" report isles.txt
 expect_text out '3 of 9 races undeclared. A majority for Harbour is certain.'
 diff isles.before isles.txt
+
+# The calls file can be reached from any folder.
+mv out report.called
+(cd desk && "$PROGRAM" report ../isles.txt) | diff report.called -
+
+# A pipe gives a report, but takes no call.
+cat isles.txt | "$PROGRAM" report /dev/stdin | diff report.before -
+if [ -d /proc/self/fd ]; then
+  cat isles.txt | "$PROGRAM" report /proc/self/fd/0 | diff report.before -
+fi
+mkfifo pipe
+expect_exit 2 "$PROGRAM" call pipe Midwick Orchard
 
 expect_exit 2 "$PROGRAM" report missing
 expect_text err 'no such file or folder'
