@@ -335,7 +335,7 @@ test "a call that the editors' file has too is saved, and outlasts that line" wi
 }
 
 fn each_command(file: Str) -> Text {
-  each("report {file}", "seats {file}", "call {file} East Red", "retract {file} North")
+  each("report {file}", "seats {file}", "call {file} North Blue", "retract {file} North")
 }
 
 test "every command refuses files that contradict each other" with scenarios {
@@ -345,6 +345,18 @@ test "every command refuses files that contradict each other" with scenarios {
     expect run_command(each_command("seven"))
       == refused("seven.calls: line 1: North is already called for Blue")
     expect read_file("seven.calls") == "call North | Red\n"
+  })
+}
+
+test "every command refuses a chamber that has lost a district" with scenarios {
+  whole = seven_seats.replace("# Seven seats", "chamber 7")
+  with_tool(() => {
+    write_file("seven", whole)
+    expect run_command("report seven").stdout.starts_with("7 seats, 4 for a majority.")
+    write_file("seven", whole.replace("district East | 3 | 60 40 | 20 80\n", ""))
+    expect run_command(each_command("seven"))
+      == refused("line 1: the chamber has 7 seats, but the districts add up to 4")
+    expect read_file("seven.calls") is none
   })
 }
 
