@@ -1,6 +1,7 @@
 // Reads the editors' file and the calls file, and adds and removes the calls file's calls. Each
 // line is a keyword and then fields, with | between them:
 //
+//     chamber 2
 //     side Red
 //     side Blue
 //     mood Red wave | 1
@@ -27,6 +28,7 @@ pub fn Mistake.text(self) -> Text {
 }
 
 table Keyword | usage: Str {
+  chamber     | "chamber SEATS"
   side        | "side NAME"
   mood        | "mood NAME | WEIGHT"
   district    | "district NAME | SEATS | ODDS, with one field of odds for each mood"
@@ -51,7 +53,7 @@ fn read_line(number: Int, text: Str) -> Line? {
   if word.starts_with("#") { return none }
   keyword = Keyword.from_name(word) else fail Mistake {
     line: number,
-    message: "a line begins with side, mood, district or call, and not '{word}'",
+    message: "a line begins with chamber, side, mood, district or call, and not '{word}'",
   }
 
   fields = content[word.size..].split('|').map(field => "{unicode.trim(field)}")
@@ -71,7 +73,7 @@ fn read_lines(text: Str) -> List<Line> {
 fn check_names(lines: [Line]) {
   var seen = Set<(Keyword, Text)>()
   for line in lines {
-    if line.keyword is :call { continue }
+    if line.keyword is :chamber | :call { continue }
     name = line.fields[0]
     if name.is_empty() { fail line.mistake("the {line.keyword.name} has no name") }
     if not seen.add((line.keyword, unicode.name_key(name))) {
@@ -274,8 +276,21 @@ fn read_calls(lines: [Line], edit election: Election) {
   }
 }
 
+// Whether the election's seats add up to any chamber that these lines state.
+spec fn is_stated_chamber(election: Election, lines: [Line]) -> Bool {
+  every line in lines {
+    if line.keyword is :chamber {
+      line.fields is [number]
+        and number.to_int() is some(stated)
+        and stated == election.districts.sum(district => district.seats)
+    }
+  }
+}
+
 // Reads the editors' file by itself.
 pub fn parse(text: Str) -> Election {
+  claim if succeeds { is_stated_chamber(result, read_lines(text)) }
+
   lines = read_lines(text)
   check_names(lines)
 
@@ -325,6 +340,8 @@ fn not_a_call(line: Int?) -> Mistake {
 
 // Returns the editors' election, with the calls of both files.
 pub fn parse_both(files: Files) -> Election {
+  claim if succeeds { is_stated_chamber(result, read_lines(files.editors)) }
+
   var election = parse(files.editors)
   read_calls_file(files.calls, edit election) catch mistake {
     fail Mistake { ..mistake, file: files.calls_name }

@@ -1,3 +1,4 @@
+import ./model { Contest, Night }
 import ./nights { Draw }
 import ./samples { files_of }
 
@@ -38,7 +39,7 @@ test "a file that lacks something is refused" {
 
 test "a bad name or weight is refused" {
   expect mistake_in("party A")
-    == "line 1: a line begins with side, mood, district or call, and not 'party'"
+    == "line 1: a line begins with chamber, side, mood, district or call, and not 'party'"
   expect mistake_in("side") == "line 1: the side has no name"
   expect mistake_in("side A | B") == "line 1: expected `side NAME`"
   expect mistake_in("side Red\nside RED") == "line 2: there is already a side named 'RED'"
@@ -53,6 +54,40 @@ test "bad seats are refused" {
     == "line 5: '{seats}' isn't a whole number of seats, 1 or more"
   expect mistake_in("{heading}{north}district A | 9223372036854775807 | 50 50 | 50 50")
     == "line 6: there are too many seats"
+}
+
+// What a bad paste or a slip of the hand may do to a district's line.
+type Slip = kept | lost | more_seats(u8) | fewer_seats(u8)
+
+test "a file is read just when its districts add up to the chamber that it states" (
+  draw: Draw,
+  slips: [Slip; 9],
+  place: u8,
+) {
+  night = draw.night()
+  var damaged = Night { ..night, contests: [] }
+  for at, contest in night.contests {
+    seats = match slips[at] {
+      :kept => contest.seats
+      :lost => 0
+      :more_seats(extra) => contest.seats + extra
+      :fewer_seats(missing) => contest.seats - missing
+    }
+
+    if seats >= 1 { damaged.contests.push(Contest { ..contest, seats }) }
+  }
+
+  stated = night.contests.sum(contest => contest.seats)
+  found = damaged.contests.sum(contest => contest.seats)
+  var lines = damaged.file().lines().map(line => "{line}\n")
+  at = Int(place) % (lines.size + 1)
+  lines.insert(at, "chamber {stated}\n")
+  if found == stated {
+    expect parse(lines.join("")) == parse(damaged.file())
+  } else {
+    expect mistake_in(lines.join(""))
+      == "line {at + 1}: the chamber is {stated}, but the districts' seats add up to {found}"
+  }
 }
 
 test "bad odds are refused" {

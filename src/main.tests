@@ -355,7 +355,7 @@ test "every command refuses a chamber that has lost a district" with scenarios {
     expect run_command("report seven").stdout.starts_with("7 seats, 4 for a majority.")
     write_file("seven", whole.replace("district East | 3 | 60 40 | 20 80\n", ""))
     expect run_command(each_command("seven"))
-      == refused("line 1: the chamber has 7 seats, but the districts add up to 4")
+      == refused("line 1: the chamber is 7, but the districts' seats add up to 4")
     expect read_file("seven.calls") is none
   })
 }
