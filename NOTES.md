@@ -1,8 +1,7 @@
 # Notes
 
 ## Open questions about the spec
-The spec is a short brief. Each of these was decided here, and the owner may want it otherwise.
-- **Should the file state the chamber's size?** It's taken to be the sum of the districts' seats. So a file that has lost some district lines is read as a smaller chamber, with a smaller majority. A `chamber` line would catch that.
+None.
 
 ## Rules that must always hold
 1. A majority is called certain only when no remaining combination can undo it, however small the odds. Nor is one called impossible while a combination still gives it.
@@ -13,6 +12,7 @@ The spec is a short brief. Each of these was decided here, and the owner may wan
 6. The race that's said to matter most can change the result, or at least the odds.
 7. No command changes the editors' file.
 8. The figures are the same whichever file a call is in.
+9. No figures are printed for a chamber other than the one that the editors' file states.
 
 ## Other rules
 - There are two or more sides. A district gives all its seats to one of them. A majority is more than half the chamber, and a deadlock is any result in which no side has one.

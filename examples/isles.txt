@@ -1,4 +1,5 @@
 # The Assembly of the Isles, a fictional chamber of 30 seats.
+chamber 30
 side Harbour
 side Orchard
 

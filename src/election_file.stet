@@ -142,7 +142,7 @@ fn read_district(line: Line, sides: [Text], moods: [Mood]) -> District {
   claim if succeeds { result.fits(sides.size, moods.size) }
 
   if line.fields.size != 2 + moods.size { fail line.misshapen() }
-  seats = Positive.of(line.fields[1].to_int() else fail bad_seats(line)) else fail bad_seats(line)
+  seats = read_seats(line, line.fields[1])
 
   var by_mood = List<List<Share?>>()
   for at, mood in moods {
@@ -185,8 +185,30 @@ fn read_candidates(line: Line, sides: [Text], by_mood: [List<Share?>]) -> List<C
   candidates
 }
 
-fn bad_seats(line: Line) -> Mistake {
-  line.mistake("'{line.fields[1]}' isn't a whole number of seats, 1 or more")
+fn read_seats(line: Line, number: Str) -> Positive {
+  if number.to_int() is some(seats) and seats >= 1 { return seats }
+  fail line.mistake("'{number}' isn't a whole number of seats, 1 or more")
+}
+
+// Whether any chamber that these lines state has this many seats.
+spec fn is_stated_chamber(seats: Int, lines: [Line]) -> Bool {
+  every line in lines {
+    if line.keyword is :chamber { line.fields is [number] and number.to_int() == seats }
+  }
+}
+
+// `found` is the sum of the districts' seats.
+fn check_chamber(lines: [Line], found: Int) {
+  claim if succeeds { is_stated_chamber(found, lines) }
+
+  chamber_lines = lines.filter(line => line.keyword is :chamber)
+  line = chamber_lines.first() else return
+  if chamber_lines.get(1) is some(second) { fail second.mistake("there is already a chamber line") }
+  [number] = line.fields else fail line.misshapen()
+  stated = read_seats(line, number)
+  if stated != found {
+    fail line.mistake("the chamber is {stated}, but the districts' seats add up to {found}")
+  }
 }
 
 // The forecast multiplies every district's odds together, so smaller numbers make it much faster.
@@ -276,20 +298,11 @@ fn read_calls(lines: [Line], edit election: Election) {
   }
 }
 
-// Whether the election's seats add up to any chamber that these lines state.
-spec fn is_stated_chamber(election: Election, lines: [Line]) -> Bool {
-  every line in lines {
-    if line.keyword is :chamber {
-      line.fields is [number]
-        and number.to_int() is some(stated)
-        and stated == election.districts.sum(district => district.seats)
-    }
-  }
-}
-
 // Reads the editors' file by itself.
 pub fn parse(text: Str) -> Election {
-  claim if succeeds { is_stated_chamber(result, read_lines(text)) }
+  claim if succeeds {
+    is_stated_chamber(result.districts.sum(each => each.seats), read_lines(text))
+  }
 
   lines = read_lines(text)
   check_names(lines)
@@ -316,6 +329,8 @@ pub fn parse(text: Str) -> Election {
     districts.push(district)
   }
 
+  // This comes before the calls, since a lost district would also make its call a mistake.
+  check_chamber(lines, chamber)
   if districts.is_empty() {
     fail Mistake { line: none, message: "an election needs a district" }
   }
@@ -340,7 +355,9 @@ fn not_a_call(line: Int?) -> Mistake {
 
 // Returns the editors' election, with the calls of both files.
 pub fn parse_both(files: Files) -> Election {
-  claim if succeeds { is_stated_chamber(result, read_lines(files.editors)) }
+  claim if succeeds {
+    is_stated_chamber(result.districts.sum(each => each.seats), read_lines(files.editors))
+  }
 
   var election = parse(files.editors)
   read_calls_file(files.calls, edit election) catch mistake {

@@ -56,6 +56,20 @@ test "bad seats are refused" {
     == "line 6: there are too many seats"
 }
 
+test "a bad or second chamber line is refused" {
+  expect mistake_in("{heading}{north}chamber 2 | 2") == "line 6: expected `chamber SEATS`"
+  expect mistake_in("chamber 2\n{heading}{north}chamber {each(2, 3)}")
+    == "line 7: there is already a chamber line"
+  seats = each("0", "-2", "2.0", "", "two", "2 seats", "99999999999999999999")
+  expect mistake_in("{heading}{north}chamber {seats}")
+    == "line 6: '{seats}' isn't a whole number of seats, 1 or more"
+}
+
+test "a lost district is reported as a short chamber, even if it was called" {
+  expect mistake_in("call South | Red\nchamber 3\n{heading}{north}")
+    == "line 2: the chamber is 3, but the districts' seats add up to 2"
+}
+
 // What a bad paste or a slip of the hand may do to a district's line.
 type Slip = kept | lost | more_seats(u8) | fewer_seats(u8)
 
@@ -124,6 +138,7 @@ test "a bad line in the calls file is refused, with that file's name" {
     ("call North | Blue", "North is already called for Red"),
     ("call Hill | Blue", "Hill is already called for Red"),
     ("call North", "expected `call DISTRICT | SIDE`"),
+    ("chamber 4", "expected `call DISTRICT | SIDE`"),
     ("side Green", "expected `call DISTRICT | SIDE`"),
     ("Keep | Red", "expected `call DISTRICT | SIDE`"),
   )

@@ -215,7 +215,7 @@ test "a refused call or retraction leaves the files alone" with scenarios {
 }
 
 const seven_seats = """
-  # Seven seats
+  chamber 7
   side Red
   side Blue
   mood Red wave | 1
@@ -349,11 +349,10 @@ test "every command refuses files that contradict each other" with scenarios {
 }
 
 test "every command refuses a chamber that has lost a district" with scenarios {
-  whole = seven_seats.replace("# Seven seats", "chamber 7")
   with_tool(() => {
-    write_file("seven", whole)
+    write_file("seven", seven_seats)
     expect run_command("report seven").stdout.starts_with("7 seats, 4 for a majority.")
-    write_file("seven", whole.replace("district East | 3 | 60 40 | 20 80\n", ""))
+    write_file("seven", seven_seats.replace("district East | 3 | 60 40 | 20 80\n", ""))
     expect run_command(each_command("seven"))
       == refused("line 1: the chamber is 7, but the districts' seats add up to 4")
     expect read_file("seven.calls") is none

@@ -58,6 +58,11 @@ fi
 mkfifo pipe
 expect_exit 2 "$PROGRAM" call pipe Midwick Orchard
 
+# The example states its size, so it can't lose districts unnoticed.
+grep -v -e 'Port Ansel' -e Saltmarsh isles.txt > short.txt
+expect_exit 1 "$PROGRAM" call short.txt Midwick Orchard
+expect_text err "the chamber is 30, but the districts' seats add up to 21"
+
 expect_exit 2 "$PROGRAM" report missing
 expect_text err 'no such file or folder'
 
