@@ -112,13 +112,25 @@ pub fn District.odds(self, side: Side, mood: Size) -> Share {
   candidate.odds[mood]
 }
 
-// Names are matched without regard to case.
+// A name has to match whole, but without regard to case.
 pub fn Election.find_side(self, name: Str) -> Side? {
+  claim if result is some(at) {
+    unicode.name_key(@sides[at]) == unicode.name_key(name)
+  } else {
+    every side in @sides { unicode.name_key(side) != unicode.name_key(name) }
+  }
+
   key = unicode.name_key(name)
   @sides.find_where(side => unicode.name_key(side) == key)
 }
 
 pub fn Election.find_district(self, name: Str) -> Size? {
+  claim if result is some(at) {
+    unicode.name_key(@districts[at].name) == unicode.name_key(name)
+  } else {
+    every district in @districts { unicode.name_key(district.name) != unicode.name_key(name) }
+  }
+
   key = unicode.name_key(name)
   @districts.find_where(district => unicode.name_key(district.name) == key)
 }

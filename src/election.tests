@@ -1,4 +1,4 @@
-import ./samples { three_races }
+import ./samples { duel, three_races }
 
 test "a call for another side is refused until the first is retracted" {
   var election = three_races()
@@ -33,4 +33,24 @@ test "an unopposed side holds its district without a call" {
   district = District("Keep", 3, candidates, 1)
   expect district.holder() == 1
   expect district.can_go_to(1) and not district.can_go_to(0)
+}
+
+// Each longer name comes first, where a match of just a part would find it.
+const overlapping: List<Text> = ["North Shore", "Far North", "North", "Shore", "Nor"]
+
+test "a side or a district is found only by its whole name, in any case" {
+  districts = overlapping.map(name => duel(name, 1, [50]))
+  election = Election(overlapping, [Mood { name: "Calm", weight: 1 }], districts)
+  for name in overlapping {
+    for start in 0..=name.size {
+      for end in start..=name.size {
+        piece = name[start..end]
+        expected = overlapping.find_where(whole => whole.equals_no_case_ascii(piece.trim()))
+        expect election.find_side(piece.upper_ascii()) == expected
+        expect election.find_district(piece.upper_ascii()) == expected
+      }
+    }
+
+    expect election.find_side("{name}s") is none and election.find_district("{name}s") is none
+  }
 }

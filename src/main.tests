@@ -196,6 +196,40 @@ test "a call stands when an older copy of the editors' file is saved over it" wi
   })
 }
 
+test "a call of North for Green doesn't go to North Shore, or to Green Left" with scenarios {
+  file = """
+    side Green Left
+    side Green
+    mood Steady | 1
+    district North Shore | 2 | 60 40
+    district North | 1 | 30 70
+    district South | 2 | 50 50
+
+    """
+  expected = """
+    5 seats, 3 for a majority. 2 of 3 races undeclared. The result is still open.
+
+                Seats  Needs      Chance  Combinations
+    Green Left      0      3      30.00%             1
+    Green           1      2      70.00%             3
+    Deadlock                  impossible             0
+    Undeclared      4
+
+    Mood        At first           Now
+    Steady  the only one  the only one
+
+    The race that matters most is South, with 2 seats.
+    If it goes to  Chance  Green Left majority  Green majority    Deadlock
+    Green Left     50.00%               60.00%          40.00%  impossible
+    Green          50.00%           impossible         certain  impossible
+
+    """
+  with_tool(() => {
+    write_file("alike", file)
+    expect run_command("call alike north green") == CommandResult { stdout: expected }
+  })
+}
+
 fn refused(message: Str) -> CommandResult {
   CommandResult { exit_code: 1, stderr: "majority: {message}\n" }
 }
