@@ -156,6 +156,14 @@ pub spec fn only_call_changed(was: Election, now: Election, at: Int, call: Side?
     }
 }
 
+// Whether the two differ in nothing but their calls.
+pub spec fn has_same_races(a: Election, b: Election) -> Bool {
+  a.sides == b.sides
+    and a.moods == b.moods
+    and a.districts.size == b.districts.size
+    and every at, district in a.districts { is_same_race(district, b.districts[at]) }
+}
+
 spec fn is_same_race(a: District, b: District) -> Bool {
   District { ..a, called_for: none } == District { ..b, called_for: none }
 }

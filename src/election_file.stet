@@ -13,7 +13,8 @@
 // The calls file has no kind of line but `call`.
 import unicode
 import ./election {
-  Candidate, District, Election, Mood, Positive, Share, Side, is_ballot, only_call_changed,
+  Candidate, District, Election, Mood, Positive, Share, Side, is_ballot, has_same_races,
+  history_leaves_no_trace, only_call_changed,
 }
 
 // The text of both files. A calls file that's absent is empty.
@@ -139,7 +140,9 @@ fn bad_percent(line: Line, word: Str) -> Mistake {
 
 fn read_district(line: Line, sides: [Text], moods: [Mood]) -> District {
   require moods.size >= 1
-  claim if succeeds { result.fits(sides.size, moods.size) }
+  claim if succeeds {
+    result.fits(sides.size, moods.size) and result.called_for is none
+  }
 
   if line.fields.size != 2 + moods.size { fail line.misshapen() }
   seats = read_seats(line, line.fields[1])
@@ -288,12 +291,48 @@ fn make_call(edit election: Election, district: Str, side: Str) -> Size {
 }
 
 fn read_call(line: Line, edit election: Election) {
+  claim if succeeds {
+    line.fields is [district, side]
+      and (old election).find_district(district) is some(at)
+      and is_new_call(old election, election, at, district, side)
+  }
+
   [district, side] = line.fields else fail line.misshapen()
   _ = make_call(edit election, district, side) catch mistake { fail line.mistake(mistake.message) }
 }
 
+// Whether the line calls the district at `at` for this side.
+spec fn Line.is_call(self, election: Election, at: Int, winner: Int) -> Bool {
+  @keyword is :call
+    and @fields is [district, side]
+    and unicode.name_key(district) == unicode.name_key(election.districts[at].name)
+    and unicode.name_key(side) == unicode.name_key(election.sides[winner])
+}
+
+// Whether `now` has the races of `was`, and just its calls and those of the lines.
+spec fn has_calls_added(was: Election, now: Election, lines: [Line]) -> Bool {
+  has_same_races(was, now)
+    and every at, district in was.districts {
+      now.districts[at].called_for == district.called_for
+        or (district.called_for is none
+          and now.districts[at].called_for is some(side)
+          and lines.any(line => line.is_call(now, at, side)))
+    }
+    and every line in lines {
+      if line.keyword is :call {
+        any at, district in now.districts {
+          district.called_for is some(side) and line.is_call(now, at, side)
+        }
+      }
+    }
+}
+
 fn read_calls(lines: [Line], edit election: Election) {
-  for line in lines {
+  claim if succeeds { has_calls_added(old election, election, lines) }
+
+  for done, line in lines {
+    invariant has_calls_added(old election, election, lines[..done])
+
     if line.keyword is :call { read_call(line, edit election) }
   }
 }
@@ -302,6 +341,10 @@ fn read_calls(lines: [Line], edit election: Election) {
 pub fn parse(text: Str) -> Election {
   claim if succeeds {
     is_stated_chamber(result.districts.sum(each => each.seats), read_lines(text))
+  }
+
+  claim if succeeds {
+    has_calls_added(result.before_any_call(), result, read_lines(text))
   }
 
   lines = read_lines(text)
@@ -336,7 +379,9 @@ pub fn parse(text: Str) -> Election {
   }
 
   var election = Election(sides, moods, districts)
+  spec uncalled = election
   read_calls(lines, edit election)
+  proof history_leaves_no_trace(uncalled, election.before_any_call())
   election
 }
 
@@ -357,6 +402,10 @@ fn not_a_call(line: Int?) -> Mistake {
 pub fn parse_both(files: Files) -> Election {
   claim if succeeds {
     is_stated_chamber(result.districts.sum(each => each.seats), read_lines(files.editors))
+  }
+
+  claim if succeeds {
+    has_calls_added(parse(files.editors), result, read_lines(files.calls))
   }
 
   var election = parse(files.editors)
