@@ -1,7 +1,7 @@
 # Notes
 
 ## Open questions about the spec
-None.
+- **What if an editor's save replaces a symbolic link with a plain file,** as `mv` or `sed -i` on the link does? That name is then a separate election, with no calls file. The calls are still beside the file that the link led to, but a report by the link's name leaves them out, with no warning. Catching it would take a record beside each link.
 
 ## Rules that must always hold
 1. A majority is called certain only when no remaining combination can undo it, however small the odds. Nor is one called impossible while a combination still gives it.
@@ -30,7 +30,7 @@ None.
 - Repeating a call that's in the calls file succeeds and changes nothing. Retracting a race that has no call is refused.
 - If the editors' file calls a race on several lines, a refused retraction gives the first. If the calls file has that call too, it stands until it's retracted after those lines are deleted.
 - `call` and `retract` save before they print, so the change stands even if the output is lost.
-- A save replaces the calls file, so it needs leave to write in that folder. The first call creates the file with the user's default permissions, and the last retraction leaves it there.
+- A save replaces the calls file, so it needs permission to write in that folder. The first call creates the file with the user's default permissions, and the last retraction leaves it there.
 - A calls file that isn't UTF-8, or is a link that leads nowhere, can't be read, and so gives 2. So does a FILE whose name is too long to add `.calls` to, or that is another user's link in a shared folder such as /tmp.
 - The calls go by the file's name, so a copy or a hard link under another name doesn't have them. Nor does a file that's piped in or given as /dev/stdin, and `call` and `retract` refuse those with 2.
 - A file with any mistake is refused whole, by every command, and the first mistake that's found is reported. That goes for `retract` too, so a call that an editor's save has made a mistake is mended by hand.
