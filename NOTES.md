@@ -1,7 +1,7 @@
 # Notes
 
 ## Open questions about the spec
-- **What if an editor's save replaces a symbolic link with a plain file,** as `mv` or `sed -i` on the link does? That name is then a separate election, with no calls file. The calls are still beside the file that the link led to, but a report by the link's name leaves them out, with no warning. Catching it would take a record beside each link.
+None.
 
 ## Rules that must always hold
 1. A majority is called certain only when no remaining combination can undo it, however small the odds. Nor is one called impossible while a combination still gives it.
@@ -13,6 +13,9 @@
 7. No command changes the editors' file.
 8. The figures are the same whichever file a call is in.
 9. No figures are printed for a chamber other than the one that the editors' file states.
+10. A race is "must win" just when no remaining combination gives the team a majority without it, and "clinches" just when every one with it does, whatever the odds.
+11. For one side, the first line of `path` agrees with the report, and "If won" is exactly what the report would give after that call. So is "If lost", where there's one rival.
+12. Adding a partner never lowers the chance in the first line of `path`.
 
 ## Other rules
 - There are two or more sides. A district gives all its seats to one of them. A majority is more than half the chamber, and a deadlock is any result in which no side has one.
@@ -24,6 +27,10 @@
 - If races tie for mattering most, one whose winner can change the result comes first, then the one with more seats, and then the earlier one in the file. None is named once the result is certain.
 - The distance between two sets of odds, which picks that race, is the sum of the changes in each side's majority chance and in the chance of a deadlock.
 - If a side is named Others, Undeclared or Deadlock, the table's own label becomes "All other sides", "Undeclared seats" or "Deadlocked chamber". If a side has that name too, the label gets a `*`.
+- A team's members are printed as the file spells and orders them. A team never needs less than 0. If its majority is certain or impossible, `path` prints only the first line.
+- `path` lists the races by the team's exact chance, and not the rounded one. Ties go to more seats, and then to the earlier race in the file. That chance is never certain or impossible.
+- "If won" weighs the moods as one more call would, whose odds are the members' added together, and "If lost" does so with the outsiders'. So the rule for a call that was given 0% applies, and a mood may come back. Real calls weigh the moods by their own winner's odds, even among partners.
+- `path` refuses a side that's unknown or named twice with 1, and no side at all with 2. A mistake in the files is reported first, and then the first bad name. Naming every side is allowed.
 - When every race is declared, one combination remains: the result itself.
 - Percentages are rounded one by one, half to even, so a column may not add up to exactly 100.
 - With `--exact`, a chance of exactly 0 or 1 that a combination could still upset is marked "(not impossible)" or "(not certain)".
@@ -33,4 +40,5 @@
 - A save replaces the calls file, so it needs permission to write in that folder. The first call creates the file with the user's default permissions, and the last retraction leaves it there.
 - A calls file that isn't UTF-8, or is a link that leads nowhere, can't be read, and so gives 2. So does a FILE whose name is too long to add `.calls` to, or that is another user's link in a shared folder such as /tmp.
 - The calls go by the file's name, so a copy or a hard link under another name doesn't have them. Nor does a file that's piped in or given as /dev/stdin, and `call` and `retract` refuse those with 2.
+- A save that replaces a symbolic link with a plain file makes that name a separate election. The calls stay beside the file that the link led to, and there's no warning.
 - A file with any mistake is refused whole, by every command, and the first mistake that's found is reported. That goes for `retract` too, so a call that an editor's save has made a mistake is mended by hand.
