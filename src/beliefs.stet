@@ -12,7 +12,7 @@ import ./events { share_of }
 pub data Beliefs { weights: List<Integer>, whole: Integer, misses: Int }
 
 pub spec fn misses_of(districts: [District], mood: Int) -> Int {
-  districts.count(each => each.called_for is some(side) and share_of(each, side, mood) == 0)
+  districts.count(each => each.called_for is some(side) and share_of(each, [side], mood) == 0)
 }
 
 // The product of the odds that the mood gave to the calls, in which a miss counts as 100%.
@@ -23,7 +23,7 @@ pub spec fn likelihood(districts: [District], mood: Int) -> Int {
   earlier = likelihood(districts[..districts.size - 1], mood)
   winner = last.called_for else return earlier
   earlier
-    * if share_of(last, winner, mood) == 0 { last.whole } else { share_of(last, winner, mood) }
+    * if share_of(last, [winner], mood) == 0 { last.whole } else { share_of(last, [winner], mood) }
 }
 
 pub spec fn missed_fewest(election: Election, mood: Int) -> Bool {
@@ -64,7 +64,7 @@ fn evidence_for(election: Election, mood: Size) -> Evidence {
       == election.moods[mood].weight * likelihood(election.districts[..at], mood)
 
     winner = district.called_for else continue
-    odds = district.odds(winner, mood)
+    odds = district.odds([winner], mood)
     if odds == 0 { misses += 1 }
 
     // Even a miss has to be scaled by `whole`, to keep all the moods' weights in the same unit.

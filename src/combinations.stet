@@ -46,14 +46,16 @@ pub proof fn each_is_listed_once(districts: [District], winners: List<Side>) {
   counted_once(districts, winners)
 }
 
-pub spec fn seats_with(districts: [District], winners: [Side], side: Side) -> Int {
+// A *team* is any number of sides whose seats count together. A side alone is a team of one.
+pub spec fn seats_with(districts: [District], winners: [Side], team: [Side]) -> Int {
   claim 0 <= result <= districts.sum(district => district.seats)
 
   last = districts.last() else return 0
   at = districts.size - 1
-  seats_with(districts[..at], winners, side) + if winners.get(at) == side { last.seats } else { 0 }
+  seats_with(districts[..at], winners, team)
+    + if winners.get(at) is some(side) and team.has(side) { last.seats } else { 0 }
 }
 
-pub spec fn has_majority(districts: [District], winners: [Side], side: Side) -> Bool {
-  2 * seats_with(districts, winners, side) > districts.sum(district => district.seats)
+pub spec fn has_majority(districts: [District], winners: [Side], team: [Side]) -> Bool {
+  2 * seats_with(districts, winners, team) > districts.sum(district => district.seats)
 }

@@ -99,17 +99,30 @@ pub fn District.holder(self) -> Side? {
   if @candidates.size == 1 { @candidates[0].side } else { none }
 }
 
-// The odds play no part in this: a candidate who was given 0% can still win.
-pub fn District.can_go_to(self, side: Side) -> Bool {
-  if @holder() is some(holder) { holder == side } else { @is_standing(side) }
+// A team is any number of sides whose seats count together. It holds a district that's called for
+// a member, or in which only members stand.
+pub fn District.is_held_by(self, team: [Side]) -> Bool {
+  if @called_for is some(side) {
+    team.has(side)
+  } else {
+    @candidates.all(each => team.has(each.side))
+  }
 }
 
-// Returns the side's share of `whole` under this mood, which is 0 if it isn't standing.
-pub fn District.odds(self, side: Side, mood: Size) -> Share {
-  claim result == events.share_of(self, side, mood)
+// The odds play no part in this: a candidate who was given 0% can still win.
+pub fn District.can_go_to(self, team: [Side]) -> Bool {
+  if @called_for is some(side) {
+    team.has(side)
+  } else {
+    @candidates.any(each => team.has(each.side))
+  }
+}
 
-  candidate = @candidates.first_where(each => each.side == side) else return 0
-  candidate.odds[mood]
+// Returns the team's share of `whole` under this mood, which is 0 if no member is standing.
+pub fn District.odds(self, team: [Side], mood: Size) -> Share {
+  claim result == events.share_of(self, team, mood)
+
+  @candidates.sum(each => if team.has(each.side) { each.odds[mood] } else { 0 })
 }
 
 // A name has to match whole, but without regard to case.

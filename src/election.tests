@@ -32,7 +32,19 @@ test "an unopposed side holds its district without a call" {
   candidates = [Candidate { side: 1, odds: [1] }]
   district = District("Keep", 3, candidates, 1)
   expect district.holder() == 1
-  expect district.can_go_to(1) and not district.can_go_to(0)
+  expect district.can_go_to([1]) and not district.can_go_to([0])
+}
+
+test "partners hold a district in which nobody else stands, and their odds add up" {
+  candidates = [
+    Candidate { side: 0, odds: [1] },
+    Candidate { side: 1, odds: [0] },
+    Candidate { side: 3, odds: [4] },
+  ]
+  district = District("Keep", 3, candidates, 5)
+  expect district.is_held_by([0, 1, 3]) and not district.is_held_by([0, 2, 3])
+  expect district.can_go_to([1, 2]) and not district.can_go_to([2])
+  expect district.odds([0, 2, 3], 0) == 5 and district.odds([1, 2], 0) == 0
 }
 
 // Each longer name comes first, where a match of just a part would find it.

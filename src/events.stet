@@ -8,18 +8,18 @@ import ./tally { Count, Race, Total, weight_at, weight_from, weight_reaching }
 
 pub spec type Event =
   | anything
-  | at_least(Side, Int)
+  | at_least(List<Side>, Int)
   | exactly(Side, Int)
-  | majority(Side)
+  | majority(List<Side>)
   | deadlock
 
 pub spec fn Event.happens(self, districts: [District], winners: [Side]) -> Bool {
   match self {
     :anything => true
-    :at_least(side, seats) => seats_with(districts, winners, side) >= seats
-    :exactly(side, seats) => seats_with(districts, winners, side) == seats
-    :majority(side) => has_majority(districts, winners, side)
-    :deadlock => every side in winners { not has_majority(districts, winners, side) }
+    :at_least(team, seats) => seats_with(districts, winners, team) >= seats
+    :exactly(side, seats) => seats_with(districts, winners, [side]) == seats
+    :majority(team) => has_majority(districts, winners, team)
+    :deadlock => every side in winners { not has_majority(districts, winners, [side]) }
   }
 }
 
@@ -38,7 +38,7 @@ pub spec fn is_decided(districts: [District], event: Event) -> Bool {
 // Whether every remaining combination has the same result.
 pub spec fn is_settled(election: Election) -> Bool {
   is_certain(election.districts, :deadlock)
-    or any side in 0..election.sides.size { is_certain(election.districts, :majority(side)) }
+    or any side in 0..election.sides.size { is_certain(election.districts, :majority([side])) }
 }
 
 pub spec fn ways_to(districts: [District], event: Event) -> Int {
@@ -48,11 +48,11 @@ pub spec fn ways_to(districts: [District], event: Event) -> Int {
 // Combinations are weighed equally to count them, or by their odds under one mood.
 pub spec type Weighing = equal | by_odds(Int)
 
-// The side's share of the district's whole under this mood, which is 0 if it isn't standing.
-pub spec fn share_of(district: District, side: Side, mood: Int) -> Int {
+// The team's share of the district's whole under this mood, which is 0 if no member is standing.
+pub spec fn share_of(district: District, team: [Side], mood: Int) -> Int {
   claim result >= 0
 
-  district.candidates.sum(each => if each.side == side { each.share(mood) } else { 0 })
+  district.candidates.sum(each => if team.has(each.side) { each.share(mood) } else { 0 })
 }
 
 pub spec fn is_undeclared(district: District) -> Bool {
@@ -64,7 +64,7 @@ pub spec fn Weighing.of_race(self, district: District, winner: Side) -> Int {
   claim result >= 0
 
   if self is :by_odds(mood) and is_undeclared(district) {
-    share_of(district, winner, mood)
+    share_of(district, [winner], mood)
   } else {
     1
   }

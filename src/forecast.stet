@@ -25,59 +25,59 @@ pub type Forecast {
   claim 2 * (@majority - 1) <= @election.districts.sum(district => district.seats) < 2 * @majority
   claim @beliefs.are_right_for(@election) and @paths.are_counts_for(@election)
   claim @tallies.size == @election.sides.size
-  claim every side, by_mood in @tallies { are_tallies_for(by_mood, @election, side) }
+  claim every side, by_mood in @tallies { are_tallies_for(by_mood, @election, [side]) }
   claim @whole.value() == weight_of(@election, :anything) and @whole.value() > 0
 
-pub spec fn are_tallies_for(by_mood: [Tally], election: Election, side: Side) -> Bool {
+pub spec fn are_tallies_for(by_mood: [Tally], election: Election, team: [Side]) -> Bool {
   by_mood.size == election.moods.size
-    and every mood, tallied in by_mood { is_tally_for(tallied, election.districts, side, mood) }
+    and every mood, tallied in by_mood { is_tally_for(tallied, election.districts, team, mood) }
 }
 
-pub spec fn is_tally_for(tallied: Tally, districts: [District], side: Side, mood: Int) -> Bool {
-  events.are_races_of(tallied.races, districts, side, :by_odds(mood)) and every needed: Count {
+pub spec fn is_tally_for(tallied: Tally, districts: [District], team: [Side], mood: Int) -> Bool {
+  events.are_races_of(tallied.races, districts, team, :by_odds(mood)) and every needed: Count {
     weight_from(tallied.totals, needed)
-      == Weighing.by_odds(mood).of_event(districts, :at_least(side, needed))
+      == Weighing.by_odds(mood).of_event(districts, :at_least(team, needed))
   }
 }
 
-pub fn race_for(side: Side, mood: Size, district: District) -> Race {
+pub fn race_for(team: [Side], mood: Size, district: District) -> Race {
   claim if mood < district.candidates[0].odds.size {
-    is_race_of(result, district, side, :by_odds(mood))
+    is_race_of(result, district, team, :by_odds(mood))
   } by {
-    if events.is_undeclared(district) { events.shares_add_up(district, side, mood) }
+    if events.is_undeclared(district) { events.shares_add_up(district, team, mood) }
   }
 
   seats = district.seats
   match district.holder() {
-    some(holder) if holder == side => Race { seats, win: 1, lose: 0 }
+    some(holder) if team.has(holder) => Race { seats, win: 1, lose: 0 }
     some(_) => Race { seats, win: 0, lose: 1 }
     none => {
-      win = district.odds(side, mood)
+      win = district.odds(team, mood)
       Race { seats, win, lose: district.whole - win }
     }
   }
 }
 
-fn tally_for(election: Election, side: Side, mood: Size) -> Tally {
+fn tally_for(election: Election, team: [Side], mood: Size) -> Tally {
   require mood < election.moods.size
-  claim is_tally_for(result, election.districts, side, mood)
+  claim is_tally_for(result, election.districts, team, mood)
 
-  races = election.districts.map(district => race_for(side, mood, district))
-  prove events.are_races_of(races, election.districts, side, :by_odds(mood))
+  races = election.districts.map(district => race_for(team, mood, district))
+  prove events.are_races_of(races, election.districts, team, :by_odds(mood))
   prove every needed: Count {
     weight_reaching(races, needed)
-      == Weighing.by_odds(mood).of_event(election.districts, :at_least(side, needed))
+      == Weighing.by_odds(mood).of_event(election.districts, :at_least(team, needed))
   } by {
-    events.tally_weighs_combinations(races, election.districts, side, :by_odds(mood), needed)
+    events.tally_weighs_combinations(races, election.districts, team, :by_odds(mood), needed)
   }
 
   Tally.of(races)
 }
 
-fn tallies_for(election: Election, side: Side) -> List<Tally> {
-  claim are_tallies_for(result, election, side)
+fn tallies_for(election: Election, team: [Side]) -> List<Tally> {
+  claim are_tallies_for(result, election, team)
 
-  parallel.filled_by(election.moods.size, mood => tally_for(election, side, mood))
+  parallel.filled_by(election.moods.size, mood => tally_for(election, team, mood))
 }
 
 pub fn Forecast.of(election: Election) -> Forecast {
@@ -97,28 +97,28 @@ pub fn Forecast.of(election: Election) -> Forecast {
     majority: standings.majority_of(standings.chamber_size(election)),
     beliefs: belief,
     paths: paths.count(election),
-    tallies: parallel.filled_by(election.sides.size, side => tallies_for(election, side)),
+    tallies: parallel.filled_by(election.sides.size, side => tallies_for(election, [side])),
     whole,
   }
 }
 
 pub fn Forecast.majority_chance(self, side: Side) -> Chance {
   require side < @election.sides.size
-  claim result.prospect == standings.majority_prospect(@election, side)
-  claim result.is_of(@election, :majority(side))
+  claim result.prospect == standings.majority_prospect(@election, [side])
+  claim result.is_of(@election, :majority([side]))
 
   by_mood = @tallies[side].map(each => each.at_least(@majority))
   prove every mood, figure in by_mood {
-    figure.value() == Weighing.by_odds(mood).of_event(@election.districts, :majority(side))
+    figure.value() == Weighing.by_odds(mood).of_event(@election.districts, :majority([side]))
   } by {
     prove figure.value()
-      == Weighing.by_odds(mood).of_event(@election.districts, :at_least(side, @majority))
+      == Weighing.by_odds(mood).of_event(@election.districts, :at_least([side], @majority))
   }
 
-  proof mixing_weighs_event(@beliefs, by_mood, @election, :majority(side))
-  proof weight_is_bounded(@election, :majority(side))
+  proof mixing_weighs_event(@beliefs, by_mood, @election, :majority([side]))
+  proof weight_is_bounded(@election, :majority([side]))
   weight = @beliefs.mix(by_mood)
-  Chance { weight, whole: @whole, prospect: standings.majority_prospect(@election, side) }
+  Chance { weight, whole: @whole, prospect: standings.majority_prospect(@election, [side]) }
 }
 
 pub fn Forecast.deadlock_chance(self) -> Chance {
@@ -139,7 +139,7 @@ pub fn Forecast.deadlock_chance(self) -> Chance {
 // The weight of a majority for each of the first sides, added up.
 spec fn weight_of_majorities(election: Election, side_count: Size) -> Int {
   if side_count == 0 { return 0 }
-  weight_of_majorities(election, side_count - 1) + weight_of(election, :majority(side_count - 1))
+  weight_of_majorities(election, side_count - 1) + weight_of(election, :majority([side_count - 1]))
 }
 
 // The chances of each side's majority and of a deadlock add up to exactly 1.
@@ -155,7 +155,7 @@ pub data SeatTotal { seats: Int, exactly: Chance, at_least: Chance }
 
 pub spec fn SeatTotal.is_right_for(self, election: Election, side: Side) -> Bool {
   @exactly.is_of(election, :exactly(side, @seats))
-    and @at_least.is_of(election, :at_least(side, @seats))
+    and @at_least.is_of(election, :at_least([side], @seats))
     and not is_impossible(election.districts, :exactly(side, @seats))
 }
 
@@ -166,7 +166,7 @@ pub fn Forecast.distribution(self, side: Side) -> List<SeatTotal> {
   claim every row in result { row.is_right_for(@election, side) }
   claim every at in 1..result.size { result[at - 1].seats > result[at].seats }
   claim every winners in remaining(@election.districts) {
-    result.any(row => row.seats == seats_with(@election.districts, winners, side))
+    result.any(row => row.seats == seats_with(@election.districts, winners, [side]))
   }
 
   // The chances of the totals add up to exactly 1.
@@ -204,7 +204,7 @@ pub fn Forecast.distribution(self, side: Side) -> List<SeatTotal> {
     proof one_total_lower(possible, @election, side, at)
     proof prospects_of_total(possible, @election.districts, side, at)
     proof weight_is_bounded(@election, :exactly(side, total.seats))
-    proof weight_is_bounded(@election, :at_least(side, total.seats))
+    proof weight_is_bounded(@election, :at_least([side], total.seats))
     weight = @beliefs.mix(figures)
     so_far = so_far.add(weight)
     rows.push(SeatTotal {

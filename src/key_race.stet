@@ -16,18 +16,18 @@ type Stakes { if_won: Integer, if_lost: Integer }
 
 fn stakes(forecast: Forecast, at: Size, side: Side, mood: Size) -> Stakes {
   spec own = forecast.election.districts[at]
-  spec other_races = all_but(forecast.tallies[side][mood].races, race_for(side, mood, own))
+  spec other_races = all_but(forecast.tallies[side][mood].races, race_for([side], mood, own))
   claim result.if_won.value() == weight_reaching(other_races, max(forecast.majority - own.seats, 0))
   claim result.if_lost.value() == weight_reaching(other_races, forecast.majority)
 
   district = forecast.election.districts[at]
   tallied = forecast.tallies[side][mood]
-  race = race_for(side, mood, district)
+  race = race_for([side], mood, district)
   prove tallied.races[at] == race
   proof events.races_have_the_seats(
     tallied.races,
     forecast.election.districts,
-    side,
+    [side],
     :by_odds(mood),
   )
   others = tallied.without(race)
@@ -40,15 +40,17 @@ fn stakes(forecast: Forecast, at: Size, side: Side, mood: Size) -> Stakes {
 // The chance that an undeclared race goes to this side.
 pub fn win_chance(forecast: Forecast, district: District, side: Side) -> Chance {
   spec each_mood = range_list(0, forecast.election.moods.size)
-  claim result.weight.value()
-    == each_mood.sum(mood => mood_weight(forecast.election, mood) * share_of(district, side, mood))
+  claim result.weight.value() == each_mood.sum(
+    mood => mood_weight(forecast.election, mood) * share_of(district, [side], mood)
+  )
   claim result.whole.value()
     == each_mood.sum(mood => mood_weight(forecast.election, mood)) * district.whole
   claim result.prospect is :open
 
   moods = forecast.election.moods.size
-  weight =
-    forecast.beliefs.mix(List.filled_by(moods, mood => Integer.from_int(district.odds(side, mood))))
+  weight = forecast.beliefs.mix(
+    List.filled_by(moods, mood => Integer.from_int(district.odds([side], mood)))
+  )
   Chance { weight, whole: forecast.beliefs.whole.mul_int(district.whole), prospect: :open }
 }
 
@@ -96,7 +98,7 @@ pub fn find(forecast: Forecast) -> Size? {
   var majorities = List<(Side, Integer)>()
   for side in 0..forecast.election.sides.size {
     invariant majorities.is_empty()
-      == every done in 0..side { is_decided(forecast.election.districts, :majority(done)) }
+      == every done in 0..side { is_decided(forecast.election.districts, :majority([done])) }
 
     majority = forecast.majority_chance(side)
     if majority.prospect is :open { majorities.push((side, majority.weight)) }

@@ -13,9 +13,9 @@ import ./tally { Count, Race, Tally, Total, weight_from, weight_reaching }
 pub data Paths { winning: List<Integer>, deadlocked: Integer, all: Integer }
 
 fn race_for(side: Side, district: District) -> Race {
-  claim is_race_of(result, district, side, :equal)
+  claim is_race_of(result, district, [side], :equal)
 
-  win = if district.can_go_to(side) { 1 } else { 0 }
+  win = if district.can_go_to([side]) { 1 } else { 0 }
   outcomes = if district.holder() is none { district.candidates.size } else { 1 }
   Race { seats: district.seats, win, lose: outcomes - win }
 }
@@ -23,15 +23,15 @@ fn race_for(side: Side, district: District) -> Race {
 // Whether these are just the totals that the side can still end with.
 pub spec fn lists_every_total(totals: [Total], districts: [District], side: Side) -> Bool {
   every winners in remaining(districts) {
-    totals.any(total => total.seats == seats_with(districts, winners, side))
+    totals.any(total => total.seats == seats_with(districts, winners, [side]))
   } and every total in totals { not is_impossible(districts, :exactly(side, total.seats)) }
 }
 
 // The number of combinations that give the side each of the totals that it can still end with.
 pub fn by_seats(election: Election, side: Side) -> Tally {
-  claim events.are_races_of(result.races, election.districts, side, :equal)
+  claim events.are_races_of(result.races, election.districts, [side], :equal)
   claim every needed: Count {
-    weight_from(result.totals, needed) == ways_to(election.districts, :at_least(side, needed))
+    weight_from(result.totals, needed) == ways_to(election.districts, :at_least([side], needed))
   }
 
   claim lists_every_total(result.totals, election.districts, side) by {
@@ -40,9 +40,9 @@ pub fn by_seats(election: Election, side: Side) -> Tally {
 
   races = election.districts.map(district => race_for(side, district))
   prove every needed: Count {
-    weight_reaching(races, needed) == ways_to(election.districts, :at_least(side, needed))
+    weight_reaching(races, needed) == ways_to(election.districts, :at_least([side], needed))
   } by {
-    events.tally_weighs_combinations(races, election.districts, side, :equal, needed)
+    events.tally_weighs_combinations(races, election.districts, [side], :equal, needed)
   }
 
   Tally.of(races)
@@ -51,7 +51,7 @@ pub fn by_seats(election: Election, side: Side) -> Tally {
 pub spec fn Paths.are_counts_for(self, election: Election) -> Bool {
   @winning.size == election.sides.size
     and every side, wins in @winning {
-      wins.value() == ways_to(election.districts, :majority(side))
+      wins.value() == ways_to(election.districts, :majority([side]))
     }
     and @deadlocked.value() == ways_to(election.districts, :deadlock)
     and @all.value() == ways_to(election.districts, :anything)
@@ -67,12 +67,15 @@ pub fn count(election: Election) -> Paths {
 
   // No combination gives two sides a majority, so none is taken away twice.
   var deadlocked = all
-  prove every side, wins in winning { wins.value() == ways_to(election.districts, :majority(side)) }
+  prove every side, wins in winning {
+    wins.value() == ways_to(election.districts, :majority([side]))
+  }
+
   for side, wins in winning {
     invariant deadlocked.value()
       == all.value() - Weighing.equal.of_majorities(election.districts, side)
 
-    proof events.equal_weights_count(election.districts, :majority(side))
+    proof events.equal_weights_count(election.districts, :majority([side]))
     deadlocked = deadlocked.sub(wins)
   }
 
@@ -95,7 +98,7 @@ pub fn first_decisive(election: Election, races: [Size]) -> Size? {
     for candidate in district.candidates {
       counts = tallies[candidate.side]
       race = race_for(candidate.side, district)
-      proof events.races_have_the_seats(counts.races, election.districts, candidate.side, :equal)
+      proof events.races_have_the_seats(counts.races, election.districts, [candidate.side], :equal)
       others = counts.without(race)
       if others.at_least(majority - district.seats) != others.at_least(majority) { return at }
     }

@@ -56,7 +56,7 @@ fn result_chances(forecast: Forecast, style: Style) -> List<Text> {
   spec side_count = forecast.election.sides.size
   claim result.size == side_count + 1
   claim every side in 0..side_count {
-    is_truthful(result[side], forecast.election, :majority(side))
+    is_truthful(result[side], forecast.election, :majority([side]))
   }
 
   claim is_truthful(result[side_count], forecast.election, :deadlock)
@@ -75,7 +75,7 @@ fn sides_rows(forecast: Forecast, style: Style) -> List<List<Text>> {
   spec sides = forecast.election.sides
   claim result.size == sides.size + 3
   claim every side, name in sides {
-    is_row_for(result[side + 1], name, forecast.election, :majority(side))
+    is_row_for(result[side + 1], name, forecast.election, :majority([side]))
   }
 
   spec deadlock = Label.deadlock.wording(forecast.election)
@@ -89,7 +89,7 @@ fn sides_rows(forecast: Forecast, style: Style) -> List<List<Text>> {
   var rows: List<List<Text>> = [["", "Seats", "Needs", "Chance", "Combinations"]]
   for side, name in forecast.election.sides {
     invariant every done in 0..side {
-      is_row_for(rows[done + 1], sides[done], forecast.election, :majority(done))
+      is_row_for(rows[done + 1], sides[done], forecast.election, :majority([done]))
     }
 
     needs = max(forecast.majority - seats.won[side], 0)
@@ -174,7 +174,7 @@ fn majority_verdict(name: Str) -> Text {
 fn verdict(forecast: Forecast) -> Text {
   spec districts = forecast.election.districts
   claim every side, name in forecast.election.sides {
-    if is_certain(districts, :majority(side)) { result == majority_verdict(name) }
+    if is_certain(districts, :majority([side])) { result == majority_verdict(name) }
   }
 
   claim if is_certain(districts, :deadlock) { result == "A deadlock is certain." }
@@ -221,7 +221,7 @@ spec fn is_row_of_total(row: [Text], election: Election, side: Side, seats: Int)
     and row[0] == signed_decimal(seats)
     and row[1] == signed_decimal(election.districts.sum(district => district.seats) - seats)
     and is_truthful(row[2], election, :exactly(side, seats))
-    and is_truthful(row[3], election, :at_least(side, seats))
+    and is_truthful(row[3], election, :at_least([side], seats))
 }
 
 // One side's seats beside the rest of the chamber's, which are headed `rest_name`.

@@ -27,20 +27,20 @@ pub fn chamber_size(election: Election) -> Int {
   election.districts.sum(district => district.seats)
 }
 
-// The seats that the side ends with if it loses every undeclared race.
-pub fn fewest_seats(election: Election, side: Side) -> Int {
-  election.districts.sum(district => if district.holder() == side { district.seats } else { 0 })
+// The seats that the team ends with if it loses every undeclared race.
+pub fn fewest_seats(election: Election, team: [Side]) -> Int {
+  election.districts.sum(district => if district.is_held_by(team) { district.seats } else { 0 })
 }
 
-// The seats that the side ends with if it wins every undeclared race in which it stands.
-pub fn most_seats(election: Election, side: Side) -> Int {
-  election.districts.sum(district => if district.can_go_to(side) { district.seats } else { 0 })
+// The seats that the team ends with if it wins every undeclared race in which it stands.
+pub fn most_seats(election: Election, team: [Side]) -> Int {
+  election.districts.sum(district => if district.can_go_to(team) { district.seats } else { 0 })
 }
 
 pub fn count_seats(election: Election) -> Standings {
   claim result.chamber == election.districts.sum(district => district.seats)
   claim result.won.size == election.sides.size
-  claim every side, won in result.won { won == fewest_seats(election, side) }
+  claim every side, won in result.won { won == fewest_seats(election, [side]) }
   claim result.won.sum() + result.undeclared == result.chamber
 
   var won = List.filled(election.sides.size, 0), undeclared = 0
@@ -61,34 +61,34 @@ pub fn count_seats(election: Election) -> Standings {
   Standings { chamber: chamber_size(election), won, undeclared }
 }
 
-pub fn majority_prospect(election: Election, side: Side) -> Prospect {
-  claim (result is :certain) == (2 * fewest_seats(election, side) > chamber_size(election))
+pub fn majority_prospect(election: Election, team: [Side]) -> Prospect {
+  claim (result is :certain) == (2 * fewest_seats(election, team) > chamber_size(election))
 
   // No remaining combination undoes a certain majority, or gives an impossible one.
   claim every winners: [Side] {
     if is_combination(election.districts, winners) {
       match result {
-        :certain => has_majority(election.districts, winners, side)
-        :impossible => not has_majority(election.districts, winners, side)
+        :certain => has_majority(election.districts, winners, team)
+        :impossible => not has_majority(election.districts, winners, team)
         :open => true
       }
     }
   } by {
-    seats_are_bounded(election.districts, winners, side, election.districts.size)
+    seats_are_bounded(election.districts, winners, team, election.districts.size)
   }
 
   // An open one is given by some combination, and undone by another.
   claim if result is :open {
-    any winners in remaining(election.districts) { has_majority(election.districts, winners, side) }
+    any winners in remaining(election.districts) { has_majority(election.districts, winners, team) }
       and any winners in remaining(election.districts) {
-        not has_majority(election.districts, winners, side)
+        not has_majority(election.districts, winners, team)
       }
   }
 
-  claim result.is_of(election.districts, :majority(side))
+  claim result.is_of(election.districts, :majority(team))
 
-  proof seats_range(election.districts, side)
+  proof seats_range(election.districts, team)
   majority = majority_of(chamber_size(election))
-  if fewest_seats(election, side) >= majority { return :certain }
-  if most_seats(election, side) < majority { :impossible } else { :open }
+  if fewest_seats(election, team) >= majority { return :certain }
+  if most_seats(election, team) < majority { :impossible } else { :open }
 }

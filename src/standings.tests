@@ -13,14 +13,23 @@ test "seats move from undeclared to the side that they're called for" {
 test "half the chamber blocks the other side, but isn't a majority" {
   var election = three_races()
   election.call(0, 0)
-  expect majority_prospect(election, 0) == :open
-  expect majority_prospect(election, 1) == :impossible
+  expect majority_prospect(election, [0]) == :open
+  expect majority_prospect(election, [1]) == :impossible
 
   election.call(1, 0)
-  expect majority_prospect(election, 0) == :certain
+  expect majority_prospect(election, [0]) == :certain
 }
 
 test "odds of 100% don't make a majority certain" {
   election = red_and_blue([duel("Only", 1, [100, 100])])
-  expect majority_prospect(election, each(0, 1)) == :open
+  expect majority_prospect(election, [each(0, 1)]) == :open
+}
+
+test "partners' seats count together" {
+  var election = three_races()
+  election.call(0, 0)
+  election.call(1, 1)
+  expect fewest_seats(election, [0]) == 2 and most_seats(election, [0]) == 3
+  expect fewest_seats(election, [0, 1]) == 4
+  expect majority_prospect(election, [0, 1]) == :certain
 }

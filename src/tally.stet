@@ -1,4 +1,4 @@
-// Adds up the combinations of wins and losses by the seats that they give one side, without listing
+// Adds up the combinations of wins and losses by the seats that they give one team, without listing
 // them. A combination's weight is the product of its races' weights. So with odds for weights this
 // gives exact chances, and with 1s it counts the combinations.
 part proofs/tally
@@ -9,7 +9,7 @@ import ./election { Positive, Share }
 
 pub type Count = Int where it >= 0
 
-// One race as a side sees it, with the weights of winning and of losing it.
+// One race as a team sees it, with the weights of winning and of losing it.
 pub data Race { seats: Positive, win: Share, lose: Share }
 
 // The weight of all the combinations that give this many seats.

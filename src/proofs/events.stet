@@ -2,38 +2,43 @@ part of events
 
 // ---- A tally of wins and losses weighs the same as the combinations.
 
-pub spec fn win_weight(sides: [Side], district: District, side: Side, weighing: Weighing) -> Int {
-  sides.sum(each => if each == side { weighing.of_race(district, each) } else { 0 })
+pub spec fn win_weight(sides: [Side], district: District, team: [Side], weighing: Weighing) -> Int {
+  sides.sum(each => if team.has(each) { weighing.of_race(district, each) } else { 0 })
 }
 
-pub spec fn lose_weight(sides: [Side], district: District, side: Side, weighing: Weighing) -> Int {
-  sides.sum(each => if each == side { 0 } else { weighing.of_race(district, each) })
+pub spec fn lose_weight(
+  sides: [Side],
+  district: District,
+  team: [Side],
+  weighing: Weighing,
+) -> Int {
+  sides.sum(each => if team.has(each) { 0 } else { weighing.of_race(district, each) })
 }
 
-// Whether this is the district's race as the side sees it.
-pub spec fn is_race_of(race: Race, district: District, side: Side, weighing: Weighing) -> Bool {
+// Whether this is the district's race as the team sees it.
+pub spec fn is_race_of(race: Race, district: District, team: [Side], weighing: Weighing) -> Bool {
   race.seats == district.seats
-    and race.win == win_weight(possible_winners(district), district, side, weighing)
-    and race.lose == lose_weight(possible_winners(district), district, side, weighing)
+    and race.win == win_weight(possible_winners(district), district, team, weighing)
+    and race.lose == lose_weight(possible_winners(district), district, team, weighing)
 }
 
 pub spec fn are_races_of(
   races: [Race],
   districts: [District],
-  side: Side,
+  team: [Side],
   weighing: Weighing,
 ) -> Bool {
   races.size == districts.size
-    and every at, district in districts { is_race_of(races[at], district, side, weighing) }
+    and every at, district in districts { is_race_of(races[at], district, team, weighing) }
 }
 
 pub proof fn races_have_the_seats(
   races: [Race],
   districts: [District],
-  side: Side,
+  team: [Side],
   weighing: Weighing,
 ) {
-  require are_races_of(races, districts, side, weighing)
+  require are_races_of(races, districts, team, weighing)
   claim races.sum(race => race.seats) == districts.sum(district => district.seats)
 }
 
@@ -41,11 +46,11 @@ spec fn reaching(
   listed: [List<Side>],
   districts: [District],
   weighing: Weighing,
-  side: Side,
+  team: [Side],
   needed: Int,
 ) -> Int {
   listed.sum(winners => {
-    if seats_with(districts, winners, side) >= needed {
+    if seats_with(districts, winners, team) >= needed {
       weighing.of_winners(districts, winners)
     } else {
       0
@@ -58,21 +63,21 @@ proof fn reaching_with_winner(
   districts: [District],
   winner: Side,
   weighing: Weighing,
-  side: Side,
+  team: [Side],
   needed: Int,
 ) {
   require districts.size > 0, every start in starts { start.size == districts.size - 1 }
 
   spec earlier = districts[..districts.size - 1]
   spec last = districts[districts.size - 1]
-  spec left = if winner == side { max(needed - last.seats, 0) } else { needed }
-  claim reaching(starts.map(start => start + [winner]), districts, weighing, side, needed)
-    == weighing.of_race(last, winner) * reaching(starts, earlier, weighing, side, left)
+  spec left = if team.has(winner) { max(needed - last.seats, 0) } else { needed }
+  claim reaching(starts.map(start => start + [winner]), districts, weighing, team, needed)
+    == weighing.of_race(last, winner) * reaching(starts, earlier, weighing, team, left)
 
   if starts.last() is some(start) {
-    reaching_with_winner(starts[..starts.size - 1], districts, winner, weighing, side, needed)
-    prove seats_with(districts, start + [winner], side)
-      == seats_with(earlier, start, side) + if winner == side { last.seats } else { 0 }
+    reaching_with_winner(starts[..starts.size - 1], districts, winner, weighing, team, needed)
+    prove seats_with(districts, start + [winner], team)
+      == seats_with(earlier, start, team) + if team.has(winner) { last.seats } else { 0 }
     prove weighing.of_winners(districts, start + [winner])
       == weighing.of_winners(earlier, start) * weighing.of_race(last, winner)
   }
@@ -83,34 +88,34 @@ proof fn reaching_extended(
   districts: [District],
   sides: [Side],
   weighing: Weighing,
-  side: Side,
+  team: [Side],
   needed: Int,
 ) {
   require districts.size > 0, every start in starts { start.size == districts.size - 1 }
 
   spec earlier = districts[..districts.size - 1]
   spec last = districts[districts.size - 1]
-  spec win = win_weight(sides, last, side, weighing)
-  spec lose = lose_weight(sides, last, side, weighing)
-  claim reaching(extended(starts, sides), districts, weighing, side, needed)
-    == win * reaching(starts, earlier, weighing, side, max(needed - last.seats, 0))
-      + lose * reaching(starts, earlier, weighing, side, needed)
+  spec win = win_weight(sides, last, team, weighing)
+  spec lose = lose_weight(sides, last, team, weighing)
+  claim reaching(extended(starts, sides), districts, weighing, team, needed)
+    == win * reaching(starts, earlier, weighing, team, max(needed - last.seats, 0))
+      + lose * reaching(starts, earlier, weighing, team, needed)
 
   if sides.last() is some(winner) {
-    reaching_extended(starts, districts, sides[..sides.size - 1], weighing, side, needed)
-    reaching_with_winner(starts, districts, winner, weighing, side, needed)
+    reaching_extended(starts, districts, sides[..sides.size - 1], weighing, team, needed)
+    reaching_with_winner(starts, districts, winner, weighing, team, needed)
   }
 }
 
 pub proof fn tally_weighs_combinations(
   races: [Race],
   districts: [District],
-  side: Side,
+  team: [Side],
   weighing: Weighing,
   needed: Int,
 ) {
-  require are_races_of(races, districts, side, weighing)
-  claim weight_reaching(races, needed) == weighing.of_event(districts, :at_least(side, needed))
+  require are_races_of(races, districts, team, weighing)
+  claim weight_reaching(races, needed) == weighing.of_event(districts, :at_least(team, needed))
 
   if districts.last() is some(last) {
     at = districts.size - 1
@@ -120,22 +125,22 @@ pub proof fn tally_weighs_combinations(
       districts,
       possible_winners(last),
       weighing,
-      side,
+      team,
       needed,
     )
-    prove is_race_of(races[at], last, side, weighing)
-    prove weighing.of_event(districts, :at_least(side, needed))
-      == reaching(remaining(districts), districts, weighing, side, needed)
+    prove is_race_of(races[at], last, team, weighing)
+    prove weighing.of_event(districts, :at_least(team, needed))
+      == reaching(remaining(districts), districts, weighing, team, needed)
     prove every n in [needed, max(needed - last.seats, 0)] {
-      weighing.of_event(districts[..at], :at_least(side, n))
-        == reaching(remaining(districts[..at]), districts[..at], weighing, side, n)
+      weighing.of_event(districts[..at], :at_least(team, n))
+        == reaching(remaining(districts[..at]), districts[..at], weighing, team, n)
     }
 
-    tally_weighs_combinations(races[..at], districts[..at], side, weighing, needed)
+    tally_weighs_combinations(races[..at], districts[..at], team, weighing, needed)
     tally_weighs_combinations(
       races[..at],
       districts[..at],
-      side,
+      team,
       weighing,
       max(needed - last.seats, 0),
     )
@@ -150,7 +155,7 @@ pub proof fn weight_of_one_total(
   seats: Count,
 ) {
   require every needed: Count {
-    weight_from(totals, needed) == weighing.of_event(election.districts, :at_least(side, needed))
+    weight_from(totals, needed) == weighing.of_event(election.districts, :at_least([side], needed))
   }
 
   claim weight_at(totals, seats) == weighing.of_event(election.districts, :exactly(side, seats))
@@ -159,9 +164,9 @@ pub proof fn weight_of_one_total(
   weights_add(
     election.districts,
     weighing,
-    :at_least(side, seats),
+    :at_least([side], seats),
     :exactly(side, seats),
-    :at_least(side, seats + 1),
+    :at_least([side], seats + 1),
   )
 }
 
@@ -190,9 +195,9 @@ pub proof fn weights_add(
 
 proof fn two_sides_fit(districts: [District], winners: [Side], a: Side, b: Side) {
   require a != b
-  claim seats_with(districts, winners, a) + seats_with(districts, winners, b)
+  claim seats_with(districts, winners, [a]) + seats_with(districts, winners, [b])
     <= districts.sum(district => district.seats)
-  claim if not winners.has(a) { seats_with(districts, winners, a) == 0 }
+  claim if not winners.has(a) { seats_with(districts, winners, [a]) == 0 }
 
   if districts.size > 0 {
     two_sides_fit(districts[..districts.size - 1], winners, a, b)
@@ -200,31 +205,38 @@ proof fn two_sides_fit(districts: [District], winners: [Side], a: Side, b: Side)
 }
 
 spec fn majority_below(districts: [District], winners: [Side], side_count: Int) -> Bool {
-  any side in winners { side < side_count and has_majority(districts, winners, side) }
+  any side in winners {
+    side < side_count and has_majority(districts, winners, [side])
+  }
 }
 
 proof fn one_more_majority(districts: [District], winners: [Side], side: Side) {
   claim majority_below(districts, winners, side + 1)
-    == (majority_below(districts, winners, side) or has_majority(districts, winners, side))
-  claim not (majority_below(districts, winners, side) and has_majority(districts, winners, side))
+    == (majority_below(districts, winners, side) or has_majority(districts, winners, [side]))
+  claim not (majority_below(districts, winners, side) and has_majority(districts, winners, [side]))
 
   prove every other in winners {
     other == side
-      or not (has_majority(districts, winners, side) and has_majority(districts, winners, other))
+      or not (has_majority(districts, winners, [side])
+        and has_majority(districts, winners, [other]))
   } by {
     if other != side { two_sides_fit(districts, winners, side, other) }
   }
 }
 
 pub proof fn certain_result_is_alone(districts: [District], side: Side) {
-  require is_certain(districts, :majority(side))
+  require is_certain(districts, :majority([side]))
   claim not is_certain(districts, :deadlock)
-  claim every other: Side { other == side or not is_certain(districts, :majority(other)) }
+  claim every other: Side {
+    other == side or not is_certain(districts, :majority([other]))
+  }
 
   // Some combination remains, and no two sides have a majority in it.
   combinations.some_remain(districts)
   winners = remaining(districts)[0]
-  prove every other: Side { other == side or not has_majority(districts, winners, other) } by {
+  prove every other: Side {
+    other == side or not has_majority(districts, winners, [other])
+  } by {
     if other != side { two_sides_fit(districts, winners, side, other) }
   }
 }
@@ -232,22 +244,22 @@ pub proof fn certain_result_is_alone(districts: [District], side: Side) {
 pub proof fn settled_when_each_is_decided(election: Election) {
   spec districts = election.districts
   claim is_settled(election)
-    == every side in 0..election.sides.size { is_decided(districts, :majority(side)) }
+    == every side in 0..election.sides.size { is_decided(districts, :majority([side])) }
 
   combinations.listed_are_combinations(districts)
 
   prove every side in 0..election.sides.size {
-    if is_settled(election) { is_decided(districts, :majority(side)) }
+    if is_settled(election) { is_decided(districts, :majority([side])) }
   } by {
     prove every winners in remaining(districts) {
-      if has_majority(districts, winners, side) {
+      if has_majority(districts, winners, [side]) {
         not Event.deadlock.happens(districts, winners) and every other in 0..election.sides.size {
-          other == side or not has_majority(districts, winners, other)
+          other == side or not has_majority(districts, winners, [other])
         }
       }
     } by {
       prove every other in 0..election.sides.size {
-        other == side or not has_majority(districts, winners, other)
+        other == side or not has_majority(districts, winners, [other])
       } by {
         if other != side { two_sides_fit(districts, winners, side, other) }
       }
@@ -258,7 +270,7 @@ pub proof fn settled_when_each_is_decided(election: Election) {
 // The weight of a majority for any of the first sides.
 pub spec fn Weighing.of_majorities(self, districts: [District], side_count: Size) -> Int {
   if side_count == 0 { return 0 }
-  @of_majorities(districts, side_count - 1) + @of_event(districts, :majority(side_count - 1))
+  @of_majorities(districts, side_count - 1) + @of_event(districts, :majority([side_count - 1]))
 }
 
 proof fn majorities_are_apart(districts: [District], weighing: Weighing, side_count: Size) {
@@ -275,9 +287,9 @@ proof fn majorities_are_apart(districts: [District], weighing: Weighing, side_co
     majorities_are_apart(districts, weighing, side)
     prove every winners in remaining(districts) {
       majority_below(districts, winners, side_count)
-          == (majority_below(districts, winners, side) or has_majority(districts, winners, side))
+          == (majority_below(districts, winners, side) or has_majority(districts, winners, [side]))
         and not (majority_below(districts, winners, side)
-          and has_majority(districts, winners, side))
+          and has_majority(districts, winners, [side]))
     } by {
       one_more_majority(districts, winners, side)
     }
@@ -320,33 +332,33 @@ proof fn share_is_own(district: District, at: Int, mood: Int) {
   require 0 <= at < district.candidates.size
 
   spec own = district.candidates[at]
-  claim share_of(district, own.side, mood) == own.share(mood)
+  claim share_of(district, [own.side], mood) == own.share(mood)
 }
 
-pub proof fn shares_add_up(district: District, side: Side, mood: Int) {
+pub proof fn shares_add_up(district: District, team: [Side], mood: Int) {
   require is_undeclared(district), 0 <= mood < district.candidates[0].odds.size
 
   spec sides = possible_winners(district)
   spec weighing = Weighing.by_odds(mood)
-  claim win_weight(sides, district, side, weighing) == share_of(district, side, mood)
-  claim lose_weight(sides, district, side, weighing)
-    == district.whole - share_of(district, side, mood)
+  claim win_weight(sides, district, team, weighing) == share_of(district, team, mood)
+  claim lose_weight(sides, district, team, weighing)
+    == district.whole - share_of(district, team, mood)
 
-  first_shares_add_up(district, side, mood, district.candidates.size)
+  first_shares_add_up(district, team, mood, district.candidates.size)
 }
 
-proof fn first_shares_add_up(district: District, side: Side, mood: Int, n: Int) {
+proof fn first_shares_add_up(district: District, team: [Side], mood: Int, n: Int) {
   require is_undeclared(district), 0 <= n <= district.candidates.size
 
   spec sides = possible_winners(district)[..n]
   spec weighing = Weighing.by_odds(mood)
-  claim win_weight(sides, district, side, weighing)
-    == district.candidates[..n].sum(each => if each.side == side { each.share(mood) } else { 0 })
-  claim win_weight(sides, district, side, weighing) + lose_weight(sides, district, side, weighing)
+  claim win_weight(sides, district, team, weighing)
+    == district.candidates[..n].sum(each => if team.has(each.side) { each.share(mood) } else { 0 })
+  claim win_weight(sides, district, team, weighing) + lose_weight(sides, district, team, weighing)
     == district.candidates[..n].sum(each => each.share(mood))
 
   if n > 0 {
-    first_shares_add_up(district, side, mood, n - 1)
+    first_shares_add_up(district, team, mood, n - 1)
     share_is_own(district, n - 1, mood)
   }
 }
@@ -360,14 +372,14 @@ pub proof fn odds_add_up(districts: [District], mood: Int) {
     weighing = Weighing.by_odds(mood)
     sides = possible_winners(last)
     odds_add_up(earlier, mood)
-    if is_undeclared(last) { shares_add_up(last, 0, mood) }
-    prove win_weight(sides, last, 0, weighing) + lose_weight(sides, last, 0, weighing)
+    if is_undeclared(last) { shares_add_up(last, [], mood) }
+    prove win_weight(sides, last, [], weighing) + lose_weight(sides, last, [], weighing)
       == if is_undeclared(last) { last.whole } else { 1 }
     combinations.listed_are_combinations(earlier)
-    reaching_extended(remaining(earlier), districts, sides, weighing, 0, 0)
+    reaching_extended(remaining(earlier), districts, sides, weighing, [], 0)
     prove weighing.of_event(districts, :anything)
-      == reaching(remaining(districts), districts, weighing, 0, 0)
+      == reaching(remaining(districts), districts, weighing, [], 0)
     prove weighing.of_event(earlier, :anything)
-      == reaching(remaining(earlier), earlier, weighing, 0, 0)
+      == reaching(remaining(earlier), earlier, weighing, [], 0)
   }
 }

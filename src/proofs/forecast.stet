@@ -88,7 +88,7 @@ proof fn chances_add(election: Election, either: Event, a: Event, b: Event) {
 // The weight of the total at `at` and all those above it.
 spec fn weight_from_total(possible: [Total], election: Election, side: Side, at: Int) -> Int {
   total = possible.get(at) else return 0
-  weight_of(election, :at_least(side, total.seats))
+  weight_of(election, :at_least([side], total.seats))
 }
 
 proof fn one_total_lower(possible: [Total], election: Election, side: Side, at: Int) {
@@ -96,14 +96,14 @@ proof fn one_total_lower(possible: [Total], election: Election, side: Side, at: 
   require 0 <= at < possible.size
 
   spec seats = possible[at].seats
-  claim weight_of(election, :at_least(side, seats))
+  claim weight_of(election, :at_least([side], seats))
     == weight_of(election, :exactly(side, seats))
       + weight_from_total(possible, election, side, at + 1)
 
   next = if at + 1 < possible.size { possible[at + 1].seats } else { seats + 1 }
-  chances_add(election, :at_least(side, seats), :exactly(side, seats), :at_least(side, next))
+  chances_add(election, :at_least([side], seats), :exactly(side, seats), :at_least([side], next))
   if at + 1 == possible.size {
-    chances_add(election, :at_least(side, next), :at_least(side, next), :at_least(side, next))
+    chances_add(election, :at_least([side], next), :at_least([side], next), :at_least([side], next))
   }
 }
 
@@ -114,7 +114,7 @@ proof fn totals_cover_everything(possible: [Total], election: Election, side: Si
   combinations.some_remain(election.districts)
   nothing = Event.exactly(side, -1)
   chances_add(election, nothing, nothing, nothing)
-  chances_add(election, :anything, :at_least(side, possible[0].seats), nothing)
+  chances_add(election, :anything, :at_least([side], possible[0].seats), nothing)
 }
 
 proof fn prospects_of_total(possible: [Total], districts: [District], side: Side, at: Int) {
@@ -123,9 +123,9 @@ proof fn prospects_of_total(possible: [Total], districts: [District], side: Side
 
   spec seats = possible[at].seats
   claim is_certain(districts, :exactly(side, seats)) == (possible.size == 1)
-  claim is_certain(districts, :at_least(side, seats)) == (at == 0)
+  claim is_certain(districts, :at_least([side], seats)) == (at == 0)
   claim not is_impossible(districts, :exactly(side, seats))
-  claim not is_impossible(districts, :at_least(side, seats))
+  claim not is_impossible(districts, :at_least([side], seats))
 
   prove not is_impossible(districts, :exactly(side, possible[0].seats))
 }

@@ -4,7 +4,7 @@ proof fn counts_list_every_total(counts: Tally, election: Election, side: Side) 
   spec districts = election.districts
 
   require every needed: Count {
-    weight_from(counts.totals, needed) == ways_to(election.districts, :at_least(side, needed))
+    weight_from(counts.totals, needed) == ways_to(election.districts, :at_least([side], needed))
   }
 
   claim lists_every_total(counts.totals, districts, side)
