@@ -266,6 +266,31 @@ fn district_named(election: Election, name: Str) -> Size {
     else fail Mistake { line: none, message: "no district is named '{name}'" }
 }
 
+fn side_named(election: Election, name: Str) -> Side {
+  election.find_side(name) else fail Mistake { line: none, message: "no side is named '{name}'" }
+}
+
+// Returns the named sides, in the file's order.
+pub fn team_named(election: Election, names: [Text]) -> List<Side> {
+  claim if succeeds {
+    every side: Side {
+      result.has(side) == names.any(name => election.find_side(name) == side)
+    }
+  }
+
+  var team = List<Side>()
+  for name in names {
+    side = side_named(election, name)
+    if team.has(side) {
+      fail Mistake { line: none, message: "{election.sides[side]} is named twice" }
+    }
+
+    team.push(side)
+  }
+
+  team.sorted()
+}
+
 // Whether the named district is at `at` and is now called for the named side, with no call replaced
 // and nothing else changed.
 spec fn is_new_call(was: Election, now: Election, at: Int, district: Str, side: Str) -> Bool {
@@ -281,8 +306,7 @@ fn make_call(edit election: Election, district: Str, side: Str) -> Size {
   claim if succeeds { is_new_call(old election, election, result, district, side) }
 
   at = district_named(election, district)
-  winner = election.find_side(side)
-    else fail Mistake { line: none, message: "no side is named '{side}'" }
+  winner = side_named(election, side)
   election.call(at, winner) catch refusal {
     fail Mistake { line: none, message: election.explain(refusal, at) }
   }

@@ -80,17 +80,25 @@ fn tallies_for(election: Election, team: [Side]) -> List<Tally> {
   parallel.filled_by(election.moods.size, mood => tally_for(election, team, mood))
 }
 
-pub fn Forecast.of(election: Election) -> Forecast {
-  claim result.election == election
+// The weight of all the combinations, which is the same under every mood.
+pub fn whole_under_a_mood(election: Election) -> Integer {
+  claim result.value() == whole_of(election.districts)
 
-  belief = beliefs.weigh_moods(election)
-  var whole = belief.whole
+  var whole = Integer.from_int(1)
   for at, district in election.districts {
-    invariant whole.value() == belief.whole.value() * whole_of(election.districts[..at])
+    invariant whole.value() == whole_of(election.districts[..at])
 
     if district.holder() is none { whole = whole.mul_int(district.whole) }
   }
 
+  whole
+}
+
+pub fn Forecast.of(election: Election) -> Forecast {
+  claim result.election == election
+
+  belief = beliefs.weigh_moods(election)
+  whole = belief.whole.mul(whole_under_a_mood(election))
   proof whole_weight(election)
   Forecast {
     election,
@@ -102,23 +110,45 @@ pub fn Forecast.of(election: Election) -> Forecast {
   }
 }
 
+fn majority_weight(election: Election, team: [Side], belief: Beliefs, tallies: [Tally]) -> Integer {
+  proved require belief.are_right_for(election) and are_tallies_for(tallies, election, team)
+  claim result.value() == weight_of(election, :majority(team))
+  claim 0 <= result.value() <= weight_of(election, :anything)
+
+  majority = standings.majority_of(standings.chamber_size(election))
+  by_mood = tallies.map(each => each.at_least(majority))
+  prove every mood, figure in by_mood {
+    figure.value() == Weighing.by_odds(mood).of_event(election.districts, :majority(team))
+  } by {
+    prove figure.value()
+      == Weighing.by_odds(mood).of_event(election.districts, :at_least(team, majority))
+  }
+
+  proof mixing_weighs_event(belief, by_mood, election, :majority(team))
+  proof weight_is_bounded(election, :majority(team))
+  belief.mix(by_mood)
+}
+
 pub fn Forecast.majority_chance(self, side: Side) -> Chance {
   require side < @election.sides.size
   claim result.prospect == standings.majority_prospect(@election, [side])
   claim result.is_of(@election, :majority([side]))
 
-  by_mood = @tallies[side].map(each => each.at_least(@majority))
-  prove every mood, figure in by_mood {
-    figure.value() == Weighing.by_odds(mood).of_event(@election.districts, :majority([side]))
-  } by {
-    prove figure.value()
-      == Weighing.by_odds(mood).of_event(@election.districts, :at_least([side], @majority))
-  }
-
-  proof mixing_weighs_event(@beliefs, by_mood, @election, :majority([side]))
-  proof weight_is_bounded(@election, :majority([side]))
-  weight = @beliefs.mix(by_mood)
+  weight = majority_weight(@election, [side], @beliefs, @tallies[side])
   Chance { weight, whole: @whole, prospect: standings.majority_prospect(@election, [side]) }
+}
+
+// The chance of one team's majority, which doesn't take a whole forecast.
+pub fn team_chance(election: Election, team: [Side]) -> Chance {
+  claim result.is_of(election, :majority(team))
+
+  belief = beliefs.weigh_moods(election)
+  proof whole_weight(election)
+  Chance {
+    weight: majority_weight(election, team, belief, tallies_for(election, team)),
+    whole: belief.whole.mul(whole_under_a_mood(election)),
+    prospect: standings.majority_prospect(election, team),
+  }
 }
 
 pub fn Forecast.deadlock_chance(self) -> Chance {

@@ -62,3 +62,10 @@ test "each side's distribution of seats matches the model" (draw: Draw) {
     }
   }
 }
+
+test "a team's chance matches the model" (draw: Draw, members: u8) {
+  night = draw.night()
+  team = night.team(members)
+  chance = team_chance(election_file.parse(night.file()), team)
+  expect_chance(chance, night.endings(), ending => ending.is_won_by(team))
+}

@@ -6,6 +6,7 @@ import system
 import ./chance { Style }
 import ./election { Election }
 import ./election_file { Files, Mistake, Revision }
+import ./path_report
 import ./report
 
 // `revise` is the only way to change a file.
@@ -29,16 +30,20 @@ data Options {
 }
 
 type Command =
-  | report(file: cli.File)                            // print what each side needs, and its chances
-  | seats(file: cli.File)                             // print the chance of each seat total
+  | report(file: cli.File)  // print what each side needs, and its chances
+  | seats(file: cli.File)   // print the chance of each seat total
+  // print the races on a side's or partners' path to a majority
+  | path(file: cli.File, sides: Names)
   | call(file: cli.File, district: Text, side: Text)  // save a race's call, and report
   | retract(file: cli.File, district: Text)           // remove a race's call, and report
+
+type Names = List<Text> where it.size > 0
 
 Options is cli.Cli { command as "COMMAND" }
 
 spec fn Command.file(self) -> cli.File {
   match self {
-    :report(file) | :seats(file) | :call(file, _, _) | :retract(file, _) => file
+    :report(file) | :seats(file) | :path(file, _) | :call(file, _, _) | :retract(file, _) => file
   }
 }
 
@@ -84,6 +89,10 @@ fn answer(command: Command, style: Style) -> Text {
   match command {
     :report(file) => report.summary(load(file), style)
     :seats(file) => report.distributions(load(file), style)
+    :path(file, sides) => {
+      election = load(file)
+      path_report.summary(election, election_file.team_named(election, sides), style)
+    }
     :call(file, district, side) =>
       report.summary(revise(file, files => election_file.with_call(files, district, side)), style)
     :retract(file, district) =>

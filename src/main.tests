@@ -369,7 +369,13 @@ test "a call that the editors' file has too is saved, and outlasts that line" wi
 }
 
 fn each_command(file: Str) -> Text {
-  each("report {file}", "seats {file}", "call {file} North Blue", "retract {file} North")
+  each(
+    "report {file}",
+    "seats {file}",
+    "path {file} Red",
+    "call {file} North Blue",
+    "retract {file} North",
+  )
 }
 
 test "every command refuses files that contradict each other" with scenarios {
@@ -600,4 +606,52 @@ test "whatever fails, a call is saved whole or not at all" with scenarios {
 
 test "whatever fails, a retraction is saved whole or not at all" with scenarios {
   with_tool(() => check_all_or_nothing("retract late West", reads: ["report late"]))
+}
+
+const partners = """
+  chamber 13
+  side Red
+  side Blue
+  side Green
+  mood Calm | 1
+  mood Storm | 1
+  district North | 2 | 20 50 30 | 60 30 10
+  district Coast | 1 | 50 - 50 | 70 - 30
+  district Hills | 3 | - 100 - | - 100 -
+  district South | 4 | 30 50 20 | 50 20 30
+  district Fens | 2 | - 60 40 | - 20 80
+  district Moor | 1 | 40 60 - | 80 20 -
+  call North | Green
+
+  """
+
+test "a path that's impossible or certain is just one line" with scenarios {
+  with_tool(() => {
+    write_file("partners", partners)
+    expect run_command("path partners Red") == CommandResult {
+      stdout: "Red holds 0 and needs 7. Its chance of a majority is impossible.\n",
+    }
+
+    expect run_command("path partners green RED Blue --exact") == CommandResult {
+      stdout: "Red + Blue + Green holds 13 and needs 0. Its chance of a majority is certain.\n",
+    }
+  })
+}
+
+test "a path needs one or more sides, each named once" with scenarios {
+  with_tool(() => {
+    expect run_command("path night Red Re") == refused("no side is named 'Re'")
+    expect run_command("path night Red red") == refused("Red is named twice")
+    expect run_command("path night blue Red BLUE") == refused("Blue is named twice")
+    expect run_command("path night").exit_code == 2
+    expect run_command("path x Red").exit_code == 2
+  })
+}
+
+test "a path reads both files, and writes neither" with scenarios {
+  with_tool(() => {
+    expect run_command("path late Red").stdout.starts_with("Red holds 1 and needs 2. ")
+    expect read_file("late") == night and read_file("late.calls") == "call West | Red\n"
+    expect run_command("path night Red").exit_code == 0 and read_file("night.calls") is none
+  })
 }

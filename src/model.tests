@@ -161,3 +161,14 @@ pub fn Night.key_race(self) -> Int? {
 
   best
 }
+
+// Picks a team of one or more sides by the bits of a number, which wraps around to fit any night.
+pub fn Night.team(self, members: Int) -> List<Size> {
+  bits = 1 + members % ((1 << @side_count) - 1)
+  List<Size>.filled_by(@side_count, side => side).filter(side => ((bits >> side) & 1) == 1)
+}
+
+pub fn Ending.is_won_by(self, team: [Size]) -> Bool {
+  own = team.sum(side => @seats[side])
+  own > @seats.sum() - own
+}
