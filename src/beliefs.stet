@@ -1,7 +1,7 @@
 // How believable each mood is after the calls so far, by Bayes' rule: its weight, times the odds
 // that it gave to each call.
 import big { Integer }
-import ./election { District, Election }
+import ./election { District, Election, Side }
 import ./events { share_of }
 
 // `weights` has one for each mood, and `whole` is their sum, which is above 0.
@@ -9,7 +9,10 @@ import ./events { share_of }
 // A mood *misses* a call that it gave 0%. Only the moods with the fewest `misses` keep any weight.
 // While that's 0 this is plain Bayes, and after that it's the limit of Bayes as each 0% is replaced
 // by the same, ever smaller, chance.
-pub data Beliefs { weights: List<Integer>, whole: Integer, misses: Int }
+pub data Beliefs { weights: List<Integer>, whole: Integer, misses: Int, evidence: List<Evidence> }
+
+// What the calls say of one mood. It's kept for a mood that's ruled out too, which may come back.
+pub data Evidence { weight: Integer, misses: Int }
 
 pub spec fn misses_of(districts: [District], mood: Int) -> Int {
   districts.count(each => each.called_for is some(side) and share_of(each, [side], mood) == 0)
@@ -43,35 +46,76 @@ pub spec fn mood_weight(election: Election, mood: Int) -> Int {
   }
 }
 
+pub spec fn Evidence.is_right_for(self, election: Election, mood: Int) -> Bool {
+  election.moods.get(mood) is some(described)
+    and @weight.value() == described.weight * likelihood(election.districts, mood)
+    and @misses == misses_of(election.districts, mood)
+}
+
 pub spec fn Beliefs.are_right_for(self, election: Election) -> Bool {
   @weights.size == election.moods.size
     and every mood, weight in @weights { weight.value() == mood_weight(election, mood) }
     and @whole.value()
       == range_list(0, election.moods.size).sum(mood => mood_weight(election, mood))
     and @whole.value() > 0
+    and @evidence.size == election.moods.size
+    and every mood, found in @evidence { found.is_right_for(election, mood) }
 }
 
-type Evidence { weight: Integer, misses: Int }
+// Adds the news that some member of the team won the district.
+fn Evidence.after_win(self, district: District, team: [Side], mood: Size) -> Evidence {
+  odds = district.odds(team, mood)
+
+  // Even a miss has to be scaled by `whole`, to keep all the moods' weights in the same unit.
+  if odds == 0 {
+    Evidence { weight: @weight.mul_int(district.whole), misses: @misses + 1 }
+  } else {
+    Evidence { weight: @weight.mul_int(odds), misses: @misses }
+  }
+}
 
 fn evidence_for(election: Election, mood: Size) -> Evidence {
   require mood < election.moods.size
-  claim result.weight.value() == election.moods[mood].weight * likelihood(election.districts, mood)
-  claim result.misses == misses_of(election.districts, mood)
+  claim result.is_right_for(election, mood)
 
-  var weight = Integer.from_int(election.moods[mood].weight), misses = 0
+  var found = Evidence { weight: Integer.from_int(election.moods[mood].weight), misses: 0 }
   for at, district in election.districts {
-    invariant weight.value()
+    invariant found.weight.value()
       == election.moods[mood].weight * likelihood(election.districts[..at], mood)
+    invariant found.misses == misses_of(election.districts[..at], mood)
 
-    winner = district.called_for else continue
-    odds = district.odds([winner], mood)
-    if odds == 0 { misses += 1 }
-
-    // Even a miss has to be scaled by `whole`, to keep all the moods' weights in the same unit.
-    weight = weight.mul_int(if odds == 0 { district.whole } else { odds })
+    if district.called_for is some(winner) { found = found.after_win(district, [winner], mood) }
   }
 
-  Evidence { weight, misses }
+  found
+}
+
+fn Beliefs.of(take evidence: List<Evidence>) -> Beliefs {
+  proved require evidence.size >= 1 and every found in evidence { found.weight.value() > 0 }
+  claim result.evidence == old evidence and result.weights.size == result.evidence.size
+  claim every found in result.evidence { result.misses <= found.misses }
+  claim any found in result.evidence { result.misses == found.misses }
+  claim every mood, found in result.evidence {
+    result.weights[mood].value()
+      == if found.misses == result.misses { found.weight.value() } else { 0 }
+  }
+
+  claim result.whole.value()
+    == range_list(0, result.weights.size).sum(mood => result.weights[mood].value())
+  claim result.whole.value() > 0
+
+  misses = evidence.map(mood => mood.misses).min() else panic("an election has a mood")
+  weights =
+    evidence.map(mood => if mood.misses == misses { mood.weight } else { Integer.from_int(0) })
+  var whole = Integer.from_int(0)
+  for at, weight in weights {
+    invariant whole.value() == range_list(0, at).sum(mood => weights[mood].value())
+    invariant whole.value() >= 0 and every mood in 0..at { whole.value() >= weights[mood].value() }
+
+    whole = whole.add(weight)
+  }
+
+  Beliefs { weights, whole, misses, evidence }
 }
 
 pub fn weigh_moods(election: Election) -> Beliefs {
@@ -84,30 +128,17 @@ pub fn weigh_moods(election: Election) -> Beliefs {
     if misses_of(election.districts, mood) == 0 { weight.value() > 0 }
   }
 
-  evidence = List.filled_by(election.moods.size, mood => evidence_for(election, mood))
-  misses = evidence.map(mood => mood.misses).min() else panic("an election has a mood")
-  weights =
-    evidence.map(mood => if mood.misses == misses { mood.weight } else { Integer.from_int(0) })
-  prove every mood in 0..election.moods.size {
-    evidence[mood].misses == misses_of(election.districts, mood)
-  }
+  Beliefs.of(List.filled_by(election.moods.size, mood => evidence_for(election, mood)))
+}
 
-  prove every mood in 0..election.moods.size {
-    missed_fewest(election, mood) == (evidence[mood].misses == misses)
-  }
+// The beliefs once it's known that some member of the team won this undeclared race. That weighs
+// the moods as one more call would, whose odds are the members' added together.
+pub fn Beliefs.after_win(self, district: District, team: [Side]) -> Beliefs {
+  proved require @evidence.size >= 1 and every found in @evidence { found.weight.value() > 0 }
 
-  prove every mood, weight in weights { weight.value() == mood_weight(election, mood) }
-
-  var whole = Integer.from_int(0)
-  for at, weight in weights {
-    invariant whole.value() == range_list(0, at).sum(mood => mood_weight(election, mood))
-    invariant whole.value() >= 0
-      and every mood in 0..at { whole.value() >= mood_weight(election, mood) }
-
-    whole = whole.add(weight)
-  }
-
-  Beliefs { weights, whole, misses }
+  Beliefs.of(
+    List.filled_by(@evidence.size, mood => @evidence[mood].after_win(district, team, mood))
+  )
 }
 
 // Adds up a figure for each mood, in proportion to the mood's weight.
