@@ -1,7 +1,7 @@
 // An exact chance, and how it's printed.
 import big { Integer }
-import ./beliefs { mood_weight }
-import ./election { Election }
+import ./beliefs { Beliefs, mood_weight }
+import ./election { District, Election, Side }
 import ./events { Event, Weighing }
 import ./standings { Prospect }
 
@@ -23,6 +23,12 @@ pub spec fn Chance.is_of(self, election: Election, event: Event) -> Bool {
     and @whole.value() > 0
     and 0 <= @weight.value() <= @whole.value()
     and @prospect.is_of(election.districts, event)
+}
+
+// The chance that some member of the team wins a race in which an outsider stands too.
+pub fn Chance.of_win(belief: Beliefs, district: District, team: [Side]) -> Chance {
+  odds = List.filled_by(belief.weights.size, mood => Integer.from_int(district.odds(team, mood)))
+  Chance { weight: belief.mix(odds), whole: belief.whole.mul_int(district.whole), prospect: :open }
 }
 
 pub type Style = rounded | exact

@@ -8,11 +8,7 @@ import ./election { District, Side }
 import ./events { is_decided, is_settled, is_undeclared, share_of }
 import ./forecast { Forecast, race_for }
 import ./paths
-import ./tally { all_but, weight_reaching }
-
-// The weight with which the other races leave a side with a majority, if it wins this race and if
-// it loses it.
-type Stakes { if_won: Integer, if_lost: Integer }
+import ./tally { Stakes, all_but, weight_reaching }
 
 fn stakes(forecast: Forecast, at: Size, side: Side, mood: Size) -> Stakes {
   spec own = forecast.election.districts[at]
@@ -47,11 +43,7 @@ pub fn win_chance(forecast: Forecast, district: District, side: Side) -> Chance 
     == each_mood.sum(mood => mood_weight(forecast.election, mood)) * district.whole
   claim result.prospect is :open
 
-  moods = forecast.election.moods.size
-  weight = forecast.beliefs.mix(
-    List.filled_by(moods, mood => Integer.from_int(district.odds([side], mood)))
-  )
-  Chance { weight, whole: forecast.beliefs.whole.mul_int(district.whole), prospect: :open }
+  Chance.of_win(forecast.beliefs, district, [side])
 }
 
 // The sum of P(winner) * |P(result, given winner) - P(result)| over each winner of this race and

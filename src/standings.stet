@@ -13,6 +13,11 @@ pub spec fn Prospect.is_of(self, districts: [District], event: Event) -> Bool {
     and (self is :impossible) == is_impossible(districts, event)
 }
 
+// The prospect of a majority for a team that can end with as few seats as this, or as many.
+pub fn Prospect.between(fewest: Int, most: Int, majority: Int) -> Prospect {
+  if fewest >= majority { :certain } else if most < majority { :impossible } else { :open }
+}
+
 // `won` has the seats that each side holds.
 pub data Standings { chamber: Int, won: List<Int>, undeclared: Int }
 
@@ -89,6 +94,5 @@ pub fn majority_prospect(election: Election, team: [Side]) -> Prospect {
 
   proof seats_range(election.districts, team)
   majority = majority_of(chamber_size(election))
-  if fewest_seats(election, team) >= majority { return :certain }
-  if most_seats(election, team) < majority { :impossible } else { :open }
+  Prospect.between(fewest_seats(election, team), most_seats(election, team), majority)
 }

@@ -179,6 +179,18 @@ pub fn Tally.without(self, race: Race) -> Tally {
   Tally { totals, races }
 }
 
+// The weight with which the other races make up the seats that are needed, if this one is won and
+// if it's lost.
+pub data Stakes { if_won: Integer, if_lost: Integer }
+
+pub fn stakes_of_each(races: [Race], needed: Int) -> List<Stakes> {
+  all = Tally.of(races)
+  races.map(race => {
+    others = all.without(race)
+    Stakes { if_won: others.at_least(needed - race.seats), if_lost: others.at_least(needed) }
+  })
+}
+
 // The races, with one that's equal to `race` left out.
 pub spec fn all_but(races: [Race], race: Race) -> [Race] {
   at = races.find(race) else return races

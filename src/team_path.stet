@@ -1,0 +1,75 @@
+// A team's path to a majority: the races that it can still win or lose, and what hangs on each.
+import big { Integer }
+import parallel
+import ./beliefs { Beliefs }
+import ./chance { Chance, divide_exactly }
+import ./election { District, Election, Side }
+import ./forecast { race_for }
+import ./standings { Prospect }
+import ./tally { Stakes }
+
+// The race in the district at `at`. `win` is the chance that a member wins it, and the other two
+// are of the team's majority.
+pub data Step { at: Size, seats: Int, win: Chance, if_won: Chance, if_lost: Chance }
+
+// Whether the race is undeclared, and both a member and an outsider stand in it.
+fn is_contested(district: District, team: [Side]) -> Bool {
+  district.can_go_to(team) and not district.is_held_by(team)
+}
+
+// What's at stake in each district, under one mood.
+fn stakes_under(election: Election, team: [Side], mood: Size, majority: Int) -> List<Stakes> {
+  races = election.districts.map(district => race_for(team, mood, district))
+  tally.stakes_of_each(races, majority)
+}
+
+// Lists the contested races in the file's order.
+fn steps_in_file_order(election: Election, team: [Side]) -> List<Step> {
+  majority = standings.majority_of(standings.chamber_size(election))
+  fewest = standings.fewest_seats(election, team)
+  most = standings.most_seats(election, team)
+  outsiders =
+    List<Side>.filled_by(election.sides.size, side => side).filter(side => not team.has(side))
+  belief = beliefs.weigh_moods(election)
+  whole = forecast.whole_under_a_mood(election)
+  stakes =
+    parallel.filled_by(election.moods.size, mood => stakes_under(election, team, mood, majority))
+
+  var listed = List<Step>()
+  for at, district in election.districts {
+    if not is_contested(district, team) { continue }
+    others_whole = divide_exactly(whole, Integer.from_int(district.whole))
+    won = belief.after_win(district, team)
+    lost = belief.after_win(district, outsiders)
+    listed.push(Step {
+      at,
+      seats: district.seats,
+      win: Chance.of_win(belief, district, team),
+      if_won: Chance {
+        weight: won.mix(stakes.map(each => each[at].if_won)),
+        whole: won.whole.mul(others_whole),
+        prospect: Prospect.between(fewest + district.seats, most, majority),
+      },
+      if_lost: Chance {
+        weight: lost.mix(stakes.map(each => each[at].if_lost)),
+        whole: lost.whole.mul(others_whole),
+        prospect: Prospect.between(fewest, most - district.seats, majority),
+      },
+    })
+  }
+
+  listed
+}
+
+fn Step.comes_before(self, other: Step) -> Bool {
+  order = @win.weight.mul(other.win.whole).compare(other.win.weight.mul(@win.whole))
+  order > 0 or (order == 0 and @seats > other.seats)
+}
+
+// Lists the contested races from the team's likeliest win to its least likely. A tie goes to more
+// seats, and then to the earlier race.
+pub fn steps(election: Election, team: [Side]) -> List<Step> {
+  var listed = steps_in_file_order(election, team)
+  listed.sort_with((a, b) => a.comes_before(b))
+  listed
+}
