@@ -73,3 +73,18 @@ pub fn steps(election: Election, team: [Side]) -> List<Step> {
   listed.sort_with((a, b) => a.comes_before(b))
   listed
 }
+
+// How many of these races it takes to gain the seats that are needed, if they're won in this order.
+pub fn wins_in_order(seats: [Int], needs: Int) -> Size {
+  var gained = 0
+  for wins, own in seats {
+    gained += own
+    if gained >= needs { return wins + 1 }
+  }
+
+  panic("an open majority is reached by winning every race")
+}
+
+pub fn fewest_wins(seats: [Int], needs: Int) -> Size {
+  wins_in_order(seats.sorted_by(own => -own), needs)
+}
