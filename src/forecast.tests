@@ -69,3 +69,15 @@ test "a team's chance matches the model" (draw: Draw, members: u8) {
   chance = team_chance(election_file.parse(night.file()), team)
   expect_chance(chance, night.endings(), ending => ending.is_won_by(team))
 }
+
+test "adding a partner never lowers the chance" (draw: Draw, members: u8) {
+  night = draw.night()
+  election = election_file.parse(night.file())
+  team = night.team(members)
+  alone = team_chance(election, team)
+  for partner in 0..election.sides.size {
+    together = team_chance(election, team + [partner])
+    expect together.weight.mul(alone.whole).compare(alone.weight.mul(together.whole)) >= 0
+    expect Int(together.prospect) <= Int(alone.prospect)
+  }
+}

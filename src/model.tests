@@ -172,3 +172,11 @@ pub fn Ending.is_won_by(self, team: [Size]) -> Bool {
   own = team.sum(side => @seats[side])
   own > @seats.sum() - own
 }
+
+// The night after a call whose odds are these sides' added together. It goes to the first of them.
+pub fn Night.with_news(self, at: Int, sides: [Int]) -> Night {
+  var night = @with_call(at, sides[0])
+  night.contests[at].odds[sides[0]] =
+    List.filled_by(@weights.size, mood => sides.sum(side => @contests[at].odds[side][mood]))
+  night
+}

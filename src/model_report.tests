@@ -189,3 +189,72 @@ pub fn distributions(night: Night, style: Style) -> Rows {
 
   rows
 }
+
+// The races that a member and an outsider can both win, in the order of the table.
+fn listed_races(night: Night, team: [Size]) -> List<Int> {
+  endings = night.endings()
+  won = List.filled_by(night.contests.size, at => {
+    weight_where(endings, each => team.has(each.winners[at]))
+  })
+
+  List
+    .filled_by(night.contests.size, at => at)
+    .filter(at => Set.of(endings.map(each => team.has(each.winners[at]))).size == 2)
+    .sorted_by(at => {
+      (won.count(other => other.compare(won[at]) > 0), -night.contests[at].seats, at)
+    })
+}
+
+fn race_row(night: Night, team: [Size], at: Int, total_seats: Int, style: Style) -> List<Text> {
+  endings = night.endings()
+  contest = night.contests[at]
+  var row: List<Text> = ["D{at}", "{contest.seats}", "{total_seats}"]
+  row.push(chance_of(endings, style, each => team.has(each.winners[at])))
+  for is_won in [true, false] {
+    after = night.with_news(at, contest.winners().filter(side => team.has(side) == is_won))
+    row.push(chance_of(after.endings(), style, each => each.is_won_by(team)))
+  }
+
+  var notes = List<Text>()
+  if endings.all(each => team.has(each.winners[at]) or not each.is_won_by(team)) {
+    notes.push("must win")
+  }
+
+  if endings.all(each => not team.has(each.winners[at]) or each.is_won_by(team)) {
+    notes.push("clinches")
+  }
+
+  if not notes.is_empty() { row.push(notes.join(", ")) }
+  row
+}
+
+// What `path` prints.
+pub fn path(night: Night, team: [Size], style: Style) -> Rows {
+  endings = night.endings()
+  name = team.map(side => "S{side}").join(" + ")
+  held = endings.map(each => team.sum(side => each.seats[side])).min() else panic("there's one")
+  chance = chance_of(endings, style, each => each.is_won_by(team))
+  first_line = "{name} holds {held} and needs {max(majority(night) - held, 0)}. "
+    + "Its chance of a majority is {chance}."
+  if chance == "certain" or chance == "impossible" { return [[first_line]] }
+
+  listed = listed_races(night, team)
+  fewest = endings
+      .filter(each => each.is_won_by(team))
+      .map(each => listed.count(at => team.has(each.winners[at])))
+      .min()
+    else panic("a majority is possible")
+  totals =
+    List.filled_by(listed.size, row => held + listed[..row + 1].sum(at => night.contests[at].seats))
+  tipping_row = totals.find_where(seats => 2 * seats > chamber(night)) else panic("one gives it")
+
+  var rows: Rows = [
+    [first_line],
+    ["Fewest wins: {fewest} of {listed.size}. Tipping point: D{listed[tipping_row]}."],
+    [],
+    ["Race", "Seats", "Total", "Chance", "If won", "If lost", "Note"],
+  ]
+  for row, at in listed { rows.push(race_row(night, team, at, totals[row], style)) }
+
+  rows
+}
