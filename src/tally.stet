@@ -1,9 +1,10 @@
 // Adds up the combinations of wins and losses by the seats that they give one team, without listing
 // them. A combination's weight is the product of its races' weights. So with odds for weights this
 // gives exact chances, and with 1s it counts the combinations.
-part proofs/tally
+part stakes, proofs/tally
 
 import big { Integer }
+import parallel
 import ./chance { divide_exactly }
 import ./election { Positive, Share }
 
@@ -138,8 +139,14 @@ fn add_weight(edit totals: List<Total>, seats: Count, take weight: Integer) {
 pub fn Tally.at_least(self, needed: Int) -> Integer {
   claim result.value() == weight_from(@totals, needed)
 
+  sum_from(@totals, needed)
+}
+
+fn sum_from(totals: [Total], needed: Int) -> Integer {
+  claim result.value() == weight_from(totals, needed)
+
   var sum = Integer.from_int(0)
-  for total in @totals {
+  for total in totals {
     if total.seats >= needed { sum = sum.add(total.weight) }
   }
 
@@ -177,18 +184,6 @@ pub fn Tally.without(self, race: Race) -> Tally {
   }
 
   Tally { totals, races }
-}
-
-// The weight with which the other races make up the seats that are needed, if this one is won and
-// if it's lost.
-pub data Stakes { if_won: Integer, if_lost: Integer }
-
-pub fn stakes_of_each(races: [Race], needed: Int) -> List<Stakes> {
-  all = Tally.of(races)
-  races.map(race => {
-    others = all.without(race)
-    Stakes { if_won: others.at_least(needed - race.seats), if_lost: others.at_least(needed) }
-  })
 }
 
 // The races, with one that's equal to `race` left out.

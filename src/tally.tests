@@ -48,3 +48,17 @@ test "taking a race out gives the tally of the others" (drawn: FewRaces) {
     expect tally.without(race).totals == Tally.of(races[..at] + races[at + 1..]).totals
   }
 }
+
+test "each race's stakes are those of a tally of the others" (drawn: FewRaces) {
+  races = races_from(drawn)
+  for needed in 0..=races.sum(race => race.seats) + 1 {
+    expected = List.filled_by(races.size, at => {
+      others = Tally.of(races[..at] + races[at + 1..])
+      Stakes { if_won: others.at_least(needed - races[at].seats), if_lost: others.at_least(needed) }
+    })
+
+    for split in 0..=races.size {
+      expect stakes_of_each(races[..split], races[split..], needed) == expected[..split]
+    }
+  }
+}

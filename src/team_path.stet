@@ -17,13 +17,16 @@ fn is_contested(district: District, team: [Side]) -> Bool {
   district.can_go_to(team) and not district.is_held_by(team)
 }
 
-// What's at stake in each district, under one mood.
-fn stakes_under(election: Election, team: [Side], mood: Size, majority: Int) -> List<Stakes> {
-  races = election.districts.map(district => race_for(team, mood, district))
-  tally.stakes_of_each(races, majority)
+// What's at stake in each of the contested races, under one mood.
+fn stakes_under(election: Election, team: [Side], contested: [Size], mood: Size) -> List<Stakes> {
+  others = election.districts.filter(district => not is_contested(district, team))
+  tally.stakes_of_each(
+    contested.map(at => race_for(team, mood, election.districts[at])),
+    others.map(district => race_for(team, mood, district)),
+    standings.majority_of(standings.chamber_size(election)),
+  )
 }
 
-// Lists the contested races in the file's order.
 fn steps_in_file_order(election: Election, team: [Side]) -> List<Step> {
   majority = standings.majority_of(standings.chamber_size(election))
   fewest = standings.fewest_seats(election, team)
@@ -32,45 +35,47 @@ fn steps_in_file_order(election: Election, team: [Side]) -> List<Step> {
     List<Side>.filled_by(election.sides.size, side => side).filter(side => not team.has(side))
   belief = beliefs.weigh_moods(election)
   whole = forecast.whole_under_a_mood(election)
+  contested = List<Size>
+    .filled_by(election.districts.size, at => at)
+    .filter(at => is_contested(election.districts[at], team))
   stakes =
-    parallel.filled_by(election.moods.size, mood => stakes_under(election, team, mood, majority))
+    parallel.filled_by(election.moods.size, mood => stakes_under(election, team, contested, mood))
 
-  var listed = List<Step>()
-  for at, district in election.districts {
-    if not is_contested(district, team) { continue }
+  parallel.filled_by(contested.size, row => {
+    district = election.districts[contested[row]]
     others_whole = divide_exactly(whole, Integer.from_int(district.whole))
     won = belief.after_win(district, team)
     lost = belief.after_win(district, outsiders)
-    listed.push(Step {
-      at,
+    Step {
+      at: contested[row],
       seats: district.seats,
       win: Chance.of_win(belief, district, team),
       if_won: Chance {
-        weight: won.mix(stakes.map(each => each[at].if_won)),
+        weight: won.mix(stakes.map(each => each[row].if_won)),
         whole: won.whole.mul(others_whole),
         prospect: Prospect.between(fewest + district.seats, most, majority),
       },
       if_lost: Chance {
-        weight: lost.mix(stakes.map(each => each[at].if_lost)),
+        weight: lost.mix(stakes.map(each => each[row].if_lost)),
         whole: lost.whole.mul(others_whole),
         prospect: Prospect.between(fewest, most - district.seats, majority),
       },
-    })
-  }
-
-  listed
+    }
+  })
 }
 
-fn Step.comes_before(self, other: Step) -> Bool {
-  order = @win.weight.mul(other.win.whole).compare(other.win.weight.mul(@win.whole))
-  order > 0 or (order == 0 and @seats > other.seats)
+// Every race's chance is out of the same weight of the moods, times its district's whole.
+fn comes_before(election: Election, a: Step, b: Step) -> Bool {
+  order = a.win.weight.mul_int(election.districts[b.at].whole)
+    .compare(b.win.weight.mul_int(election.districts[a.at].whole))
+  order > 0 or (order == 0 and a.seats > b.seats)
 }
 
 // Lists the contested races from the team's likeliest win to its least likely. A tie goes to more
 // seats, and then to the earlier race.
 pub fn steps(election: Election, team: [Side]) -> List<Step> {
   var listed = steps_in_file_order(election, team)
-  listed.sort_with((a, b) => a.comes_before(b))
+  listed.sort_with((a, b) => comes_before(election, a, b))
   listed
 }
 
