@@ -46,6 +46,31 @@ pub spec fn mood_weight(election: Election, mood: Int) -> Int {
   }
 }
 
+pub spec fn misses_after(election: Election, district: District, sides: [Side], mood: Int) -> Int {
+  misses_of(election.districts, mood) + if share_of(district, sides, mood) == 0 { 1 } else { 0 }
+}
+
+// A mood's weight after one more call, whose odds are these sides' added together.
+pub spec fn mood_weight_after(
+  election: Election,
+  district: District,
+  sides: [Side],
+  mood: Int,
+) -> Int {
+  claim result >= 0
+
+  described = election.moods.get(mood) else return 0
+  odds = share_of(district, sides, mood)
+  if every other in 0..election.moods.size {
+    misses_after(election, district, sides, mood) <= misses_after(election, district, sides, other)
+  } {
+    described.weight * likelihood(election.districts, mood)
+      * if odds == 0 { district.whole } else { odds }
+  } else {
+    0
+  }
+}
+
 pub spec fn Evidence.is_right_for(self, election: Election, mood: Int) -> Bool {
   election.moods.get(mood) is some(described)
     and @weight.value() == described.weight * likelihood(election.districts, mood)
@@ -62,9 +87,9 @@ pub spec fn Beliefs.are_right_for(self, election: Election) -> Bool {
     and every mood, found in @evidence { found.is_right_for(election, mood) }
 }
 
-// Adds the news that some member of the team won the district.
-fn Evidence.after_win(self, district: District, team: [Side], mood: Size) -> Evidence {
-  odds = district.odds(team, mood)
+// Adds the news that one of these sides won the district.
+fn Evidence.after_win(self, district: District, sides: [Side], mood: Size) -> Evidence {
+  odds = district.odds(sides, mood)
 
   // Even a miss has to be scaled by `whole`, to keep all the moods' weights in the same unit.
   if odds == 0 {
@@ -131,14 +156,28 @@ pub fn weigh_moods(election: Election) -> Beliefs {
   Beliefs.of(List.filled_by(election.moods.size, mood => evidence_for(election, mood)))
 }
 
-// The beliefs once it's known that some member of the team won this undeclared race. That weighs
-// the moods as one more call would, whose odds are the members' added together.
-pub fn Beliefs.after_win(self, district: District, team: [Side]) -> Beliefs {
-  proved require @evidence.size >= 1 and every found in @evidence { found.weight.value() > 0 }
+// The beliefs once it's known that one of these sides won the undeclared race at `at`. That weighs
+// the moods as one more call would, whose odds are the sides' added together.
+pub fn Beliefs.after_win(self, election: Election, at: Size, sides: [Side]) -> Beliefs {
+  require at < election.districts.size
+  proved require @are_right_for(election)
+  claim result.weights.size == election.moods.size
+  claim every mood, weight in result.weights {
+    weight.value() == mood_weight_after(election, election.districts[at], sides, mood)
+  }
 
-  Beliefs.of(
-    List.filled_by(@evidence.size, mood => @evidence[mood].after_win(district, team, mood))
-  )
+  claim result.whole.value() > 0
+    and result.whole.value() == range_list(0, election.moods.size)
+      .sum(mood => mood_weight_after(election, election.districts[at], sides, mood))
+
+  district = election.districts[at]
+  evidence =
+    List.filled_by(@evidence.size, mood => @evidence[mood].after_win(district, sides, mood))
+  prove every mood in 0..election.moods.size {
+    evidence[mood].misses == misses_after(election, district, sides, mood)
+  }
+
+  Beliefs.of(evidence)
 }
 
 // Adds up a figure for each mood, in proportion to the mood's weight.

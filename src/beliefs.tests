@@ -32,7 +32,7 @@ test "if every mood has missed a call, they're weighed by their other calls" {
 test "news of one side's win weighs the moods as its call does" {
   var election = three_races()
   election.call(0, 0)
-  after = weigh_moods(election).after_win(election.districts[1], [1])
+  after = weigh_moods(election).after_win(election, 1, [1])
   election.call(1, 1)
   expect after == weigh_moods(election)
 }
@@ -43,9 +43,9 @@ test "news of a team's win adds its members' odds, and may bring a mood back" {
     Candidate { side: 1, odds: [0, 4] },
     Candidate { side: 2, odds: [10, 3] },
   ]
-  var election = red_and_blue([duel("A", 1, [30, 0])])
+  var election = red_and_blue([duel("A", 1, [30, 0]), District("B", 1, candidates, 10)])
   election.call(0, 0)
   expect weigh_moods(election).text() == "[30, 0] of 30, 0 missed"
-  expect weigh_moods(election).after_win(District("B", 1, candidates, 10), [0, 1]).text()
+  expect weigh_moods(election).after_win(election, 1, [0, 1]).text()
     == "[300, 700] of 1000, 1 missed"
 }

@@ -2,7 +2,7 @@
 import big { Integer }
 import ./beliefs { Beliefs, mood_weight }
 import ./election { District, Election, Side }
-import ./events { Event, Weighing }
+import ./events { Event, Weighing, share_of }
 import ./standings { Prospect }
 
 // The chance is `weight` out of `whole`. The prospect is kept beside it, because a weight of 0
@@ -25,8 +25,21 @@ pub spec fn Chance.is_of(self, election: Election, event: Event) -> Bool {
     and @prospect.is_of(election.districts, event)
 }
 
+// Whether this is the team's odds in the district, mixed by the moods' present weights.
+pub spec fn Chance.is_of_win(self, election: Election, district: District, team: [Side]) -> Bool {
+  each_mood = range_list(0, election.moods.size)
+  @weight.value()
+      == each_mood.sum(mood => mood_weight(election, mood) * share_of(district, team, mood))
+    and @whole.value() == each_mood.sum(mood => mood_weight(election, mood)) * district.whole
+    and @prospect is :open
+}
+
 // The chance that some member of the team wins a race in which an outsider stands too.
 pub fn Chance.of_win(belief: Beliefs, district: District, team: [Side]) -> Chance {
+  claim every election: Election {
+    if belief.are_right_for(election) { result.is_of_win(election, district, team) }
+  }
+
   odds = List.filled_by(belief.weights.size, mood => Integer.from_int(district.odds(team, mood)))
   Chance { weight: belief.mix(odds), whole: belief.whole.mul_int(district.whole), prospect: :open }
 }

@@ -35,6 +35,37 @@ pub spec fn is_decided(districts: [District], event: Event) -> Bool {
   is_certain(districts, event) or is_impossible(districts, event)
 }
 
+// Whether every remaining combination in which the team wins the race at `at`, or in which it loses
+// it, gives the team a majority, or every one denies it.
+pub spec fn follows(
+  districts: [District],
+  team: [Side],
+  at: Int,
+  is_won: Bool,
+  is_majority: Bool,
+) -> Bool {
+  every winners in remaining(districts) {
+    if winners.get(at) is some(winner) and team.has(winner) == is_won {
+      has_majority(districts, winners, team) == is_majority
+    }
+  }
+}
+
+pub spec fn must_win(districts: [District], team: [Side], at: Int) -> Bool {
+  follows(districts, team, at, is_won: false, is_majority: false)
+}
+
+pub spec fn clinches(districts: [District], team: [Side], at: Int) -> Bool {
+  follows(districts, team, at, is_won: true, is_majority: true)
+}
+
+// Whether the race is undeclared, and both a member and an outsider stand in it.
+pub spec fn is_contested(district: District, team: [Side]) -> Bool {
+  district.called_for is none
+    and any each in district.candidates { team.has(each.side) }
+    and any each in district.candidates { not team.has(each.side) }
+}
+
 // Whether every remaining combination has the same result.
 pub spec fn is_settled(election: Election) -> Bool {
   is_certain(election.districts, :deadlock)

@@ -6,37 +6,79 @@ part of tally
 // if it's lost.
 pub data Stakes { if_won: Integer, if_lost: Integer }
 
-// The `others` count too, but their own stakes aren't worked out.
-pub fn stakes_of_each(races: [Race], others: [Race], needed: Count) -> List<Stakes> {
-  if races.is_empty() { return [] }
-  stakes_among(races, Tally.of(others).totals, needed)
+// Whether these are the stakes of the race among the others.
+pub spec fn Stakes.are_for(self, race: Race, others: [Race], needed: Int) -> Bool {
+  @if_won.value() == weight_reaching(others, max(needed - race.seats, 0))
+    and @if_lost.value() == weight_reaching(others, needed)
 }
 
-// `outside` has the totals of all the races but these. Each half of these is added to it just once,
+// The `others` count too, but their own stakes aren't worked out.
+pub fn stakes_of_each(races: [Race], others: [Race], needed: Count) -> List<Stakes> {
+  claim result.size == races.size
+  claim every at, stakes in result {
+    stakes.are_for(races[at], others + races.without(at), needed)
+  }
+
+  if races.is_empty() { return [] }
+  stakes_among(races, Tally.of(others).totals, proof_only(others), needed)
+}
+
+// Whether the totals have the races' weight for reaching each number from `low` to `high`.
+spec fn are_right_between(totals: [Total], races: [Race], low: Int, high: Int) -> Bool {
+  are_in_order(totals) and every needed: Count {
+    if low <= needed <= high {
+      weight_from(totals, needed) == weight_reaching(races, needed)
+    }
+  }
+}
+
+// `totals` are those of all the other races. Each half of these races is added to them just once,
 // for the whole of the other half.
-fn stakes_among(races: [Race], outside: [Total], needed: Count) -> List<Stakes> {
+fn stakes_among(
+  races: [Race],
+  totals: [Total],
+  others: ProofOnly<List<Race>>,
+  needed: Count,
+) -> List<Stakes> {
+  require races.size >= 1
+  proved require are_right_between(totals, others, needed - races.sum(race => race.seats), needed)
+  claim result.size == races.size
+  claim every at, stakes in result {
+    stakes.are_for(races[at], others + races.without(at), needed)
+  }
+
   if races is [race] {
-    return [
-      Stakes { if_won: sum_from(outside, needed - race.seats), if_lost: sum_from(outside, needed) },
-    ]
+    if_won = sum_from(totals, max(needed - race.seats, 0))
+    return [Stakes { if_won, if_lost: sum_from(totals, needed) }]
   }
 
   first = races[..races.size / 2]
   second = races[races.size / 2..]
-  (in_first, in_second) = parallel.both_complete(
-    () => stakes_among(first, after_races(outside, second, seats_of(first), needed), needed),
-    () => stakes_among(second, after_races(outside, first, seats_of(second), needed), needed),
-  )
+  beside_first = after_races(totals, others, second, first, needed)
+  in_first = stakes_among(first, beside_first, proof_only(others + second), needed)
+  beside_second = after_races(totals, others, first, second, needed)
+  in_second = stakes_among(second, beside_second, proof_only(others + first), needed)
+  proof halves_join(in_first, in_second, first, second, others, needed)
   in_first + in_second
 }
 
-fn seats_of(races: [Race]) -> Int { races.sum(race => race.seats) }
+// Adds the races to the totals, and keeps only the totals that the `rest` could take to `needed`.
+fn after_races(
+  start: [Total],
+  others: ProofOnly<List<Race>>,
+  races: [Race],
+  rest: [Race],
+  needed: Count,
+) -> List<Total> {
+  spec low = needed - rest.sum(race => race.seats)
+  proved require are_right_between(start, others, low - races.sum(race => race.seats), needed)
+  claim are_right_between(result, others + races, low, needed)
 
-// Adds the races to the totals, which then stay right only from `spare` below what's needed up to
-// it.
-fn after_races(start: [Total], races: [Race], spare: Int, needed: Count) -> List<Total> {
-  var totals = copy start, to_come = spare + seats_of(races)
-  for race in races {
+  var totals = copy start, to_come = races.sum(race => race.seats) + rest.sum(race => race.seats)
+  for at, race in races {
+    invariant needed - to_come == low - races[at..].sum(each => each.seats)
+    invariant are_right_between(totals, others + races[..at], needed - to_come, needed)
+
     to_come -= race.seats
     totals = trimmed(after_race(totals, race), needed - to_come, needed)
   }
@@ -46,6 +88,14 @@ fn after_races(start: [Total], races: [Race], spare: Int, needed: Count) -> List
 
 // Drops the totals below `low`, and counts those above `high` as that.
 fn trimmed(take totals: List<Total>, low: Int, high: Count) -> List<Total> {
+  proved require are_in_order(totals)
+  claim are_in_order(result)
+  claim every needed: Count {
+    if low <= needed <= high {
+      weight_from(result, needed) == weight_from(old totals, needed)
+    }
+  }
+
   var kept = List<Total>()
   for total in take totals {
     if total.seats >= low {

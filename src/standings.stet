@@ -3,7 +3,7 @@
 part proofs/standings
 
 import ./combinations { has_majority, is_combination, possible_winners, remaining, seats_with }
-import ./events { Event, is_certain, is_impossible }
+import ./events { Event, follows, is_certain, is_contested, is_impossible }
 import ./election { District, Election, Side }
 
 pub type Prospect = certain | open | impossible
@@ -14,7 +14,7 @@ pub spec fn Prospect.is_of(self, districts: [District], event: Event) -> Bool {
 }
 
 // The prospect of a majority for a team that can end with as few seats as this, or as many.
-pub fn Prospect.between(fewest: Int, most: Int, majority: Int) -> Prospect {
+fn Prospect.between(fewest: Int, most: Int, majority: Int) -> Prospect {
   if fewest >= majority { :certain } else if most < majority { :impossible } else { :open }
 }
 
@@ -95,4 +95,18 @@ pub fn majority_prospect(election: Election, team: [Side]) -> Prospect {
   proof seats_range(election.districts, team)
   majority = majority_of(chamber_size(election))
   Prospect.between(fewest_seats(election, team), most_seats(election, team), majority)
+}
+
+// The prospect of the team's majority once it has won the contested race at `at`, or lost it.
+pub fn prospect_after(election: Election, team: [Side], at: Size, is_won: Bool) -> Prospect {
+  require at < election.districts.size
+  proved require is_contested(election.districts[at], team)
+  claim (result is :certain) == follows(election.districts, team, at, is_won, is_majority: true)
+  claim (result is :impossible) == follows(election.districts, team, at, is_won, is_majority: false)
+
+  proof seats_range_after(election.districts, team, at, is_won)
+  seats = election.districts[at].seats
+  fewest = fewest_seats(election, team) + if is_won { seats } else { 0 }
+  most = most_seats(election, team) - if is_won { 0 } else { seats }
+  Prospect.between(fewest, most, majority_of(chamber_size(election)))
 }

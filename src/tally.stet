@@ -4,7 +4,6 @@
 part stakes, proofs/tally
 
 import big { Integer }
-import parallel
 import ./chance { divide_exactly }
 import ./election { Positive, Share }
 

@@ -1,67 +1,253 @@
 // A team's path to a majority: the races that it can still win or lose, and what hangs on each.
+part proofs/team_path
+
 import big { Integer }
 import parallel
-import ./beliefs { Beliefs }
-import ./chance { Chance, divide_exactly }
-import ./election { District, Election, Side }
+import ./beliefs { Beliefs, mood_weight, mood_weight_after }
+import ./chance { Chance, divide_exactly, weight_of }
+import ./combinations { has_majority, is_combination, remaining, seats_with }
+import ./election { District, Election, Side, only_call_changed }
+import ./events { Event, Weighing, follows, is_contested, share_of, whole_of }
 import ./forecast { race_for }
-import ./standings { Prospect }
-import ./tally { Stakes }
+import ./standings
+import ./tally { Race, Stakes, weight_reaching }
 
 // The race in the district at `at`. `win` is the chance that a member wins it, and the other two
 // are of the team's majority.
 pub data Step { at: Size, seats: Int, win: Chance, if_won: Chance, if_lost: Chance }
 
-// Whether the race is undeclared, and both a member and an outsider stand in it.
-fn is_contested(district: District, team: [Side]) -> Bool {
-  district.can_go_to(team) and not district.is_held_by(team)
+// The members who stand in the district, or the outsiders who do.
+pub spec fn camp(district: District, team: [Side], is_members: Bool) -> [Side] {
+  district.candidates.map(each => each.side).filter(side => team.has(side) == is_members)
+}
+
+// The weight of an event among the other races, once it's known that one of the sides won this one.
+pub spec fn weight_after(election: Election, at: Int, sides: [Side], event: Event) -> Int {
+  district = election.districts.get(at) else return 0
+  range_list(0, election.moods.size).sum(mood => {
+    mood_weight_after(election, district, sides, mood)
+      * Weighing.by_odds(mood).of_event(election.districts.without(at), event)
+  })
+}
+
+// The seats that the other races have to give a team that has won the race at `at`, or lost it.
+pub spec fn needed_after(districts: [District], at: Int, is_won: Bool) -> Int {
+  majority = districts.sum(district => district.seats) / 2 + 1
+  if is_won and districts.get(at) is some(district) {
+    max(majority - district.seats, 0)
+  } else {
+    majority
+  }
+}
+
+// Whether this is exactly the chance of the team's majority once it has won the race at `at`, or
+// lost it, and rightly says if that's certain or impossible.
+pub spec fn is_chance_after(
+  chance: Chance,
+  election: Election,
+  team: [Side],
+  at: Int,
+  is_won: Bool,
+) -> Bool {
+  districts = election.districts
+  district = districts.get(at) else return false
+  sides = camp(district, team, is_won)
+  chance.weight.value()
+      == weight_after(election, at, sides, :at_least(team, needed_after(districts, at, is_won)))
+    and chance.whole.value() == weight_after(election, at, sides, :anything)
+    and (chance.prospect is :certain) == follows(districts, team, at, is_won, is_majority: true)
+    and (chance.prospect is :impossible) == follows(districts, team, at, is_won, is_majority: false)
+}
+
+pub spec fn Step.is_right_for(self, election: Election, team: [Side]) -> Bool {
+  election.districts.get(@at) is some(district)
+    and is_contested(district, team)
+    and @seats == district.seats
+    and @win.is_of_win(election, district, team)
+    and is_chance_after(@if_won, election, team, @at, is_won: true)
+    and is_chance_after(@if_lost, election, team, @at, is_won: false)
+}
+
+// Whether these are the stakes of the race at `at` under this mood.
+spec fn are_stakes_at(
+  stakes: Stakes,
+  districts: [District],
+  team: [Side],
+  at: Int,
+  mood: Int,
+) -> Bool {
+  weighing = Weighing.by_odds(mood)
+  0 <= at < districts.size
+    and stakes.if_won.value() == weighing.of_event(
+      districts.without(at),
+      :at_least(team, needed_after(districts, at, true)),
+    )
+    and stakes.if_lost.value() == weighing.of_event(
+      districts.without(at),
+      :at_least(team, needed_after(districts, at, false)),
+    )
+}
+
+// The positions of the races that the team can still win and still lose, and those of the others.
+type Field { election: read Election, team: [Side], contested: List<Size>, others: List<Size> }
+  claim lists_each_once(@others + @contested, @election.districts.size)
+  claim every at, district in @election.districts {
+    @contested.count(each => each == at) == if is_contested(district, @team) { 1 } else { 0 }
+  }
+
+fn Field.of(election: Election, team: [Side]) -> Field {
+  claim result.election == election and result.team == team
+
+  var contested = List<Size>(), others = List<Size>()
+  for at, district in election.districts {
+    invariant lists_each_once(others + contested, at)
+    invariant every each in contested { each < at }
+    invariant every done in 0..at {
+      contested.count(each => each == done)
+        == if is_contested(election.districts[done], team) { 1 } else { 0 }
+    }
+
+    if district.can_go_to(team) and not district.is_held_by(team) {
+      contested.push(at)
+    } else {
+      others.push(at)
+    }
+  }
+
+  Field { election, team, contested, others }
+}
+
+spec fn Field.has_stakes(self, found: [Stakes], mood: Int) -> Bool {
+  found.size == @contested.size and every row, stakes in found {
+    are_stakes_at(stakes, @election.districts, @team, @contested[row], mood)
+  }
 }
 
 // What's at stake in each of the contested races, under one mood.
-fn stakes_under(election: Election, team: [Side], contested: [Size], mood: Size) -> List<Stakes> {
-  others = election.districts.filter(district => not is_contested(district, team))
-  tally.stakes_of_each(
-    contested.map(at => race_for(team, mood, election.districts[at])),
-    others.map(district => race_for(team, mood, district)),
-    standings.majority_of(standings.chamber_size(election)),
+fn Field.stakes_under(self, mood: Size) -> List<Stakes> {
+  require mood < @election.moods.size
+  claim @has_stakes(result, mood)
+
+  races = @election.districts.map(district => race_for(@team, mood, district))
+  majority = standings.majority_of(standings.chamber_size(@election))
+  found =
+    tally.stakes_of_each(@contested.map(at => races[at]), @others.map(at => races[at]), majority)
+  proof all_stakes_weigh_combinations(self, found, races, mood)
+  found
+}
+
+fn Field.stakes(self) -> List<List<Stakes>> {
+  claim result.size == @election.moods.size
+    and every mood, found in result { @has_stakes(found, mood) }
+
+  parallel.filled_by(@election.moods.size, mood => @stakes_under(mood))
+}
+
+// Whether `stakes` has the race's under each mood, and `whole` is what all the races weigh under
+// one.
+spec fn is_ready(
+  election: Election,
+  team: [Side],
+  at: Int,
+  belief: Beliefs,
+  stakes: [Stakes],
+  whole: Integer,
+) -> Bool {
+  election.districts.get(at) is some(district)
+    and is_contested(district, team)
+    and belief.are_right_for(election)
+    and whole.value() == whole_of(election.districts)
+    and stakes.size == election.moods.size
+    and every mood, each in stakes { are_stakes_at(each, election.districts, team, at, mood) }
+}
+
+fn chance_after(
+  election: Election,
+  team: [Side],
+  at: Size,
+  is_won: Bool,
+  belief: Beliefs,
+  stakes: [Stakes],
+  whole: Integer,
+) -> Chance {
+  require at < election.districts.size
+  proved require is_ready(election, team, at, belief, stakes, whole)
+  claim is_chance_after(result, election, team, at, is_won)
+
+  district = election.districts[at]
+  sides = district.candidates.map(each => each.side).filter(side => team.has(side) == is_won)
+  after = belief.after_win(election, at, sides)
+  figures = stakes.map(each => if is_won { each.if_won } else { each.if_lost })
+  others_whole = divide_exactly(whole, Integer.from_int(district.whole))
+  prove sides == camp(district, team, is_won)
+  proof whole_without(election.districts, at)
+  prove others_whole.value() == whole_of(election.districts.without(at))
+  proof whole_after(election, at, sides)
+  proof mixing_after(
+    after,
+    figures,
+    election,
+    at,
+    sides,
+    :at_least(team, needed_after(election.districts, at, is_won)),
   )
+  Chance {
+    weight: after.mix(figures),
+    whole: after.whole.mul(others_whole),
+    prospect: standings.prospect_after(election, team, at, is_won),
+  }
+}
+
+fn step_at(
+  election: Election,
+  team: [Side],
+  at: Size,
+  belief: Beliefs,
+  stakes: [Stakes],
+  whole: Integer,
+) -> Step {
+  require at < election.districts.size
+  proved require is_ready(election, team, at, belief, stakes, whole)
+  claim result.at == at and result.is_right_for(election, team)
+
+  Step {
+    at,
+    seats: election.districts[at].seats,
+    win: Chance.of_win(belief, election.districts[at], team),
+    if_won: chance_after(election, team, at, is_won: true, belief, stakes, whole),
+    if_lost: chance_after(election, team, at, is_won: false, belief, stakes, whole),
+  }
+}
+
+// Whether there's one step for each contested race, and each is right.
+pub spec fn are_steps_for(listed: [Step], election: Election, team: [Side]) -> Bool {
+  every step in listed { step.is_right_for(election, team) }
+    and every at, district in election.districts {
+      listed.count(step => step.at == at) == if is_contested(district, team) { 1 } else { 0 }
+    }
 }
 
 fn steps_in_file_order(election: Election, team: [Side]) -> List<Step> {
-  majority = standings.majority_of(standings.chamber_size(election))
-  fewest = standings.fewest_seats(election, team)
-  most = standings.most_seats(election, team)
-  outsiders =
-    List<Side>.filled_by(election.sides.size, side => side).filter(side => not team.has(side))
+  claim are_steps_for(result, election, team)
+
   belief = beliefs.weigh_moods(election)
   whole = forecast.whole_under_a_mood(election)
-  contested = List<Size>
-    .filled_by(election.districts.size, at => at)
-    .filter(at => is_contested(election.districts[at], team))
-  stakes =
-    parallel.filled_by(election.moods.size, mood => stakes_under(election, team, contested, mood))
+  field = Field.of(election, team)
+  by_mood = field.stakes()
 
-  parallel.filled_by(contested.size, row => {
-    district = election.districts[contested[row]]
-    others_whole = divide_exactly(whole, Integer.from_int(district.whole))
-    won = belief.after_win(district, team)
-    lost = belief.after_win(district, outsiders)
-    Step {
-      at: contested[row],
-      seats: district.seats,
-      win: Chance.of_win(belief, district, team),
-      if_won: Chance {
-        weight: won.mix(stakes.map(each => each[row].if_won)),
-        whole: won.whole.mul(others_whole),
-        prospect: Prospect.between(fewest + district.seats, most, majority),
-      },
-      if_lost: Chance {
-        weight: lost.mix(stakes.map(each => each[row].if_lost)),
-        whole: lost.whole.mul(others_whole),
-        prospect: Prospect.between(fewest, most - district.seats, majority),
-      },
+  var listed = List<Step>()
+  for row, at in field.contested {
+    invariant every step in listed { step.is_right_for(election, team) }
+    invariant every other: Int {
+      listed.count(step => step.at == other) == field.contested[..row].count(each => each == other)
     }
-  })
+
+    stakes = by_mood.map(each => each[row])
+    prove every mood, each in stakes { are_stakes_at(each, election.districts, team, at, mood) }
+    listed.push(step_at(election, team, at, belief, stakes, whole))
+  }
+
+  listed
 }
 
 // Every race's chance is out of the same weight of the moods, times its district's whole.
@@ -74,6 +260,8 @@ fn comes_before(election: Election, a: Step, b: Step) -> Bool {
 // Lists the contested races from the team's likeliest win to its least likely. A tie goes to more
 // seats, and then to the earlier race.
 pub fn steps(election: Election, team: [Side]) -> List<Step> {
+  claim are_steps_for(result, election, team)
+
   var listed = steps_in_file_order(election, team)
   listed.sort_with((a, b) => comes_before(election, a, b))
   listed

@@ -248,6 +248,17 @@ pub proof fn settled_when_each_is_decided(election: Election) {
 
   combinations.listed_are_combinations(districts)
 
+  prove if every side in 0..election.sides.size { is_impossible(districts, :majority([side])) } {
+    is_certain(districts, :deadlock)
+  } by {
+    prove every winners in remaining(districts) { Event.deadlock.happens(districts, winners) } by {
+      prove every side in winners { side < election.sides.size }
+      prove every side in winners { not has_majority(districts, winners, [side]) } by {
+        prove is_impossible(districts, :majority([side]))
+      }
+    }
+  }
+
   prove every side in 0..election.sides.size {
     if is_settled(election) { is_decided(districts, :majority([side])) }
   } by {

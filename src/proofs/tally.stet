@@ -148,3 +148,61 @@ proof fn same_from_each_total(totals: [Total], races: [Race], needed: Int) {
     same_from_each_total(totals, races, needed + 1)
   }
 }
+
+// ---- Every race's stakes.
+
+pub proof fn order_is_ignored(a: [Race], b: [Race], needed: Int) {
+  require is_permutation(a, b)
+  claim weight_reaching(a, needed) == weight_reaching(b, needed)
+
+  if a.last() is some(last) and b.find(last) is some(at) {
+    last_race(a, needed)
+    any_race_can_be_last(b, at, needed)
+    order_is_ignored(a[..a.size - 1], b.without(at), needed)
+    order_is_ignored(a[..a.size - 1], b.without(at), needed - last.seats)
+  }
+}
+
+pub proof fn stakes_ignore_order(stakes: Stakes, race: Race, a: [Race], b: [Race], needed: Int) {
+  require is_permutation(a, b), stakes.are_for(race, a, needed)
+  claim stakes.are_for(race, b, needed)
+
+  order_is_ignored(a, b, needed)
+  order_is_ignored(a, b, max(needed - race.seats, 0))
+}
+
+proof fn halves_join(
+  in_first: [Stakes],
+  in_second: [Stakes],
+  first: [Race],
+  second: [Race],
+  others: [Race],
+  needed: Int,
+) {
+  require in_first.size == first.size, in_second.size == second.size
+  require every at, stakes in in_first {
+    stakes.are_for(first[at], others + second + first.without(at), needed)
+  }
+
+  require every at, stakes in in_second {
+    stakes.are_for(second[at], others + first + second.without(at), needed)
+  }
+
+  spec races = first + second
+  claim every at, stakes in in_first + in_second {
+    stakes.are_for(races[at], others + races.without(at), needed)
+  } by {
+    if at < first.size {
+      prove races.without(at) == first.without(at) + second
+      stakes_ignore_order(
+        stakes,
+        first[at],
+        others + second + first.without(at),
+        others + races.without(at),
+        needed,
+      )
+    } else {
+      prove others + races.without(at) == others + first + second.without(at - first.size)
+    }
+  }
+}
