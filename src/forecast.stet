@@ -4,7 +4,7 @@ part proofs/forecast
 
 import big { Integer }
 import parallel
-import ./beliefs { Beliefs, mood_weight }
+import ./beliefs { Beliefs, misses_of, mood_weight }
 import ./chance { Chance, weight_of }
 import ./combinations { remaining, seats_with }
 import ./election { District, Election, Side }

@@ -3,9 +3,9 @@ part proofs/team_path
 
 import big { Integer }
 import parallel
-import ./beliefs { Beliefs, mood_weight, mood_weight_after }
+import ./beliefs { Beliefs, likelihood, misses_of, misses_after, mood_weight, mood_weight_after }
 import ./chance { Chance, divide_exactly, weight_of }
-import ./combinations { has_majority, is_combination, remaining, seats_with }
+import ./combinations { has_majority, is_combination, possible_winners, remaining, seats_with }
 import ./election { District, Election, Side, only_call_changed }
 import ./events { Event, Weighing, follows, is_contested, share_of, whole_of }
 import ./forecast { race_for }
@@ -265,6 +265,35 @@ pub fn steps(election: Election, team: [Side]) -> List<Step> {
   var listed = steps_in_file_order(election, team)
   listed.sort_with((a, b) => comes_before(election, a, b))
   listed
+}
+
+// If only one member stands in the race, the chance after a win is just what the report gives once
+// the race is called for that side. So is the chance after a loss, if only one outsider stands.
+pub proof fn agrees_with_the_call(
+  chance: Chance,
+  election: Election,
+  called: Election,
+  team: [Side],
+  at: Int,
+  winner: Side,
+) {
+  spec is_won = team.has(winner)
+
+  require 0 <= at < election.districts.size, is_contested(election.districts[at], team)
+  require every each in election.districts[at].candidates {
+    (team.has(each.side) == is_won) == (each.side == winner)
+  }
+
+  require only_call_changed(election, called, at, winner)
+  require is_chance_after(chance, election, team, at, is_won)
+
+  claim chance.is_of(called, :majority(team))
+
+  prove is_one_more_call(election.districts, called.districts, at, winner)
+  call_weighs_as_news(election, called, team, at, winner)
+  call_keeps_its_combinations(election.districts, called.districts, team, at, winner)
+  forecast.weight_is_bounded(called, :majority(team))
+  forecast.whole_is_positive(called)
 }
 
 // How many of these races it takes to gain the seats that are needed, if they're won in this order.

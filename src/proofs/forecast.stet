@@ -20,6 +20,28 @@ proof fn whole_weight(election: Election) {
   )
 }
 
+pub proof fn whole_is_positive(election: Election) {
+  claim weight_of(election, :anything) > 0
+
+  whole_weight(election)
+  best = mood_with_fewest_misses(election.districts, election.moods.size)
+  prove mood_weight(election, best) > 0
+  prove range_list(0, election.moods.size)[best] == best
+}
+
+spec fn mood_with_fewest_misses(districts: [District], mood_count: Int) -> Int {
+  claim 0 <= result < max(mood_count, 1)
+  claim every other in 0..mood_count { misses_of(districts, result) <= misses_of(districts, other) }
+
+  if mood_count <= 1 { return 0 }
+  best = mood_with_fewest_misses(districts, mood_count - 1)
+  if misses_of(districts, mood_count - 1) < misses_of(districts, best) {
+    mood_count - 1
+  } else {
+    best
+  }
+}
+
 proof fn mixing_weighs_event(
   belief: Beliefs,
   figures: [Integer],
@@ -36,7 +58,7 @@ proof fn mixing_weighs_event(
     == weight_of(election, event)
 }
 
-proof fn weight_is_bounded(election: Election, event: Event) {
+pub proof fn weight_is_bounded(election: Election, event: Event) {
   claim 0 <= weight_of(election, event) <= weight_of(election, :anything)
 
   prove every mood in range_list(0, election.moods.size) {

@@ -2,7 +2,7 @@ part of tally
 
 // ---- The weights of some races.
 
-proof fn reaching_falls(races: [Race], needed: Int) {
+pub proof fn reaching_falls(races: [Race], needed: Int) {
   claim weight_reaching(races, needed) >= weight_reaching(races, needed + 1)
   claim if needed <= 0 { weight_reaching(races, needed) == weight_reaching(races, 0) }
 
@@ -41,7 +41,7 @@ proof fn last_race(races: [Race], needed: Int) {
 }
 
 // The order of the races makes no difference.
-proof fn any_race_can_be_last(races: [Race], at: Int, needed: Int) {
+pub proof fn any_race_can_be_last(races: [Race], at: Int, needed: Int) {
   require 0 <= at < races.size
 
   spec race = races[at]
