@@ -151,6 +151,27 @@ pub fn team_chance(election: Election, team: [Side]) -> Chance {
   }
 }
 
+// Adding partners never lowers a team's chance, undoes a certain majority or rules out an open one.
+pub proof fn partners_never_hurt(election: Election, team: [Side], larger: [Side]) {
+  require every side in team { larger.has(side) }
+  claim weight_of(election, :majority(team)) <= weight_of(election, :majority(larger))
+  claim if is_certain(election.districts, :majority(team)) {
+    is_certain(election.districts, :majority(larger))
+  }
+
+  claim if is_impossible(election.districts, :majority(larger)) {
+    is_impossible(election.districts, :majority(team))
+  }
+
+  prove every winners in remaining(election.districts) {
+    seats_with(election.districts, winners, team) <= seats_with(election.districts, winners, larger)
+  } by {
+    partners_add_seats(election.districts, winners, team, larger)
+  }
+
+  likelier_event(election, :majority(team), :majority(larger))
+}
+
 pub fn Forecast.deadlock_chance(self) -> Chance {
   claim result.is_of(@election, :deadlock)
 
