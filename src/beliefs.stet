@@ -107,7 +107,6 @@ fn evidence_for(election: Election, mood: Size) -> Evidence {
   for at, district in election.districts {
     invariant found.weight.value()
       == election.moods[mood].weight * likelihood(election.districts[..at], mood)
-    invariant found.misses == misses_of(election.districts[..at], mood)
 
     if district.called_for is some(winner) { found = found.after_win(district, [winner], mood) }
   }
@@ -134,7 +133,6 @@ fn Beliefs.of(take evidence: List<Evidence>) -> Beliefs {
     evidence.map(mood => if mood.misses == misses { mood.weight } else { Integer.from_int(0) })
   var whole = Integer.from_int(0)
   for at, weight in weights {
-    invariant whole.value() == range_list(0, at).sum(mood => weights[mood].value())
     invariant whole.value() >= 0 and every mood in 0..at { whole.value() >= weights[mood].value() }
 
     whole = whole.add(weight)

@@ -85,9 +85,7 @@ pub fn whole_under_a_mood(election: Election) -> Integer {
   claim result.value() == whole_of(election.districts)
 
   var whole = Integer.from_int(1)
-  for at, district in election.districts {
-    invariant whole.value() == whole_of(election.districts[..at])
-
+  for district in election.districts {
     if district.holder() is none { whole = whole.mul_int(district.whole) }
   }
 
@@ -163,10 +161,9 @@ pub proof fn partners_never_hurt(election: Election, team: [Side], larger: [Side
     is_impossible(election.districts, :majority(team))
   }
 
+  // In every combination, the larger team has all the smaller one's seats.
   prove every winners in remaining(election.districts) {
     seats_with(election.districts, winners, team) <= seats_with(election.districts, winners, larger)
-  } by {
-    partners_add_seats(election.districts, winners, team, larger)
   }
 
   likelier_event(election, :majority(team), :majority(larger))

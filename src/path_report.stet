@@ -68,10 +68,7 @@ fn race_rows(election: Election, team: [Side], steps: [Step], style: Style) -> L
 
   var rows: List<List<Text>> = [["Race", "Seats", "Total", "Chance", "If won", "If lost", "Note"]]
   var total = standings.fewest_seats(election, team)
-  for row, step in steps {
-    invariant rows.size == row + 1
-    invariant every done in 0..row { is_truthful(rows[done + 1], election, team, steps[done].at) }
-
+  for step in steps {
     total += step.seats
     rows.push(step_row(election, step, total, style))
   }

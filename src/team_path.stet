@@ -289,7 +289,6 @@ pub proof fn agrees_with_the_call(
 
   claim chance.is_of(called, :majority(team))
 
-  prove is_one_more_call(election.districts, called.districts, at, winner)
   call_weighs_as_news(election, called, team, at, winner)
   call_keeps_its_combinations(election.districts, called.districts, team, at, winner)
   forecast.weight_is_bounded(called, :majority(team))

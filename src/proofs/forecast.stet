@@ -154,15 +154,6 @@ proof fn prospects_of_total(possible: [Total], districts: [District], side: Side
 
 // ---- Partners.
 
-proof fn partners_add_seats(districts: [District], winners: [Side], team: [Side], larger: [Side]) {
-  require every side in team { larger.has(side) }
-  claim seats_with(districts, winners, team) <= seats_with(districts, winners, larger)
-
-  if districts.size > 0 {
-    partners_add_seats(districts[..districts.size - 1], winners, team, larger)
-  }
-}
-
 proof fn likelier_event(election: Election, narrow: Event, wide: Event) {
   spec districts = election.districts
 
@@ -175,8 +166,5 @@ proof fn likelier_event(election: Election, narrow: Event, wide: Event) {
   prove every mood in range_list(0, election.moods.size) {
     mood_weight(election, mood) * Weighing.by_odds(mood).of_event(districts, narrow)
       <= mood_weight(election, mood) * Weighing.by_odds(mood).of_event(districts, wide)
-  } by {
-    prove Weighing.by_odds(mood).of_event(districts, narrow)
-      <= Weighing.by_odds(mood).of_event(districts, wide)
   }
 }

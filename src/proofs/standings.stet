@@ -115,7 +115,6 @@ proof fn twin_remains(
       + (if is_won { districts[at].seats } else { 0 })
       - if team.has(winners[at]) { districts[at].seats } else { 0 }
 
-  prove is_combination(districts, twin)
   combinations.each_is_listed_once(districts, twin)
   one_winner_changed(districts, winners, team, at, one_candidate(districts[at], team, is_won))
 }

@@ -167,8 +167,9 @@ pub proof fn stakes_ignore_order(stakes: Stakes, race: Race, a: [Race], b: [Race
   require is_permutation(a, b), stakes.are_for(race, a, needed)
   claim stakes.are_for(race, b, needed)
 
-  order_is_ignored(a, b, needed)
+  // Once for a win, and once for a loss.
   order_is_ignored(a, b, max(needed - race.seats, 0))
+  order_is_ignored(a, b, needed)
 }
 
 proof fn halves_join(
@@ -193,7 +194,6 @@ proof fn halves_join(
     stakes.are_for(races[at], others + races.without(at), needed)
   } by {
     if at < first.size {
-      prove races.without(at) == first.without(at) + second
       stakes_ignore_order(
         stakes,
         first[at],
@@ -201,8 +201,6 @@ proof fn halves_join(
         others + races.without(at),
         needed,
       )
-    } else {
-      prove others + races.without(at) == others + first + second.without(at - first.size)
     }
   }
 }

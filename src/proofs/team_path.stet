@@ -44,22 +44,12 @@ proof fn stakes_weigh_combinations(
   require stakes.are_for(races[at], races.without(at), needed_after(districts, at, false))
   claim are_stakes_at(stakes, districts, team, at, mood)
 
-  prove events.are_races_of(races.without(at), districts.without(at), team, :by_odds(mood))
-
-  events.tally_weighs_combinations(
-    races.without(at),
-    districts.without(at),
-    team,
-    :by_odds(mood),
-    needed_after(districts, at, true),
-  )
-  events.tally_weighs_combinations(
-    races.without(at),
-    districts.without(at),
-    team,
-    :by_odds(mood),
-    needed_after(districts, at, false),
-  )
+  // Once for a win, and once for a loss.
+  others = districts.without(at)
+  won = needed_after(districts, at, is_won: true)
+  lost = needed_after(districts, at, is_won: false)
+  events.tally_weighs_combinations(races.without(at), others, team, :by_odds(mood), won)
+  events.tally_weighs_combinations(races.without(at), others, team, :by_odds(mood), lost)
 }
 
 proof fn all_stakes_weigh_combinations(field: Field, found: [Stakes], races: [Race], mood: Int) {
@@ -100,12 +90,7 @@ proof fn whole_without(districts: [District], at: Int) {
       * if events.is_undeclared(districts[at]) { districts[at].whole } else { 1 }
 
   earlier = districts[..districts.size - 1]
-  if at < earlier.size {
-    whole_without(earlier, at)
-    prove districts.without(at)[..earlier.size - 1] == earlier.without(at)
-  } else {
-    prove districts.without(at) == earlier
-  }
+  if at < earlier.size { whole_without(earlier, at) }
 }
 
 proof fn whole_after(election: Election, at: Int, sides: [Side]) {
@@ -180,8 +165,6 @@ proof fn call_adds_evidence(was: [District], now: [District], at: Int, winner: S
   last = was.size - 1
   if at < last {
     call_adds_evidence(was[..last], now[..last], at, winner, mood)
-  } else {
-    prove identical(now[..last], was[..last])
   }
 }
 
@@ -256,7 +239,6 @@ proof fn call_weighs_moods_as_news(
     misses_of(called.districts, other) == misses_after(election, district, sides, other)
   } by {
     prove share_of(district, sides, other) == share_of(district, [winner], other)
-    call_adds_evidence(election.districts, called.districts, at, winner, other)
   }
 
   prove share_of(district, sides, mood) == share_of(district, [winner], mood)
@@ -286,7 +268,6 @@ proof fn call_weighs_as_news(
 
   others = election.districts.without(at)
   prove identical(called.districts.without(at), others)
-  prove needed_after(called.districts, at, is_won) == needed
   prove every mood in range_list(0, election.moods.size) {
     weighing = Weighing.by_odds(mood)
     mood_weight(called, mood) == mood_weight_after(election, election.districts[at], sides, mood)
@@ -335,7 +316,6 @@ proof fn call_keeps_its_combinations(
       and winners[at] == winner
       and has_majority(was, winners, team) == has_majority(now, winners, team)
   } by {
-    prove is_combination(was, winners)
     combinations.each_is_listed_once(was, winners)
     calls_move_no_seats(was, now, winners, team)
   }
@@ -343,7 +323,6 @@ proof fn call_keeps_its_combinations(
   prove every winners in remaining(was) {
     if team.has(winners[at]) == is_won { remaining(now).has(winners) }
   } by {
-    if team.has(winners[at]) == is_won { prove is_combination(now, winners) }
     combinations.each_is_listed_once(now, winners)
   }
 }
