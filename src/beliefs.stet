@@ -101,7 +101,8 @@ fn Evidence.after_win(self, district: District, sides: [Side], mood: Size) -> Ev
 
 fn evidence_for(election: Election, mood: Size) -> Evidence {
   require mood < election.moods.size
-  claim result.is_right_for(election, mood)
+  claim result.weight.value() == election.moods[mood].weight * likelihood(election.districts, mood)
+  claim result.misses == misses_of(election.districts, mood)
 
   var found = Evidence { weight: Integer.from_int(election.moods[mood].weight), misses: 0 }
   for at, district in election.districts {
