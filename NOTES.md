@@ -1,11 +1,11 @@
 # Notes
 
 ## Open questions about the spec
-None.
+- Is it right that `projection` sometimes doesn't print a side's nearest whole number? Its ticket says that each figure is rounded, but SPEC.md says that seat totals always add up to the chamber, and three sides that each expect 3 1/3 of 10 seats would get 3, 3 and 3. The spec's rule is kept, so they get 4, 3 and 3. Wherever the nearest whole numbers do add up, they're what's printed.
 
 ## Rules that must always hold
 1. A majority is called certain only when no remaining combination can undo it, however small the odds. Nor is one called impossible while a combination still gives it.
-2. Seat totals always add up to the chamber.
+2. Seat totals always add up to the chamber. That goes for the figures of `projection` too, rounded or exact.
 3. Retracting a call restores exactly the figures that would have held without it.
 4. The chances and the counts of combinations are exact. Only printing rounds them, and never to 0% or 100% while the result is open.
 5. A call that was accepted is never lost or silently replaced, even when an older copy of the editors' file is saved over it.
@@ -16,6 +16,8 @@ None.
 10. A race is "must win" just when no remaining combination gives the team a majority without it, and "clinches" just when every one with it does, whatever the odds.
 11. For one side, the first line of `path` agrees with the report, and "If won" is exactly what the report would give after that call. So is "If lost", where there's one rival.
 12. Adding a partner never lowers the chance in the first line of `path`.
+13. A side's figure in `projection` is less than one seat from its exact expected total.
+14. Once no race is undeclared, the figures of `projection` are the result itself.
 
 ## Other rules
 - There are two or more sides. A district gives all its seats to one of them. A majority is more than half the chamber, and a deadlock is any result in which no side has one.
@@ -31,6 +33,7 @@ None.
 - `path` lists the races by the team's exact chance, and not the rounded one. Ties go to more seats, and then to the earlier race in the file. That chance is never certain or impossible.
 - "If won" weighs the moods as one more call would, whose odds are the members' added together, and "If lost" does so with the outsiders'. So the rule for a call that was given 0% applies, and a mood may come back. Real calls weigh the moods by their own winner's odds, even among partners.
 - `path` refuses a side that's unknown or named twice with 1, and no side at all with 2. A mistake in the files is reported first, and then the first bad name. Naming every side is allowed.
+- `projection` rounds every side down, and gives the seats that are left over to the sides with the largest fractions, one each. Ties go to the earlier side in the file, so two sides that expect just the same may be printed a seat apart.
 - When every race is declared, one combination remains: the result itself.
 - Percentages are rounded one by one, half to even, so a column may not add up to exactly 100.
 - With `--exact`, a chance of exactly 0 or 1 that a combination could still upset is marked "(not impossible)" or "(not certain)".
