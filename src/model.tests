@@ -116,6 +116,14 @@ pub fn weight_where(endings: [Ending], holds: fn(Ending) -> Bool) -> Integer {
   sum
 }
 
+// Each total that the side could end with, times that total's weight, added up.
+pub fn expected_seats(endings: [Ending], side: Int) -> Integer {
+  totals = Set.of(endings.map(ending => ending.seats[side])).keys()
+  total(
+    totals.map(seats => weight_where(endings, each => each.seats[side] == seats).mul_int(seats))
+  )
+}
+
 // Whether two combinations that differ only in this race have different results.
 pub fn can_change_result(endings: [Ending], at: Int) -> Bool {
   var results = Map<List<Int>, Int?>()
