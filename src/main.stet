@@ -7,6 +7,7 @@ import ./chance { Style }
 import ./election { Election }
 import ./election_file { Files, Mistake, Revision }
 import ./path_report
+import ./projection
 import ./report
 
 // `revise` is the only way to change a file.
@@ -25,13 +26,14 @@ claim before io.update(path, _, _, _) {
 
 // Works out each side's exact chance of a majority, as races are called.
 data Options {
-  exact: Bool,  // print chances as exact fractions, and every digit of each count
+  exact: Bool,  // print exact fractions, and every digit of each count
   command: Command,
 }
 
 type Command =
-  | report(file: cli.File)  // print what each side needs, and its chances
-  | seats(file: cli.File)   // print the chance of each seat total
+  | report(file: cli.File)      // print what each side needs, and its chances
+  | seats(file: cli.File)       // print the chance of each seat total
+  | projection(file: cli.File)  // print the seats that each side is on course for
   // print the races on a side's or partners' path to a majority
   | path(file: cli.File, sides: Names)
   | call(file: cli.File, district: Text, side: Text)  // save a race's call, and report
@@ -43,7 +45,8 @@ Options is cli.Cli { command as "COMMAND" }
 
 spec fn Command.file(self) -> cli.File {
   match self {
-    :report(file) | :seats(file) | :path(file, _) | :call(file, _, _) | :retract(file, _) => file
+    :report(file) | :seats(file) | :projection(file) | :path(file, _) => file
+    :call(file, _, _) | :retract(file, _) => file
   }
 }
 
@@ -89,6 +92,7 @@ fn answer(command: Command, style: Style) -> Text {
   match command {
     :report(file) => report.summary(load(file), style)
     :seats(file) => report.distributions(load(file), style)
+    :projection(file) => projection.summary(load(file), style)
     :path(file, sides) => {
       election = load(file)
       path_report.summary(election, election_file.team_named(election, sides), style)

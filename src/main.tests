@@ -372,6 +372,7 @@ fn each_command(file: Str) -> Text {
   each(
     "report {file}",
     "seats {file}",
+    "projection {file}",
     "path {file} Red",
     "call {file} North Blue",
     "retract {file} North",
@@ -472,6 +473,7 @@ test "after any calls and retractions, the figures are those of the calls that s
     write_file("fresh", fresh)
     expect run_command("report night --exact") == run_command("report fresh --exact")
     expect run_command("seats night --exact") == run_command("seats fresh --exact")
+    expect run_command("projection night --exact") == run_command("projection fresh --exact")
   })
 }
 
@@ -519,6 +521,7 @@ test "on any night, each command prints the model's figures for the calls that s
     write_file("fresh", expected.file())
     expect run_command("report any --exact") == run_command("report fresh --exact")
     expect run_command("seats any --exact") == run_command("seats fresh --exact")
+    expect run_command("projection any --exact") == run_command("projection fresh --exact")
   })
 }
 
@@ -656,24 +659,25 @@ test "a path reads both files, and writes neither" with scenarios {
   })
 }
 
+const isles = """
+  chamber 30
+  side Harbour
+  side Orchard
+  mood Harbour tide | 3
+  mood Dead heat | 4
+  mood Orchard surge | 3
+  district Port Ansel    | 6     | 95 5  | 85 15 | 65 35
+  district Saltmarsh     | 3     | 90 10 | 70 30 | 45 55
+  district Gull Point    | 2     | 85 15 | 50 50 | 15 85
+  district Midwick       | 5     | 75 25 | 50 50 | 25 75
+  district Tern Island   | 1     | 70 30 | 55 45 | 35 65
+  district Long Acre     | 4     | 55 45 | 35 65 | 10 90
+  district Cider Vale    | 5     | 30 70 | 12 88 | 2 98
+  district High Pasture  | 3     | 20 80 | 5 95  | 0.5 99.5
+  district The Lightship | 1     | 100 - | 100 - | 100 -
+  """
+
 test "a path says which races a side must win, and which clinch" with scenarios {
-  file = """
-    chamber 30
-    side Harbour
-    side Orchard
-    mood Harbour tide | 3
-    mood Dead heat | 4
-    mood Orchard surge | 3
-    district Port Ansel    | 6     | 95 5  | 85 15 | 65 35
-    district Saltmarsh     | 3     | 90 10 | 70 30 | 45 55
-    district Gull Point    | 2     | 85 15 | 50 50 | 15 85
-    district Midwick       | 5     | 75 25 | 50 50 | 25 75
-    district Tern Island   | 1     | 70 30 | 55 45 | 35 65
-    district Long Acre     | 4     | 55 45 | 35 65 | 10 90
-    district Cider Vale    | 5     | 30 70 | 12 88 | 2 98
-    district High Pasture  | 3     | 20 80 | 5 95  | 0.5 99.5
-    district The Lightship | 1     | 100 - | 100 - | 100 -
-    """
   harbour = """
     Harbour holds 1 and needs 15. Its chance of a majority is 10.29%.
     Fewest wins: 4 of 6. Tipping point: Long Acre.
@@ -701,7 +705,7 @@ test "a path says which races a side must win, and which clinch" with scenarios 
 
     """
   with_tool(() => {
-    write_file("isles", file)
+    write_file("isles", isles)
     write_file("isles.calls", "call Midwick | Orchard\ncall Cider Vale | Orchard\n")
     expect run_command("path isles Harbour") == CommandResult { stdout: harbour }
     expect run_command("path isles orchard") == CommandResult { stdout: orchard }
@@ -795,5 +799,112 @@ test "a path prints no control character from a name" with scenarios {
     write_file("odd", "side R\u{7}d\nside B\nmood M | 1\ndistrict N\u{1b}h | 1 | 50 50")
     printed = run_command("path odd R\u{7}d").stdout
     expect printed.starts_with("R\u{fffd}d holds 0") and printed.count("N\u{fffd}h") == 2
+  })
+}
+
+fn projected(figures: Str) -> CommandResult {
+  CommandResult { stdout: "Projected seats: {figures}.\n" }
+}
+
+test "a projection follows the calls, and writes no file" with scenarios {
+  with_tool(() => {
+    write_file("isles", isles)
+    expect run_command("projection isles") == projected("Harbour 14, Orchard 16")
+    expect read_file("isles.calls") is none
+
+    write_file("isles.calls", "call Midwick | Orchard\n")
+    expect run_command("projection isles") == projected("Harbour 11, Orchard 19")
+    expect run_command("projection isles --exact")
+      == projected("Harbour 42047/4000, Orchard 77953/4000")
+    expect read_file("isles") == isles and read_file("isles.calls") == "call Midwick | Orchard\n"
+  })
+}
+
+const four_sides = """
+  chamber 20
+  side Red
+  side Blue
+  side Green Left
+  side Gold
+  mood Calm | 1
+  mood Storm | 3
+  district North | 10 | 60 40 - - | 20 80 - -
+  district South | 6 | 50 30 20 0 | 30 30 40 0
+  district Isle | 4 | - - 100 - | - - 100 -
+
+  """
+
+test "a projection lists every side, even one with 0" with scenarios {
+  with_tool(() => {
+    write_file("four", four_sides)
+    expect run_command("projection four") == projected("Red 5, Blue 9, Green Left 6, Gold 0")
+    expect run_command("projection four --exact")
+      == projected("Red 51/10, Blue 44/5, Green Left 61/10, Gold 0")
+  })
+}
+
+test "a projection refuses what the report does" with scenarios {
+  with_tool(() => {
+    write_file("four", four_sides.replace("60 40", "60 30"))
+    result = run_command("projection four")
+    expect result.exit_code == 1 and result.stdout == "" and result.stderr.contains("100")
+    expect result == run_command("report four")
+    expect run_command("projection x") == run_command("report x")
+    expect run_command("projection").exit_code == 2
+  })
+}
+
+test "a projection counts a call that every mood gave 0%" with scenarios {
+  file = """
+    side Red
+    side Blue
+    mood Calm | 1
+    mood Storm | 1
+    district North | 3 | 100 0 | 100 0
+    district South | 10 | 90 10 | 50 50
+    district East | 2 | 80 20 | 40 60
+    """
+  with_tool(() => {
+    write_file("upset", file)
+    write_file("upset.calls", "call North | Blue\n")
+    expect run_command("projection upset") == projected("Red 8, Blue 7")
+  })
+}
+
+test "a projection of a finished night is its result" with scenarios {
+  file = """
+    side Red
+    side Blue
+    side Green
+    mood Calm | 1
+    district North | 3 | 70 20 10
+    district South | 2 | 70 20 10
+    district Isle | 1 | 100 - -
+    call North | Blue
+    """
+  with_tool(() => {
+    write_file("over", file)
+    write_file("over.calls", "call South | Green\n")
+    expect run_command("projection over") == projected("Red 1, Blue 3, Green 2")
+  })
+}
+
+test "projected seats add up to the chamber where the nearest numbers wouldn't" with scenarios {
+  start = "side A\nside B\nside C\nmood M | 1\ndistrict D"
+  with_tool(() => {
+    write_file("short", "{start} | 10 | 33 34 33")
+    expect run_command("projection short") == projected("A 3, B 4, C 3")
+    write_file("over", "{start} | 10 | 37 26 37")
+    expect run_command("projection over") == projected("A 4, B 2, C 4")
+    write_file("tied", "{start} | 435 | 50 50 -")
+    expect run_command("projection tied") == projected("A 218, B 217, C 0")
+  })
+}
+
+test "a projection prints no commas in a number, and no control character" with scenarios {
+  with_tool(() => {
+    write_file("odd", "side R\u{7}d\nside B\nmood M | 1\ndistrict N | 4000000 | 25 75")
+    expect run_command("projection odd{each("", " --exact")}")
+      == projected("R\u{fffd}d 1000000, B 3000000")
   })
 }

@@ -19,12 +19,16 @@ fn quotient(dividend: Integer, divisor: Integer) -> Integer {
 
 fn small(number: Integer) -> Int { number.to_int() else panic("it fits an Int") }
 
+fn fraction(weight: Integer, whole: Integer) -> Text {
+  common = weight.magnitude.gcd(whole.magnitude).to_integer()
+  "{quotient(weight, common)}/{quotient(whole, common)}"
+}
+
 fn open_chance(weight: Integer, whole: Integer, style: Style) -> Text {
   if style is :exact {
     if weight.is_zero() { return "0 (not impossible)" }
     if weight == whole { return "1 (not certain)" }
-    common = weight.magnitude.gcd(whole.magnitude).to_integer()
-    return "{quotient(weight, common)}/{quotient(whole, common)}"
+    return fraction(weight, whole)
   }
 
   var hundredths = small(quotient(weight.mul_int(10_000), whole))
@@ -257,4 +261,25 @@ pub fn path(night: Night, team: [Size], style: Style) -> Rows {
   for row, at in listed { rows.push(race_row(night, team, at, totals[row], style)) }
 
   rows
+}
+
+// What `projection` prints. A side is rounded up if fewer sides are ahead of it than there are
+// seats to spare.
+pub fn projection(night: Night, style: Style) -> Text {
+  endings = night.endings()
+  whole = weight_where(endings, _ => true)
+  expected = List.filled_by(night.side_count, side => model.expected_seats(endings, side))
+  floors = expected.map(weight => small(quotient(weight, whole)))
+  rests = List.filled_by(night.side_count, side => expected[side].sub(whole.mul_int(floors[side])))
+  entries = List.filled_by(night.side_count, side => {
+    if style is :exact {
+      return "S{side} {fraction(expected[side], whole).trim_suffix("/1")}"
+    }
+
+    ahead = rests.count(rest => rest.compare(rests[side]) > 0)
+      + rests[..side].count(rest => rest == rests[side])
+    "S{side} {floors[side] + if ahead < chamber(night) - floors.sum() { 1 } else { 0 }}"
+  })
+
+  "Projected seats: {entries.join(", ")}.\n"
 }

@@ -1,5 +1,6 @@
 import ./election_file
 import ./model { Night, weight_where }
+import ./model_report
 import ./nights { Draw, fixed_count, fixed_night }
 import ./samples
 
@@ -14,7 +15,12 @@ test "a call counts for its seats, and for what it says about the mood" {
 }
 
 fn expect_seats_of_model(night: Night) {
-  projected = Projection.of(election_file.parse(night.file()))
+  election = election_file.parse(night.file())
+  for style in Style.all {
+    expect summary(election, style) == model_report.projection(night, style)
+  }
+
+  projected = Projection.of(election)
   endings = night.endings()
   whole = weight_where(endings, _ => true)
   expect projected.weights.size == night.side_count and projected.whole.sign() == 1
@@ -29,4 +35,33 @@ test "each side's expected seats are the model's" (draw: Draw) {
 
 test "each side's expected seats on the fixed nights are the model's" {
   expect_seats_of_model(fixed_night(each(0..fixed_count)))
+}
+
+fn printed_seats(night: Night) -> List<Int> {
+  line = summary(election_file.parse(night.file()), :rounded)
+  line.words().filter_map(word => word.trim_chars(ascii_set(",.")).to_int())
+}
+
+test "the printed seats fill the chamber, and each is less than a seat out" (draw: Draw) {
+  night = draw.night()
+  endings = night.endings()
+  whole = weight_where(endings, _ => true)
+  printed = printed_seats(night)
+  expect printed.size == night.side_count and printed.sum() == endings[0].seats.sum()
+  for side, seats in printed {
+    expect whole.mul_int(seats).sub(model.expected_seats(endings, side)).abs().compare(whole) < 0
+  }
+}
+
+test "once no race is undeclared, the figures are the result" (draw: Draw, pick: u16) {
+  var night = draw.night()
+  endings = night.endings()
+  ending = endings[Int(pick) % endings.size]
+  for at, winner in ending.winners {
+    if night.contests[at].is_open() { night = night.with_call(at, winner) }
+  }
+
+  election = election_file.parse(night.file())
+  expect printed_seats(night) == ending.seats
+  expect summary(election, :exact) == summary(election, :rounded)
 }

@@ -1,6 +1,6 @@
 #!/bin/sh
 # Runs a chamber of 435 districts and 7 moods, with 40 races called, through the built program. It
-# compares the majority odds with those that awk works out in floating point.
+# compares the majority odds and the projected seats with those that awk works out in floating point.
 set -e
 
 awk 'BEGIN {
@@ -23,8 +23,10 @@ awk 'BEGIN {
   for (m = 1; m <= 7; m++) {
     whole += belief[m]
     for (s = 218; s <= 435; s++) red += belief[m] * chance[m, s]
+    for (s = 0; s <= 435; s++) seats += belief[m] * chance[m, s] * s
   }
   printf "%.2f%%\n", 100 * red / whole > "expected"
+  printf "Projected seats: Red %.0f, Blue %.0f.\n", seats / whole, 435 - seats / whole > "projected"
 }' > house.txt
 
 "$PROGRAM" report house.txt > report
@@ -35,6 +37,8 @@ awk '$1 == "Red" { print $4; exit }' report | diff expected -
 awk '$1 == 218 { print $4 }' seats | diff expected -
 test "$(awk 'NR > 1 && $1 + $2 == 435' seats | wc -l)" -eq 396
 test "$(wc -l < seats)" -eq 397
+
+"$PROGRAM" projection house.txt | diff projected -
 
 "$PROGRAM" call house.txt D100 Blue > called
 "$PROGRAM" retract house.txt D100 | diff report -
