@@ -116,3 +116,10 @@ pub spec fn Weighing.of_event(self, districts: [District], event: Event) -> Int 
     if event.happens(districts, winners) { @of_winners(districts, winners) } else { 0 }
   })
 }
+
+// The side's seats in each remaining combination, times that combination's weight, added up.
+pub spec fn Weighing.of_seats(self, districts: [District], side: Side) -> Int {
+  remaining(districts).sum(winners => {
+    seats_with(districts, winners, [side]) * @of_winners(districts, winners)
+  })
+}

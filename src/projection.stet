@@ -1,11 +1,15 @@
 // The seats that each side is on course for. An expected total is the sum of what each race is
 // expected to add, so it takes no tally of the totals.
+part proofs/projection
+
 import big { Integer }
 import parallel
 import printf
-import ./beliefs
-import ./chance { Style }
-import ./election { Election, Side }
+import ./beliefs { Beliefs, mood_weight }
+import ./chance { Style, weight_of }
+import ./combinations { remaining, seats_with }
+import ./election { District, Election, Side }
+import ./events { Weighing, is_undeclared }
 import ./forecast { race_for, whole_under_a_mood }
 import ./rounding
 import ./standings
@@ -13,11 +17,26 @@ import ./standings
 // Each side's expected seats are its weight divided by `whole`.
 data Projection { weights: List<Integer>, whole: Integer }
 
+// The side's expected seats, times the weight of all the combinations under all the moods.
+spec fn expected_weight(election: Election, side: Side) -> Int {
+  range_list(0, election.moods.size).sum(mood => {
+    mood_weight(election, mood) * Weighing.by_odds(mood).of_seats(election.districts, side)
+  })
+}
+
 // The side's expected seats under this mood, times the weight of all the combinations.
 fn seats_under(election: Election, side: Side, mood: Size) -> Integer {
+  require mood < election.moods.size
+  spec weighing = Weighing.by_odds(mood)
+  claim result.value() == weighing.of_seats(election.districts, side)
+
   var weight = Integer.from_int(0), whole = Integer.from_int(1)
-  for district in election.districts {
+  for at, district in election.districts {
+    invariant weight.value() == weighing.of_seats(election.districts[..at], side)
+    invariant whole.value() == weighing.of_event(election.districts[..at], :anything)
+
     race = race_for([side], mood, district)
+    proof events.seats_after_race(election.districts[..at + 1], race, weighing, side)
     gained = whole.mul_int(race.win).mul_int(race.seats)
     weight = weight.mul_int(race.win + race.lose).add(gained)
     whole = whole.mul_int(race.win + race.lose)
@@ -26,16 +45,59 @@ fn seats_under(election: Election, side: Side, mood: Size) -> Integer {
   weight
 }
 
-fn Projection.of(election: Election) -> Projection {
-  belief = beliefs.weigh_moods(election)
-  weights = parallel.filled_by(election.sides.size, side => {
-    belief.mix(parallel.filled_by(election.moods.size, mood => seats_under(election, side, mood)))
-  })
+fn mixed_seats(election: Election, belief: Beliefs, side: Side) -> Integer {
+  proved require belief.are_right_for(election)
+  claim result.value() == expected_weight(election, side)
 
+  belief.mix(parallel.filled_by(election.moods.size, mood => seats_under(election, side, mood)))
+}
+
+fn Projection.of(election: Election) -> Projection {
+  claim result.weights.size == election.sides.size
+  claim every side, weight in result.weights { weight.value() == expected_weight(election, side) }
+  claim result.whole.value() == weight_of(election, :anything) and result.whole.value() > 0
+
+  // The expected seats add up to the chamber.
+  claim result.weights.sum(weight => weight.value())
+    == election.districts.sum(district => district.seats) * result.whole.value()
+
+  belief = beliefs.weigh_moods(election)
+  weights = parallel.filled_by(election.sides.size, side => mixed_seats(election, belief, side))
+
+  proof forecast.whole_weight(election)
+  proof expected_seats_add_up(election)
+  proof summed_by_side(election, weights)
   Projection { weights, whole: belief.whole.mul(whole_under_a_mood(election)) }
 }
 
 fn whole_seats(election: Election) -> List<Int> {
+  spec districts = election.districts
+  spec whole = weight_of(election, :anything)
+  claim result.size == election.sides.size
+  claim result.sum() == districts.sum(district => district.seats)
+
+  // Each figure is less than a seat from the side's expected total.
+  claim every side, seats in result {
+    (seats - 1) * whole < expected_weight(election, side) < (seats + 1) * whole
+  }
+
+  // No side is shown with fewer seats than it's sure of, or with more than it can still reach.
+  claim every side, seats in result {
+    any winners in remaining(districts) { seats_with(districts, winners, [side]) <= seats }
+      and any winners in remaining(districts) { seats_with(districts, winners, [side]) >= seats }
+  } by {
+    figure_is_in_range(election, side, seats)
+  }
+
+  // Once no race is undeclared, the figures are the result.
+  claim if every district in districts { not is_undeclared(district) } {
+    every side, seats in result {
+      every winners in remaining(districts) { seats == seats_with(districts, winners, [side]) }
+    }
+  } by {
+    one_combination_remains(districts)
+  }
+
   projected = Projection.of(election)
   rounding.to_whole_seats(projected.weights, projected.whole, standings.chamber_size(election))
 }

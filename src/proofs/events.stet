@@ -394,3 +394,88 @@ pub proof fn odds_add_up(districts: [District], mood: Int) {
       == reaching(remaining(earlier), earlier, weighing, [], 0)
   }
 }
+
+// ---- Expected seats add up race by race.
+
+spec fn seats_in(
+  listed: [List<Side>],
+  districts: [District],
+  weighing: Weighing,
+  side: Side,
+) -> Int {
+  listed.sum(
+    winners => seats_with(districts, winners, [side]) * weighing.of_winners(districts, winners)
+  )
+}
+
+proof fn seats_with_winner(
+  starts: [List<Side>],
+  districts: [District],
+  winner: Side,
+  weighing: Weighing,
+  side: Side,
+) {
+  require districts.size > 0, every start in starts { start.size == districts.size - 1 }
+
+  spec earlier = districts[..districts.size - 1]
+  spec last = districts[districts.size - 1]
+  spec gained = if winner == side { last.seats } else { 0 }
+  claim seats_in(starts.map(start => start + [winner]), districts, weighing, side)
+    == weighing.of_race(last, winner) * (
+      seats_in(starts, earlier, weighing, side)
+        + gained * reaching(starts, earlier, weighing, [], 0)
+    )
+
+  if starts.last() is some(start) {
+    seats_with_winner(starts[..starts.size - 1], districts, winner, weighing, side)
+    prove seats_with(districts, start + [winner], [side])
+      == seats_with(earlier, start, [side]) + gained
+    prove weighing.of_winners(districts, start + [winner])
+      == weighing.of_winners(earlier, start) * weighing.of_race(last, winner)
+  }
+}
+
+proof fn seats_extended(
+  starts: [List<Side>],
+  districts: [District],
+  sides: [Side],
+  weighing: Weighing,
+  side: Side,
+) {
+  require districts.size > 0, every start in starts { start.size == districts.size - 1 }
+
+  spec earlier = districts[..districts.size - 1]
+  spec last = districts[districts.size - 1]
+  spec win = win_weight(sides, last, [side], weighing)
+  spec lose = lose_weight(sides, last, [side], weighing)
+  claim seats_in(extended(starts, sides), districts, weighing, side)
+    == (win + lose) * seats_in(starts, earlier, weighing, side)
+      + win * last.seats * reaching(starts, earlier, weighing, [], 0)
+
+  if sides.last() is some(winner) {
+    seats_extended(starts, districts, sides[..sides.size - 1], weighing, side)
+    seats_with_winner(starts, districts, winner, weighing, side)
+  }
+}
+
+pub proof fn seats_after_race(districts: [District], race: Race, weighing: Weighing, side: Side) {
+  require districts.last() is some(last) and is_race_of(race, last, [side], weighing)
+
+  spec earlier = districts[..districts.size - 1]
+  claim weighing.of_seats(districts, side)
+    == (race.win + race.lose) * weighing.of_seats(earlier, side)
+      + race.win * race.seats * weighing.of_event(earlier, :anything)
+  claim weighing.of_event(districts, :anything)
+    == (race.win + race.lose) * weighing.of_event(earlier, :anything)
+
+  sides = possible_winners(districts[districts.size - 1])
+  combinations.listed_are_combinations(earlier)
+  seats_extended(remaining(earlier), districts, sides, weighing, side)
+  reaching_extended(remaining(earlier), districts, sides, weighing, [side], 0)
+  prove weighing.of_event(districts, :anything)
+    == reaching(remaining(districts), districts, weighing, [side], 0)
+  prove weighing.of_event(earlier, :anything)
+    == reaching(remaining(earlier), earlier, weighing, [side], 0)
+  prove weighing.of_event(earlier, :anything)
+    == reaching(remaining(earlier), earlier, weighing, [], 0)
+}
