@@ -32,6 +32,7 @@ fn seats_under(election: Election, side: Side, mood: Size) -> Integer {
 
   var weight = Integer.from_int(0), whole = Integer.from_int(1)
   for at, district in election.districts {
+    // Both are the figures for a chamber of just the districts so far.
     invariant weight.value() == weighing.of_seats(election.districts[..at], side)
     invariant whole.value() == weighing.of_event(election.districts[..at], :anything)
 

@@ -124,11 +124,6 @@ proof fn seats_are_in_range_under(
 
   scaled_whole_under(districts, weighing, fewest)
   scaled_whole_under(districts, weighing, most)
-  prove every winners in remaining(districts) {
-    fewest * weighing.of_winners(districts, winners)
-      <= seats_with(districts, winners, [side]) * weighing.of_winners(districts, winners)
-      <= most * weighing.of_winners(districts, winners)
-  }
 }
 
 proof fn expected_seats_are_in_range(election: Election, side: Side, fewest: Int, most: Int) {
