@@ -82,6 +82,14 @@ fn whole_seats(election: Election) -> List<Int> {
     (seats - 1) * whole < expected_weight(election, side) < (seats + 1) * whole
   }
 
+  // Moving a seat from one side to another would never bring the two closer.
+  claim every a, own in result {
+    every b, other in result {
+      expected_weight(election, a) - own * whole
+        <= expected_weight(election, b) - other * whole + whole
+    }
+  }
+
   // No side is shown with fewer seats than it's sure of, or with more than it can still reach.
   claim every side, seats in result {
     any winners in remaining(districts) { seats_with(districts, winners, [side]) <= seats }
