@@ -400,6 +400,74 @@ test "every command refuses a chamber that has lost a district" with scenarios {
   })
 }
 
+test "every command refuses a chamber line that a cut would lose with the districts"
+    with scenarios {
+  file = """
+    side Red
+    side Blue
+    mood Calm | 1
+    district North | 2 | 50 50
+    district South | 1 | 50 50
+    district East | 4 | 50 50
+    chamber 7
+
+    """
+  with_tool(() => {
+    write_file("seven", file)
+    expect run_command(each_command("seven"))
+      == refused("line 7: the chamber line comes after a district; move it above line 4")
+    expect read_file("seven.calls") is none
+  })
+}
+
+const greens = """
+  chamber 7
+  side Green
+  side Green Left
+  mood Calm | 1
+  district North | 4 | 50 50
+  district South | 3 | 50 50
+
+  """
+
+test "every command refuses a call that may have been cut to another side's name" with scenarios {
+  advice = "may be 'Green Left' cut short; check the side, and end the line with a newline"
+  with_tool(() => {
+    command = each_command("greens")
+    write_file("greens", "{greens}call North | Green")
+    expect run_command(command) == refused("line 7: 'Green' {advice}")
+
+    write_file("greens", greens)
+    write_file("greens.calls", "# The late desk\ncall North | green")
+    expect run_command(command) == refused("greens.calls: line 2: 'green' {advice}")
+    expect run_command("call greens South Green") == run_command(command)
+    expect read_file("greens.calls") == "# The late desk\ncall North | green"
+  })
+}
+
+test "a call needs no newline if its side's name starts no other" with scenarios {
+  expected = """
+    7 seats, 4 for a majority. 0 of 2 races undeclared. A majority for Green Left is certain.
+
+                Seats  Needs      Chance  Combinations
+    Green           3      1  impossible             0
+    Green Left      4      0     certain             1
+    Deadlock                  impossible             0
+    Undeclared      0
+
+    Mood      At first           Now
+    Calm  the only one  the only one
+
+    No race can change this result.
+
+    """
+  with_tool(() => {
+    write_file("greens", "{greens}call South | Green\n")
+    write_file("greens.calls", "call North | Green Left")
+    expect run_command("report greens") == CommandResult { stdout: expected }
+  })
+}
+
 type Unreadable = denied | not_utf8 | folder | broken_link
 
 test "a calls file that can't be read isn't taken for an absent one" with scenarios {
