@@ -18,6 +18,7 @@
 12. Adding a partner never lowers the chance in the first line of `path`.
 13. A side's figure in `projection` is less than one seat from its exact expected total.
 14. Once no race is undeclared, the figures of `projection` are the result itself.
+15. If the files are accepted and state the chamber, cutting either one short, at any byte, never makes an open result certain or gives a race to another side.
 
 ## Other rules
 - There are two or more sides. A district gives all its seats to one of them. A majority is more than half the chamber, and a deadlock is any result in which no side has one.
@@ -44,4 +45,5 @@
 - A calls file that isn't UTF-8, or is a link that leads nowhere, can't be read, and so gives 2. So does a FILE whose name is too long to add `.calls` to, or that is another user's link in a shared folder such as /tmp.
 - The calls go by the file's name, so a copy or a hard link under another name doesn't have them. Nor does a file that's piped in or given as /dev/stdin, and `call` and `retract` refuse those with 2.
 - A save that replaces a symbolic link with a plain file makes that name a separate election. The calls stay beside the file that the link led to, and there's no warning.
+- One side's name starts another's if typing more could spell it. An accent can be typed after its letter, so Le starts Lê, and a last `call` for Le needs its newline.
 - A file with any mistake is refused whole, by every command, and the first mistake that's found is reported. That goes for `retract` too, so a call that an editor's save has made a mistake is mended by hand.

@@ -9,8 +9,8 @@
 //     district North | 2 | 80 20 | 40 60
 //     call North | Blue
 //
-// The kinds of line may come in any order. Blank lines, and those that begin with #, are skipped.
-// The calls file has no kind of line but `call`.
+// The kinds of line may come in any order, except that `chamber` comes before every district. Blank
+// lines, and those that begin with #, are skipped. The calls file has no kind of line but `call`.
 import unicode
 import ./election {
   Candidate, District, Election, Mood, Positive, Share, Side, is_ballot, has_same_races,
@@ -212,6 +212,12 @@ fn check_chamber(lines: [Line], found: Int) {
   if stated != found {
     fail line.mistake("the chamber is {stated}, but the districts' seats add up to {found}")
   }
+
+  // A cut that loses a district has to leave this line behind to notice it.
+  if lines.first_where(each => each.keyword is :district) is some(first)
+      and first.number < line.number {
+    fail line.mistake("the chamber line comes after a district; move it above line {first.number}")
+  }
 }
 
 // The forecast multiplies every district's odds together, so smaller numbers make it much faster.
@@ -361,6 +367,32 @@ fn read_calls(lines: [Line], edit election: Election) {
   }
 }
 
+// Whether typing more after `start` could spell this name. Accents may be typed after their letter,
+// and in any order, so "Le" and "Lê" are both starts of "Lệ".
+fn is_start_of(start: Str, name: Str) -> Bool {
+  key = unicode.name_key(name)
+  var missing = unicode.nfd(key).char_list()
+  for char in unicode.nfd(unicode.name_key(start)).chars {
+    _ = missing.remove(missing.find(char) else return false)
+  }
+
+  var completed: Text = start
+  for char in missing { completed.push_char(char) }
+  not missing.is_empty() and unicode.name_key(completed) == key
+}
+
+// Only its newline shows that a call for Green isn't what's left of one for Green Left.
+fn check_last_call(text: Str, lines: [Line], sides: [Text]) {
+  line = lines.last() else return
+  if line.keyword is not :call or text.ends_with("\n") or line.number < text.lines().size { return }
+  [_, side] = line.fields else fail line.misshapen()
+  if sides.first_where(other => is_start_of(side, other)) is some(longer) {
+    fail line.mistake(
+      "'{side}' may be '{longer}' cut short; check the side, and end the line with a newline"
+    )
+  }
+}
+
 // Reads the editors' file by itself.
 pub fn parse(text: Str) -> Election {
   claim if succeeds {
@@ -405,6 +437,7 @@ pub fn parse(text: Str) -> Election {
   var election = Election(sides, moods, districts)
   spec uncalled = election
   read_calls(lines, edit election)
+  check_last_call(text, lines, election.sides)
   proof history_leaves_no_trace(uncalled, election.before_any_call())
   election
 }
@@ -416,6 +449,7 @@ fn read_calls_file(text: Str, edit election: Election) {
   }
 
   read_calls(lines, edit election)
+  check_last_call(text, lines, election.sides)
 }
 
 fn not_a_call(line: Int?) -> Mistake {

@@ -73,7 +73,7 @@ test "a lost district is reported as a short chamber, even if it was called" {
 // What a bad paste or a slip of the hand may do to a district's line.
 type Slip = kept | lost | more_seats(u8) | fewer_seats(u8)
 
-test "a file is read just when its districts add up to the chamber that it states" (
+test "a file is read just when its districts follow the chamber that it states, and add up to it" (
   draw: Draw,
   slips: [Slip; 9],
   place: u8,
@@ -96,11 +96,14 @@ test "a file is read just when its districts add up to the chamber that it state
   var lines = damaged.file().lines().map(line => "{line}\n")
   at = Int(place) % (lines.size + 1)
   lines.insert(at, "chamber {stated}\n")
-  if found == stated {
-    expect parse(lines.join("")) == parse(damaged.file())
-  } else {
+  if found != stated {
     expect mistake_in(lines.join(""))
       == "line {at + 1}: the chamber is {stated}, but the districts' seats add up to {found}"
+  } else if lines[..at].find_where(line => line.starts_with("district")) is some(first) {
+    expect mistake_in(lines.join(""))
+      == "line {at + 1}: the chamber line comes after a district; move it above line {first + 1}"
+  } else {
+    expect parse(lines.join("")) == parse(damaged.file())
   }
 }
 
@@ -126,6 +129,31 @@ test "a bad call is refused" {
   expect mistake_in("{start}call Keep | Blue") == "line 7: Blue isn't standing in Keep"
   expect mistake_in("{start}call North | Red\ncall North | Blue")
     == "line 8: North is already called for Red"
+}
+
+test is_start_of {
+  "green", "GREEN Left" => true
+  "Green", "Greens"     => true
+  "Stras", "Straß"      => true
+  "ΟΔΟΣ", "Οδοσα"       => true
+  "Le", "Lệ"            => true
+  "Lê", "Lệ"            => true
+  "Green", "green"      => false
+  "Green Left", "Green" => false
+  "Left", "Green Left"  => false
+  "Red", "Reed"         => false
+  "Lê", "Lea"           => false
+}
+
+test "no other last line needs a newline" {
+  start = "chamber 2\n{heading.replace("Blue", "Reds")}"
+  text = start + each(
+    north.trim_end(),
+    "{north}call North | Reds",
+    "{north}call North | Red\n# call North | Red",
+    "{north}call North | Red\n ",
+  )
+  expect parse(text) == parse("{text}\n")
 }
 
 test "a bad line in the calls file is refused, with that file's name" {
