@@ -2,7 +2,7 @@
 import random { Rng }
 import ./election { District, Election }
 import ./election_file { Files }
-import ./nights { Draw, Grain }
+import ./nights { Draw }
 import ./samples { files_of }
 
 // Each family has three sides whose names start one another in some spelling. A side has its name,
@@ -27,6 +27,7 @@ fn draw_files(seed: u64) -> Files {
 
   (uncalled, _) = night.split_calls()
   var family = families[rng.below(families.size)], text = uncalled.file()
+  if rng.below(2) == 0 { text = text.replace(" 0", " -0") }  // A spreadsheet may write it so.
   rng.shuffle(edit family)
   for side, (name, _) in family { text = text.replace("side S{side}", "side {name}") }
 

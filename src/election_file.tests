@@ -156,6 +156,33 @@ test "no other last line needs a newline" {
   expect parse(text) == parse("{text}\n")
 }
 
+const calm = "side Red\nside Blue\nmood Calm | 1\n"
+
+test "odds are refused if a cut could take a side out of the race unnoticed" {
+  (rest, line) = each(
+    ("district North | 3 | 100 -0\n", 5),
+    ("district North | 2 | 50 50\ndistrict South | 1 | 100 -0.0\n", 6),
+    ("district North | 3 | 100 - 0\nside Green\n", 5),
+  )
+  expect mistake_in("chamber 3\n{calm}{rest}")
+    == "line {line}: a cut in these odds could take a side out of the race unnoticed; "
+      + "write 0 for -0, and put every side above this line"
+  expect parse("{calm}{rest}") succeeds
+}
+
+test "odds like those are accepted wherever a cut would be noticed, or do no harm" {
+  rest = each(
+    "district North | 3 | 100 -",
+    "district North | 3 | -0 100\n",
+    "district North | 2 | 100 -0\ndistrict South | 1 | 50 50\n",
+    "mood Storm | 1\ndistrict North | 3 | 100 -0 | 100 -0\n",
+    "district North | 3 | 50 50 -\nside Green\n",
+    "district North | 3 | 50 30 20\nside Green\n",
+    "district North | 2 | 50 50 0\ndistrict South | 1 | 100 - 0\nside Green\n",
+  )
+  expect parse("chamber 3\n{calm}{rest}") == parse("{calm}{rest}")
+}
+
 test "a bad line in the calls file is refused, with that file's name" {
   editors = "{heading}{north}district Keep | 1 | 100 - | 100 -\n"
     + "district Hill | 1 | 10 90 | 10 90\ncall Hill | Red"
