@@ -393,6 +393,38 @@ fn check_last_call(text: Str, lines: [Line], sides: [Text]) {
   }
 }
 
+// Whether the first field of odds, cut short, would read as a race with fewer candidates.
+fn can_lose_candidate(line: Line, race: District, sides: [Text], mood: Mood) -> Bool {
+  odds = line.fields[2]
+  for size in 0..odds.size {
+    cut = read_odds(line, odds.first_bytes(size), mood, sides.size) catch _ { continue }
+    if cut.count(share => share is not none) < race.candidates.size { return true }
+  }
+
+  false
+}
+
+// A cut in the last district's odds keeps every seat, so the chamber line doesn't notice it. It can
+// turn `100 -0` into `100 -`, and `100 - 0` too if the third side's line is lost with it.
+fn check_last_district(lines: [Line], election: Election) {
+  if not lines.any(line => line.keyword is :chamber) { return }
+  at = lines.find_last_where(line => line.keyword is :district) else panic("there's a district")
+  sides_kept = lines[..at].count(line => line.keyword is :side)
+  moods_kept = lines[..at].count(line => line.keyword is :mood)
+
+  // In these cases, such a cut leaves a file that's refused anyway.
+  keeps_all = sides_kept == election.sides.size and moods_kept == election.moods.size
+  if sides_kept < 2 or moods_kept != 1 or (election.districts.size > 1 and not keeps_all) { return }
+
+  race = election.districts[election.districts.size - 1]
+  if can_lose_candidate(lines[at], race, election.sides[..sides_kept], election.moods[0]) {
+    fail lines[at].mistake(
+      "a cut in these odds could take a side out of the race unnoticed; "
+        + "write 0 for -0, and put every side above this line"
+    )
+  }
+}
+
 // Reads the editors' file by itself.
 pub fn parse(text: Str) -> Election {
   claim if succeeds {
@@ -438,6 +470,7 @@ pub fn parse(text: Str) -> Election {
   spec uncalled = election
   read_calls(lines, edit election)
   check_last_call(text, lines, election.sides)
+  check_last_district(lines, election)
   proof history_leaves_no_trace(uncalled, election.before_any_call())
   election
 }
