@@ -29,6 +29,11 @@ fn with_tool(scene: fn()) {
   )
 }
 
+// `calls` is what standard error says of the calls file.
+fn reported(figures: Str, calls: Str) -> CommandResult {
+  CommandResult { stdout: figures, stderr: "majority: {calls}\n" }
+}
+
 test "the report says what each side needs" with scenarios {
   expected = """
     4 seats, 3 for a majority. 3 of 3 races undeclared. The result is still open.
@@ -50,7 +55,7 @@ test "the report says what each side needs" with scenarios {
 
     """
   with_tool(() => {
-    expect run_command("report night") == CommandResult { stdout: expected }
+    expect run_command("report night") == reported(expected, "0 calls in night.calls")
   })
 }
 
@@ -179,8 +184,8 @@ test "a call is saved, and changes the moods and the odds" with scenarios {
 
     """
   with_tool(() => {
-    expect run_command("call night north red") == CommandResult { stdout: expected }
-    expect run_command("report night") == CommandResult { stdout: expected }
+    expect run_command("call night north red") == reported(expected, "1 call in night.calls")
+    expect run_command("report night") == reported(expected, "1 call in night.calls")
     expect read_file("night") == night
     expect read_file("night.calls") == "call North | Red\n"
   })
@@ -226,7 +231,7 @@ test "a call of North for Green doesn't go to North Shore, or to Green Left" wit
     """
   with_tool(() => {
     write_file("alike", file)
-    expect run_command("call alike north green") == CommandResult { stdout: expected }
+    expect run_command("call alike north green") == reported(expected, "1 call in alike.calls")
   })
 }
 
@@ -320,10 +325,10 @@ test "a call counts under the editors' new weights, until it's retracted" with s
     """
   with_tool(() => {
     write_file("seven", seven_seats)
-    expect run_command("call seven North Blue") == CommandResult { stdout: called }
+    expect run_command("call seven North Blue") == reported(called, "1 call in seven.calls")
     write_file("seven", seven_seats.replace("Blue wave | 3", "Blue wave | 1"))
-    expect run_command("report seven") == CommandResult { stdout: reweighed }
-    expect run_command("retract seven North") == CommandResult { stdout: retracted }
+    expect run_command("report seven") == reported(reweighed, "1 call in seven.calls")
+    expect run_command("retract seven North") == reported(retracted, "0 calls in seven.calls")
   })
 }
 
@@ -351,7 +356,7 @@ test "both files' calls count, and the editors' can't be retracted" with scenari
   with_tool(() => {
     write_file("seven", "{seven_seats}call North | Blue\n")
     write_file("seven.calls", calls)
-    expect run_command("report seven") == CommandResult { stdout: expected }
+    expect run_command("report seven") == reported(expected, "2 calls in seven.calls")
     expect run_command("retract seven North")
       == refused("line 9: North is called in the editors' file; delete this line by hand")
     expect read_file("seven.calls") == calls
@@ -464,7 +469,7 @@ test "a call needs no newline if its side's name starts no other" with scenarios
   with_tool(() => {
     write_file("greens", "{greens}call South | Green\n")
     write_file("greens.calls", "call North | Green Left")
-    expect run_command("report greens") == CommandResult { stdout: expected }
+    expect run_command("report greens") == reported(expected, "1 call in greens.calls")
   })
 }
 
@@ -492,6 +497,7 @@ test "a link shares the calls of the file that it leads to" with scenarios {
     file_details.make_symlink("late", "link")
     file_details.make_symlink("link", "tonight")
     called = run_command("call tonight North Red")
+    expect called.stderr == "majority: 2 calls in late.calls\n"
     expect read_file("late.calls") == "call West | Red\ncall North | Red\n"
     expect run_command("report late") == called and run_command("report link") == called
     expect read_file("tonight.calls") is none and read_file("link.calls") is none
@@ -539,7 +545,9 @@ test "after any calls and retractions, the figures are those of the calls that s
     }
 
     write_file("fresh", fresh)
-    expect run_command("report night --exact") == run_command("report fresh --exact")
+    calls = standing.count(winner => winner is not none).with_noun("call", "calls")
+    expect run_command("report night --exact")
+      == reported(run_command("report fresh --exact").stdout, "{calls} in night.calls")
     expect run_command("seats night --exact") == run_command("seats fresh --exact")
     expect run_command("projection night --exact") == run_command("projection fresh --exact")
   })
@@ -587,7 +595,9 @@ test "on any night, each command prints the model's figures for the calls that s
     }
 
     write_file("fresh", expected.file())
-    expect run_command("report any --exact") == run_command("report fresh --exact")
+    calls = expected.contests.count(contest => contest.call is not none).with_noun("call", "calls")
+    expect run_command("report any --exact")
+      == reported(run_command("report fresh --exact").stdout, "{calls} in any.calls")
     expect run_command("seats any --exact") == run_command("seats fresh --exact")
     expect run_command("projection any --exact") == run_command("projection fresh --exact")
   })
@@ -744,6 +754,39 @@ const isles = """
   district High Pasture  | 3     | 20 80 | 5 95  | 0.5 99.5
   district The Lightship | 1     | 100 - | 100 - | 100 -
   """
+
+test "a rehearsal's calls still count, and the report says where they are" with scenarios {
+  expected = """
+    30 seats, 16 for a majority. 4 of 9 races undeclared. A majority for Harbour is certain.
+
+                Seats  Needs      Chance  Combinations
+    Harbour        17      0     certain            16
+    Orchard         0     16  impossible             0
+    Deadlock                  impossible             0
+    Undeclared     13
+
+    Mood           At first     Now
+    Harbour tide     30.00%  72.25%
+    Dead heat        40.00%  26.29%
+    Orchard surge    30.00%   1.45%
+
+    No race can change this result.
+
+    """
+  races = ["Port Ansel", "Saltmarsh", "Midwick", "Gull Point"]
+  with_tool(() => {
+    write_file("night.txt", isles)
+    write_file("night.txt.calls", races.map(race => "call {race} | Harbour\n").join(""))
+    expect run_command("report night.txt") == reported(expected, "4 calls in night.txt.calls")
+  })
+}
+
+test "a race counts once in the calls file, however many lines call it" with scenarios {
+  with_tool(() => {
+    write_file("night.calls", "call North | Red\n# call East | Red\n\ncall NORTH|red\n")
+    expect run_command("report night").stderr == "majority: 1 call in night.calls\n"
+  })
+}
 
 test "a path says which races a side must win, and which clinch" with scenarios {
   harbour = """

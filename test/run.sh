@@ -32,6 +32,19 @@ expect_text err 'Midwick is already called for Orchard'
 expect_exit 0 "$PROGRAM" retract isles.txt Midwick
 diff report.before out
 
+# The count of calls comes before the figures, and nothing else changes if it can't be written.
+"$PROGRAM" report isles.txt > both 2>&1
+{ echo 'majority: 0 calls in isles.txt.calls'; cat report.before; } | diff - both
+"$PROGRAM" call isles.txt Midwick Orchard > out 2>&-
+expect_text out '7 of 9 races undeclared'
+mkfifo unread
+(exec 3<> unread 4> unread 3<&-; "$PROGRAM" retract isles.txt Midwick > out 2>&4)
+diff report.before out
+if [ -w /dev/full ]; then
+  "$PROGRAM" report isles.txt > out 2> /dev/full
+  diff report.before out
+fi
+
 # Five desks call races at the same moment, two through a link, and every call is kept.
 mkdir desk
 ln -s ../isles.txt desk/tonight
