@@ -619,7 +619,11 @@ fn merged(typed: Night, accepted: Map<Int, Int>) -> Night? {
   both
 }
 
-test "whatever the editors save, an accepted call stands and their file is left alone" (
+fn count_line(calls: Int) -> Text {
+  "majority: {calls} call{if calls == 1 { "" } else { "s" }} in any.calls\n"
+}
+
+test "whatever the editors save, an accepted call stands, is counted, and leaves their file alone" (
   draw: Draw,
   events: Events,
 ) with scenarios {
@@ -636,10 +640,16 @@ test "whatever the editors save, an accepted call stands and their file is left 
             none => accepted.has(at) and typed.contests[at].call is none
           }
 
-          expect run_command(command_for(at, call)).exit_code == if is_allowed { 0 } else { 1 }
+          answer = run_command(command_for(at, call))
+          expect answer.exit_code == if is_allowed { 0 } else { 1 }
           expect read_file("any") == typed.file()
-          if not is_allowed { continue }
+          if not is_allowed {
+            expect answer.stderr.lines().size == 1 and not answer.stderr.contains(" in any.calls")
+            continue
+          }
+
           if call is some(side) { accepted[at] = side } else { _ = accepted.swap_remove(at) }
+          expect answer.stderr == count_line(accepted.size)
         }
         :editors(move) => {
           (at, call) = move.on(typed)
@@ -655,8 +665,9 @@ test "whatever the editors save, an accepted call stands and their file is left 
       expect read_file("any") == saved.file()
       if merged(saved, accepted) is some(both) {
         expect cells(result.stdout) == model_report.summary(both, :exact)
+        expect result.stderr == count_line(accepted.size)
       } else {
-        expect result.exit_code == 1 and result.stdout == ""
+        expect result.exit_code == 1 and result.stdout == "" and result.stderr.lines().size == 1
       }
     }
   })
