@@ -42,9 +42,10 @@
 - Repeating a call that's in the calls file succeeds and changes nothing. Retracting a race that has no call is refused.
 - If the editors' file calls a race on several lines, a refused retraction gives the first. If the calls file has that call too, it stands until it's retracted after those lines are deleted.
 - `call` and `retract` save before they print, so the change stands even if the output is lost.
+- The count of calls has each race in the calls file once, even if it's unopposed or the editors' file calls it too. It has commas, as in "1,200 calls", and is written before the figures are worked out.
 - A save replaces the calls file, so it needs permission to write in that folder. The first call creates the file with the user's default permissions, and the last retraction leaves it there.
 - A calls file that isn't UTF-8, or is a link that leads nowhere, can't be read, and so gives 2. So does a FILE whose name is too long to add `.calls` to, or that is another user's link in a shared folder such as /tmp.
 - The calls go by the file's name, so a copy or a hard link under another name doesn't have them. Nor does a file that's piped in or given as /dev/stdin, and `call` and `retract` refuse those with 2.
-- A save that replaces a symbolic link with a plain file makes that name a separate election. The calls stay beside the file that the link led to, and there's no warning.
+- A save that replaces a symbolic link with a plain file makes that name a separate election. The calls stay beside the file that the link led to, and the only sign is the count of calls.
 - One side's name starts another's if typing more could spell it. An accent can be typed after its letter, so Le starts Lê, and a last `call` for Le needs its newline.
 - A file with any mistake is refused whole, by every command, and the first mistake that's found is reported. That goes for `retract` too, so a call that an editor's save has made a mistake is mended by hand.

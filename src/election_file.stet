@@ -507,6 +507,11 @@ pub fn parse_both(files: Files) -> Election {
   election
 }
 
+// Counts the races that are called in the calls file, which `parse_both` has accepted.
+pub fn count_saved_calls(files: Files) -> Int {
+  Set.of(read_lines(files.calls).map(line => unicode.name_key(line.fields[0]))).size
+}
+
 // The files with the calls file's new text, and the election that they describe.
 pub type Revision { pub readonly files: Files, pub readonly election: Election }
   // This holds because `Revision.new` checks it on every call.

@@ -64,43 +64,59 @@ fn read_files(editors: Path) -> Files {
   Files { editors: editors_text, calls: calls_text, calls_name: calls.display() }
 }
 
-fn load(file: cli.File) -> Election {
+fn open_files(file: cli.File) -> Files {
   editors = file_details.resolve_link(file.path()) catch e {
     // A shell may pass a pipe as a link such as /proc/self/fd/11, which leads to no name.
     if io.stat(file.path())?.kind == :pipe { file.path() } else { fail e }
   }
 
-  election_file.parse_both(read_files(editors))
+  read_files(editors)
 }
 
+fn load(file: cli.File) -> Election { election_file.parse_both(open_files(file)) }
+
 // Runs that change the same calls take turns, and each saves all of its change or none of it.
-fn revise(file: cli.File, change: pure fn(Files) -> Revision fails Mistake) -> Election {
+fn revise(file: cli.File, change: pure fn(Files) -> Revision fails Mistake) -> Revision {
   editors = file_details.resolve_link(file.path())
   _ = file_details.open_regular_file(editors)  // Reading a pipe would hold up the other desks.
 
-  var saved: Election? = none
+  var saved: Revision? = none
   io.update(calls_beside(editors), _ => {
     revision = change(read_files(editors))
-    saved = revision.election
+    saved = revision
     copy revision.files.calls.bytes
   })
 
   saved else panic("an update that succeeds has run its closure")
 }
 
+// Says first how many calls are the calls file's, since they may be left over from a rehearsal.
+fn report_on(files: Files, election: Election, style: Style) -> Text {
+  calls = election_file.count_saved_calls(files).with_noun("call", "calls")
+  Log.line("majority: {system.unquoted_line("{calls} in {files.calls_name}")}")
+  report.summary(election, style)
+}
+
 fn answer(command: Command, style: Style) -> Text {
   match command {
-    :report(file) => report.summary(load(file), style)
+    :report(file) => {
+      files = open_files(file)
+      report_on(files, election_file.parse_both(files), style)
+    }
     :seats(file) => report.distributions(load(file), style)
     :projection(file) => projection.summary(load(file), style)
     :path(file, sides) => {
       election = load(file)
       path_report.summary(election, election_file.team_named(election, sides), style)
     }
-    :call(file, district, side) =>
-      report.summary(revise(file, files => election_file.with_call(files, district, side)), style)
-    :retract(file, district) =>
-      report.summary(revise(file, files => election_file.without_call(files, district)), style)
+    :call(file, district, side) => {
+      saved = revise(file, files => election_file.with_call(files, district, side))
+      report_on(saved.files, saved.election, style)
+    }
+    :retract(file, district) => {
+      saved = revise(file, files => election_file.without_call(files, district))
+      report_on(saved.files, saved.election, style)
+    }
   }
 }
 
