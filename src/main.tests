@@ -1019,7 +1019,37 @@ test "projected seats add up to the chamber where the nearest numbers wouldn't" 
     write_file("over", "{start} | 10 | 37 26 37")
     expect run_command("projection over") == projected("A 4, B 2, C 4")
     write_file("tied", "{start} | 435 | 50 50 -")
-    expect run_command("projection tied") == projected("A 218, B 217, C 0")
+    expect run_command("projection tied")
+      == projected("A 218, B 217, C 0. Only rounding gives A a majority")
+  })
+}
+
+test "a projection says when only rounding gives a majority" with scenarios {
+  file = """
+    chamber 10
+    side Red
+    side Blue
+    side Green
+    mood Calm | 1
+    district North | 5 | 100 - -
+    district South | 2 | - 100 -
+    district East | 2 | - - 100
+    district West | 1 | 40 30 30
+
+    """
+  warned = projected("Red 6, Blue 2, Green 2. Only rounding gives Red a majority")
+  with_tool(() => {
+    write_file("close", file)
+    expect run_command("projection close") == warned
+    expect run_command("projection close --exact") == projected("Red 27/5, Blue 23/10, Green 23/10")
+    write_file("close", file.replace("40 30 30", "50 25 25"))
+    expect run_command("projection close") == warned
+    write_file("close", file.replace("40 30 30", "50.000000000000001 25 24.999999999999999"))
+    expect run_command("projection close") == projected("Red 6, Blue 2, Green 2")
+
+    write_file("greens", greens)
+    expect run_command("projection greens")
+      == projected("Green 4, Green Left 3. Only rounding gives Green a majority")
   })
 }
 
@@ -1028,5 +1058,8 @@ test "a projection prints no commas in a number, and no control character" with 
     write_file("odd", "side R\u{7}d\nside B\nmood M | 1\ndistrict N | 4000000 | 25 75")
     expect run_command("projection odd{each("", " --exact")}")
       == projected("R\u{fffd}d 1000000, B 3000000")
+    write_file("odd", "side R\u{7}d\nside B\nmood M | 1\ndistrict N | 1 | 50 50")
+    expect run_command("projection odd")
+      == projected("R\u{fffd}d 1, B 0. Only rounding gives R\u{fffd}d a majority")
   })
 }
