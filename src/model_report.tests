@@ -271,15 +271,22 @@ pub fn projection(night: Night, style: Style) -> Text {
   expected = List.filled_by(night.side_count, side => model.expected_seats(endings, side))
   floors = expected.map(weight => small(quotient(weight, whole)))
   rests = List.filled_by(night.side_count, side => expected[side].sub(whole.mul_int(floors[side])))
-  entries = List.filled_by(night.side_count, side => {
+  var entries = List<Text>(), warning = ""
+  for side in 0..night.side_count {
     if style is :exact {
-      return "S{side} {fraction(expected[side], whole).trim_suffix("/1")}"
+      entries.push("S{side} {fraction(expected[side], whole).trim_suffix("/1")}")
+      continue
     }
 
     ahead = rests.count(rest => rest.compare(rests[side]) > 0)
       + rests[..side].count(rest => rest == rests[side])
-    "S{side} {floors[side] + if ahead < chamber(night) - floors.sum() { 1 } else { 0 }}"
-  })
+    seats = floors[side] + if ahead < chamber(night) - floors.sum() { 1 } else { 0 }
+    entries.push("S{side} {seats}")
+    short_by = whole.mul_int(majority(night)).sub(expected[side])
+    if seats >= majority(night) and short_by.mul_int(2).compare(whole) >= 0 {
+      warning.add(" Only rounding gives S{side} a majority.")
+    }
+  }
 
-  "Projected seats: {entries.join(", ")}.\n"
+  "Projected seats: {entries.join(", ")}.{warning}\n"
 }

@@ -122,7 +122,26 @@ fn figures(election: Election, style: Style) -> List<Text> {
   projected.weights.map(weight => exact_text(weight, projected.whole))
 }
 
+// Whether this figure is a majority, though the side expects to be half a seat or more short of
+// one.
+spec fn is_rounded_to_majority(election: Election, side: Side, seats: Int) -> Bool {
+  majority = standings.majority_of(standings.chamber_size(election))
+  seats >= majority
+    and 2 * expected_weight(election, side) <= (2 * majority - 1) * weight_of(election, :anything)
+}
+
+fn warning(name: Str) -> Text {
+  " Only rounding gives {printf.replace_control_chars(name)} a majority."
+}
+
 pub fn summary(election: Election, style: Style) -> Text uses nothing {
+  // No majority that's owed to rounding is printed without a word.
+  claim every side, seats in whole_seats(election) {
+    if style is :rounded and is_rounded_to_majority(election, side, seats) {
+      result.ends_with("{warning(election.sides[side])}\n")
+    }
+  }
+
   shown = figures(election, style)
   entries = List.filled_by(election.sides.size, side => "{election.sides[side]} {shown[side]}")
   "Projected seats: {printf.replace_control_chars(entries.join(", "))}.\n"

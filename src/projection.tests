@@ -37,6 +37,11 @@ test "each side's expected seats on the fixed nights are the model's" {
   expect_seats_of_model(fixed_night(each(0..fixed_count)))
 }
 
+test "the fixed nights have majorities that only rounding gives" {
+  lines = List.filled_by(fixed_count, n => model_report.projection(fixed_night(n), :rounded))
+  expect lines.count(line => line.contains("Only rounding")) >= 5
+}
+
 fn printed_seats(night: Night) -> List<Int> {
   line = summary(election_file.parse(night.file()), :rounded)
   line.words().filter_map(word => word.trim_chars(ascii_set(",.")).to_int())
