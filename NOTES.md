@@ -2,7 +2,6 @@
 
 ## Open questions about the spec
 - Is it right to refuse one more kind of file, to keep rule 15? A cut can turn the last district's `100 -0` into `100 -`, which is unopposed. It can do the same to `100 - 0` in a chamber of one district, if the third side's line comes later. A last line like `100 -` needs no newline, so it's the whole file that's refused, with advice on how to mend it. That only happens if it states the chamber and has just one mood above that line.
-- Is it right that `projection` sometimes doesn't print a side's nearest whole number? Its ticket says that each figure is rounded, but SPEC.md says that seat totals always add up to the chamber, and three sides that each expect 3 1/3 of 10 seats would get 3, 3 and 3. The spec's rule is kept, so they get 4, 3 and 3. Wherever the nearest whole numbers do add up, they're what's printed.
 
 ## Rules that must always hold
 1. A majority is called certain only when no remaining combination can undo it, however small the odds. Nor is one called impossible while a combination still gives it.

@@ -53,14 +53,18 @@ fn mixed_seats(election: Election, belief: Beliefs, side: Side) -> Integer {
   belief.mix(parallel.filled_by(election.moods.size, mood => seats_under(election, side, mood)))
 }
 
-fn Projection.of(election: Election) -> Projection {
-  claim result.weights.size == election.sides.size
-  claim every side, weight in result.weights { weight.value() == expected_weight(election, side) }
-  claim result.whole.value() == weight_of(election, :anything) and result.whole.value() > 0
+spec fn Projection.is_of(self, election: Election) -> Bool {
+  @weights.size == election.sides.size
+    and every side, weight in @weights { weight.value() == expected_weight(election, side) }
+    and @whole.value() == weight_of(election, :anything)
+    and @whole.value() > 0
+    // The expected seats add up to the chamber.
+    and @weights.sum(weight => weight.value())
+      == election.districts.sum(district => district.seats) * @whole.value()
+}
 
-  // The expected seats add up to the chamber.
-  claim result.weights.sum(weight => weight.value())
-    == election.districts.sum(district => district.seats) * result.whole.value()
+fn Projection.of(election: Election) -> Projection {
+  claim result.is_of(election)
 
   belief = beliefs.weigh_moods(election)
   weights = parallel.filled_by(election.sides.size, side => mixed_seats(election, belief, side))
@@ -71,7 +75,8 @@ fn Projection.of(election: Election) -> Projection {
   Projection { weights, whole: belief.whole.mul(whole_under_a_mood(election)) }
 }
 
-fn whole_seats(election: Election) -> List<Int> {
+fn whole_seats(election: Election, projected: Projection) -> List<Int> {
+  proved require projected.is_of(election)
   spec districts = election.districts
   spec whole = weight_of(election, :anything)
   claim result.size == election.sides.size
@@ -107,19 +112,12 @@ fn whole_seats(election: Election) -> List<Int> {
     one_combination_remains(districts)
   }
 
-  projected = Projection.of(election)
   rounding.to_whole_seats(projected.weights, projected.whole, standings.chamber_size(election))
 }
 
 fn exact_text(weight: Integer, whole: Integer) -> Text {
   (numerator, denominator) = chance.in_lowest_terms(weight, whole)
   if denominator == Integer.from_int(1) { "{numerator}" } else { "{numerator}/{denominator}" }
-}
-
-fn figures(election: Election, style: Style) -> List<Text> {
-  if style is :rounded { return whole_seats(election).map(seats => "{seats}") }
-  projected = Projection.of(election)
-  projected.weights.map(weight => exact_text(weight, projected.whole))
 }
 
 // Whether this figure is a majority, though the side expects to be half a seat or more short of
@@ -130,19 +128,45 @@ spec fn is_rounded_to_majority(election: Election, side: Side, seats: Int) -> Bo
     and 2 * expected_weight(election, side) <= (2 * majority - 1) * weight_of(election, :anything)
 }
 
+fn rounded_to_majority(election: Election, projected: Projection, seats: [Int]) -> Side? {
+  proved require projected.is_of(election)
+  proved require seats.size == election.sides.size and every figure in seats { figure >= 0 }
+  proved require seats.sum() == election.districts.sum(district => district.seats)
+  claim every side, figure in seats {
+    (result == side) == is_rounded_to_majority(election, side, figure)
+  }
+
+  majority = standings.majority_of(standings.chamber_size(election))
+  side = try seats.find_where(figure => figure >= majority)
+  short_by = projected.whole.mul_int(majority).sub(projected.weights[side])
+  if short_by.mul_int(2).compare(projected.whole) >= 0 { side } else { none }
+}
+
+fn figures_text(election: Election, figures: [Text]) -> Text {
+  entries = List.filled_by(election.sides.size, side => "{election.sides[side]} {figures[side]}")
+  "Projected seats: {printf.replace_control_chars(entries.join(", "))}."
+}
+
 fn warning(name: Str) -> Text {
   " Only rounding gives {printf.replace_control_chars(name)} a majority."
 }
 
 pub fn summary(election: Election, style: Style) -> Text uses nothing {
   // No majority that's owed to rounding is printed without a word.
-  claim every side, seats in whole_seats(election) {
+  claim every side, seats in whole_seats(election, Projection.of(election)) {
     if style is :rounded and is_rounded_to_majority(election, side, seats) {
       result.ends_with("{warning(election.sides[side])}\n")
     }
   }
 
-  shown = figures(election, style)
-  entries = List.filled_by(election.sides.size, side => "{election.sides[side]} {shown[side]}")
-  "Projected seats: {printf.replace_control_chars(entries.join(", "))}.\n"
+  projected = Projection.of(election)
+  if style is :exact {
+    fractions = projected.weights.map(weight => exact_text(weight, projected.whole))
+    return "{figures_text(election, fractions)}\n"
+  }
+
+  seats = whole_seats(election, projected)
+  line = figures_text(election, seats.map(figure => "{figure}"))
+  side = rounded_to_majority(election, projected, seats) else return "{line}\n"
+  "{line}{warning(election.sides[side])}\n"
 }
