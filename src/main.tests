@@ -118,6 +118,40 @@ test "the rest of the chamber isn't headed by the name of a side called Others" 
   })
 }
 
+test "the key race's last column isn't headed by the name of a side called Deadlock"
+    with scenarios {
+  file = """
+    side Green
+    side Deadlock
+    mood Calm | 1
+    district North | 4 | 50 50
+    district South | 3 | 50 50
+
+    """
+  expected = """
+    7 seats, 4 for a majority. 2 of 2 races undeclared. The result is still open.
+
+                        Seats  Needs      Chance  Combinations
+    Green                   0      4      50.00%             2
+    Deadlock                0      4      50.00%             2
+    Deadlocked chamber                impossible             0
+    Undeclared              7
+
+    Mood      At first           Now
+    Calm  the only one  the only one
+
+    The race that matters most is North, with 4 seats.
+    If it goes to  Chance  Green majority  Deadlock majority  Deadlocked chamber
+    Green          50.00%         certain         impossible          impossible
+    Deadlock       50.00%      impossible            certain          impossible
+
+    """
+  with_tool(() => {
+    write_file("clash", file)
+    expect run_command("report clash") == reported(expected, "0 calls in clash.calls")
+  })
+}
+
 test "the report says when the result is settled" with scenarios {
   with_tool(() => {
     write_file("won", "{night}call North | Blue\ncall West | Blue\n")
