@@ -43,6 +43,34 @@ test "a night with thousands of combinations is printed as the model says" {
   expect_cells_of_model(night.with_call(3, none).with_call(6, none), each(Style.all))
 }
 
+// Every table's cells, as the model has them for sides with plain names.
+fn model_cells(night: Night) -> List<Text> {
+  rows = model_report.summary(night, :rounded) + model_report.distributions(night, :rounded)
+  rows.flat_map(row => copy row)
+}
+
+test "whichever labels the sides are named after, each table's label gives way alike" {
+  night = fixed_night(each(0..60))
+  label = each(Label.all)
+  (names, wording): (List<Text>, Text) = each(
+    ([label.short.upper_ascii()], "{label.long}"),
+    (["{label.long}", "{label.short}"], "{label.long}*"),
+  )
+
+  var file = night.file()
+  for side, name in names { file = file.replace("S{side}", name) }
+  election = election_file.parse(file)
+  printed = cells(summary(election, :rounded) + distributions(election, :rounded))
+  expected = model_cells(night).map(cell => {
+    if cell == label.short { return copy wording }
+    var renamed = copy cell
+    for side, name in names { renamed = renamed.replace("S{side}", name) }
+    renamed
+  })
+
+  expect printed.flat_map(row => copy row) == expected
+}
+
 fn figures(file: Str, calls: Str = "") -> Text {
   election = election_file.parse_both(files_of(file, calls))
   summary(election, :exact) + distributions(election, :exact)
