@@ -150,7 +150,7 @@ fn key_race_table(forecast: Forecast, style: Style) -> Text {
 
   var heading: List<Text> = ["If it goes to", "Chance"]
   for name in election.sides { heading.push("{name} majority") }
-  heading.push("Deadlock")
+  heading.push(Label.deadlock.wording(election))
   var rows: List<List<Text>> = [heading]
   for winner in district.candidates {
     var called = copy election
