@@ -152,6 +152,40 @@ test "the key race's last column isn't headed by the name of a side called Deadl
   })
 }
 
+test "the report's first line has commas in its numbers, and the tables don't" with scenarios {
+  file = """
+    chamber 3500
+    side Red
+    side Blue
+    mood Calm | 1
+    district North | 2000 | 60 40
+    district South | 1500 | 50 50
+
+    """
+  expected = """
+    3,500 seats, 1,751 for a majority. 1 of 2 races undeclared. The result is still open.
+
+                Seats  Needs      Chance  Combinations
+    Red             0   1751      60.00%             1
+    Blue         1500    251      40.00%             1
+    Deadlock                  impossible             0
+    Undeclared   2000
+
+    Mood      At first           Now
+    Calm  the only one  the only one
+
+    The race that matters most is North, with 2,000 seats.
+    If it goes to  Chance  Red majority  Blue majority    Deadlock
+    Red            60.00%       certain     impossible  impossible
+    Blue           40.00%    impossible        certain  impossible
+
+    """
+  with_tool(() => {
+    write_file("large", file)
+    expect run_command("call large South Blue") == reported(expected, "1 call in large.calls")
+  })
+}
+
 test "the report says when the result is settled" with scenarios {
   with_tool(() => {
     write_file("won", "{night}call North | Blue\ncall West | Blue\n")

@@ -71,7 +71,7 @@ fn headline(night: Night) -> Text {
   }
 
   races = if night.contests.size == 1 { "1 race" } else { "{night.contests.size} races" }
-  "{seats_text(chamber(night))}, {majority(night)} for a majority. "
+  "{seats_text(chamber(night))}, {majority(night).with_commas()} for a majority. "
     + "{night.contests.count(contest => contest.is_open())} of {races} undeclared. {verdict}"
 }
 

@@ -12,6 +12,11 @@ test "a count of over 18 digits is shortened, unless it has to be exact" {
   expect count_text(ten.pow(18), :exact) == "1,000,000,000,000,000,000"
 }
 
+test "the first line counts over a thousand races with commas" {
+  election = samples.red_and_blue(List.filled_by(1200, at => samples.duel("D{at}", 2, [50, 50])))
+  expect headline(election) == "2,400 seats, 1,201 for a majority. 1,200 of 1,200 races undeclared."
+}
+
 test "a label gives way to a side of the same name, in any case" {
   election = election_file.parse("""
     side undeclared
