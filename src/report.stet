@@ -40,8 +40,8 @@ fn headline(election: Election) -> Text {
   chamber = standings.chamber_size(election)
   majority = standings.majority_of(chamber)
   open_races = election.districts.count(district => district.holder() is none)
-  "{chamber.with_noun("seat", "seats")}, {majority} for a majority. "
-    + "{open_races} of {election.districts.size.with_noun("race", "races")} undeclared."
+  "{chamber.with_noun("seat", "seats")}, {majority.with_commas()} for a majority. "
+    + "{open_races.with_commas()} of {election.districts.size.with_noun("race", "races")} undeclared."
 }
 
 // Whether the cell says "certain" just when every remaining combination gives the event, and
