@@ -40,8 +40,9 @@ fn headline(election: Election) -> Text {
   chamber = standings.chamber_size(election)
   majority = standings.majority_of(chamber)
   open_races = election.districts.count(district => district.holder() is none)
+  races = election.districts.size.with_noun("race", "races")
   "{chamber.with_noun("seat", "seats")}, {majority.with_commas()} for a majority. "
-    + "{open_races.with_commas()} of {election.districts.size.with_noun("race", "races")} undeclared."
+    + "{open_races.with_commas()} of {races} undeclared."
 }
 
 // Whether the cell says "certain" just when every remaining combination gives the event, and
