@@ -1,4 +1,5 @@
-// These tests run the real main on a simulated machine.
+// The elections and helpers that the tests in end_to_end/ share. Those run the real main on a
+// simulated machine.
 import file_details
 import tasks
 import server/scenarios {
@@ -9,7 +10,7 @@ import ./model { Night }
 import ./model_report { cells }
 import ./nights { Draw }
 
-const night = """
+pub const night = """
   side Red
   side Blue
   mood Red wave | 1
@@ -20,7 +21,47 @@ const night = """
 
   """
 
-fn with_tool(scene: fn()) {
+pub const seven_seats = """
+  chamber 7
+  side Red
+  side Blue
+  mood Red wave | 1
+  mood Blue wave | 3
+  district North | 2 | 80 20 | 40 60
+  district South | 2 | 70 30 | 30 70
+  district East | 3 | 60 40 | 20 80
+
+  """
+
+pub const greens = """
+  chamber 7
+  side Green
+  side Green Left
+  mood Calm | 1
+  district North | 4 | 50 50
+  district South | 3 | 50 50
+
+  """
+
+pub const isles = """
+  chamber 30
+  side Harbour
+  side Orchard
+  mood Harbour tide | 3
+  mood Dead heat | 4
+  mood Orchard surge | 3
+  district Port Ansel    | 6     | 95 5  | 85 15 | 65 35
+  district Saltmarsh     | 3     | 90 10 | 70 30 | 45 55
+  district Gull Point    | 2     | 85 15 | 50 50 | 15 85
+  district Midwick       | 5     | 75 25 | 50 50 | 25 75
+  district Tern Island   | 1     | 70 30 | 55 45 | 35 65
+  district Long Acre     | 4     | 55 45 | 35 65 | 10 90
+  district Cider Vale    | 5     | 30 70 | 12 88 | 2 98
+  district High Pasture  | 3     | 20 80 | 5 95  | 0.5 99.5
+  district The Lightship | 1     | 100 - | 100 - | 100 -
+  """
+
+pub fn with_tool(scene: fn()) {
   scenarios.run(
     main,
     autostart: false,
@@ -30,183 +71,23 @@ fn with_tool(scene: fn()) {
 }
 
 // `calls` is what standard error says of the calls file.
-fn reported(figures: Str, calls: Str) -> CommandResult {
+pub fn reported(figures: Str, calls: Str) -> CommandResult {
   CommandResult { stdout: figures, stderr: "majority: {calls}\n" }
 }
 
-test "the report says what each side needs" with scenarios {
-  expected = """
-    4 seats, 3 for a majority. 3 of 3 races undeclared. The result is still open.
-
-                Seats  Needs  Chance  Combinations
-    Red             0      3  44.00%             3
-    Blue            0      3  34.00%             3
-    Deadlock                  22.00%             2
-    Undeclared      4
-
-    Mood       At first     Now
-    Red wave     50.00%  50.00%
-    Blue wave    50.00%  50.00%
-
-    The race that matters most is North, with 2 seats.
-    If it goes to  Chance  Red majority  Blue majority  Deadlock
-    Red            60.00%        73.33%     impossible    26.67%
-    Blue           40.00%    impossible         85.00%    15.00%
-
-    """
-  with_tool(() => {
-    expect run_command("report night") == reported(expected, "0 calls in night.calls")
-  })
+pub fn refused(message: Str) -> CommandResult {
+  CommandResult { exit_code: 1, stderr: "majority: {message}\n" }
 }
 
-test "seats lists every way to split the chamber" with scenarios {
-  expected = """
-    Red  Blue  Chance  At least  Majority
-      4     0  14.00%    14.00%  Red       ##############
-      3     1  30.00%    44.00%  Red       ##############################
-      2     2  22.00%    66.00%            ######################
-      1     3  20.00%    86.00%  Blue      ####################
-      0     4  14.00%   certain  Blue      ##############
-
-    """
-  with_tool(() => {
-    expect run_command("seats night") == CommandResult { stdout: expected }
-  })
-}
-
-test "with three sides, seats has a table for each" with scenarios {
-  expected = """
-    A  Others  Chance  At least  Majority
-    2       0  75.00%    75.00%  A         ##############################
-    0       2  25.00%   certain            ##########
-
-    B  Others  Chance  At least  Majority
-    2       0  25.00%    25.00%  B         ##########
-    0       2  75.00%   certain            ##############################
-
-    C  Others   Chance  At least  Majority
-    2       0   <0.01%    <0.01%  C
-    0       2  >99.99%   certain            ##############################
-
-    """
-  with_tool(() => {
-    write_file("three", "side A\nside B\nside C\nmood M | 1\ndistrict D | 2 | 75 25 0")
-    expect run_command("seats three") == CommandResult { stdout: expected }
-  })
-}
-
-test "the rest of the chamber isn't headed by the name of a side called Others" with scenarios {
-  file = """
-    side Red
-    side Blue
-    side Others
-    mood Calm | 1
-    district North | 2 | 50 50 -
-    district South | 1 | 40 40 20
-    """
-  expected = """
-    Red  All other sides  Chance  At least  Majority
-      3                0  20.00%    20.00%  Red       ####################
-      2                1  30.00%    50.00%  Red       ##############################
-      1                2  20.00%    70.00%            ####################
-      0                3  30.00%   certain            ##############################
-
-    """
-  with_tool(() => {
-    write_file("others", file)
-    expect run_command("seats others").stdout.starts_with(expected)
-  })
-}
-
-test "the key race's last column isn't headed by the name of a side called Deadlock"
-    with scenarios {
-  file = """
-    side Green
-    side Deadlock
-    mood Calm | 1
-    district North | 4 | 50 50
-    district South | 3 | 50 50
-
-    """
-  expected = """
-    7 seats, 4 for a majority. 2 of 2 races undeclared. The result is still open.
-
-                        Seats  Needs      Chance  Combinations
-    Green                   0      4      50.00%             2
-    Deadlock                0      4      50.00%             2
-    Deadlocked chamber                impossible             0
-    Undeclared              7
-
-    Mood      At first           Now
-    Calm  the only one  the only one
-
-    The race that matters most is North, with 4 seats.
-    If it goes to  Chance  Green majority  Deadlock majority  Deadlocked chamber
-    Green          50.00%         certain         impossible          impossible
-    Deadlock       50.00%      impossible            certain          impossible
-
-    """
-  with_tool(() => {
-    write_file("clash", file)
-    expect run_command("report clash") == reported(expected, "0 calls in clash.calls")
-  })
-}
-
-test "the report's first line has commas in its numbers, and the tables don't" with scenarios {
-  file = """
-    chamber 3500
-    side Red
-    side Blue
-    mood Calm | 1
-    district North | 2000 | 60 40
-    district South | 1500 | 50 50
-
-    """
-  expected = """
-    3,500 seats, 1,751 for a majority. 1 of 2 races undeclared. The result is still open.
-
-                Seats  Needs      Chance  Combinations
-    Red             0   1751      60.00%             1
-    Blue         1500    251      40.00%             1
-    Deadlock                  impossible             0
-    Undeclared   2000
-
-    Mood      At first           Now
-    Calm  the only one  the only one
-
-    The race that matters most is North, with 2,000 seats.
-    If it goes to  Chance  Red majority  Blue majority    Deadlock
-    Red            60.00%       certain     impossible  impossible
-    Blue           40.00%    impossible        certain  impossible
-
-    """
-  with_tool(() => {
-    write_file("large", file)
-    expect run_command("call large South Blue") == reported(expected, "1 call in large.calls")
-  })
-}
-
-test "the report says when the result is settled" with scenarios {
-  with_tool(() => {
-    write_file("won", "{night}call North | Blue\ncall West | Blue\n")
-    expect run_command("report won").stdout.contains("A majority for Blue is certain.")
-    expect run_command("report won").stdout.ends_with("No race can change this result.\n")
-    write_file("tied", "{night}call North | Red\ncall East | Blue\ncall West | Blue\n")
-    expect run_command("report tied").stdout.contains("A deadlock is certain.")
-  })
-}
-
-test "--exact prints fractions" with scenarios {
-  with_tool(() => {
-    expect run_command("report night --exact").stdout.contains("11/25")
-  })
-}
-
-test "the report says when no mood allowed for the calls" with scenarios {
-  with_tool(() => {
-    write_file("upset", "{night}district Safe | 1 | 100 0 | 100 0\ncall Safe | Blue\n")
-    expect run_command("report upset").stdout.contains("Every mood gave 0% to a result")
-  })
+pub fn each_command(file: Str) -> Text {
+  each(
+    "report {file}",
+    "seats {file}",
+    "projection {file}",
+    "path {file} Red",
+    "call {file} North Blue",
+    "retract {file} North",
+  )
 }
 
 test "a file that's wrong or missing is reported" with scenarios {
@@ -303,10 +184,6 @@ test "a call of North for Green doesn't go to North Shore, or to Green Left" wit
   })
 }
 
-fn refused(message: Str) -> CommandResult {
-  CommandResult { exit_code: 1, stderr: "majority: {message}\n" }
-}
-
 test "a refused call or retraction leaves the files alone" with scenarios {
   with_tool(() => {
     expect run_command("call late West Blue") == refused("West is already called for Red")
@@ -320,18 +197,6 @@ test "a refused call or retraction leaves the files alone" with scenarios {
     expect read_file("x") is none and read_file("x.calls") is none
   })
 }
-
-const seven_seats = """
-  chamber 7
-  side Red
-  side Blue
-  mood Red wave | 1
-  mood Blue wave | 3
-  district North | 2 | 80 20 | 40 60
-  district South | 2 | 70 30 | 30 70
-  district East | 3 | 60 40 | 20 80
-
-  """
 
 test "a call counts under the editors' new weights, until it's retracted" with scenarios {
   called = """
@@ -441,17 +306,6 @@ test "a call that the editors' file has too is saved, and outlasts that line" wi
   })
 }
 
-fn each_command(file: Str) -> Text {
-  each(
-    "report {file}",
-    "seats {file}",
-    "projection {file}",
-    "path {file} Red",
-    "call {file} North Blue",
-    "retract {file} North",
-  )
-}
-
 test "every command refuses files that contradict each other" with scenarios {
   with_tool(() => {
     write_file("seven", "{seven_seats}call North | Blue\n")
@@ -492,16 +346,6 @@ test "every command refuses a chamber line that a cut would lose with the distri
     expect read_file("seven.calls") is none
   })
 }
-
-const greens = """
-  chamber 7
-  side Green
-  side Green Left
-  mood Calm | 1
-  district North | 4 | 50 50
-  district South | 3 | 50 50
-
-  """
 
 test "every command refuses a call that may have been cut to another side's name" with scenarios {
   advice = "may be 'Green Left' cut short; check the side, and end the line with a newline"
@@ -816,24 +660,6 @@ test "a path reads both files, and writes neither" with scenarios {
   })
 }
 
-const isles = """
-  chamber 30
-  side Harbour
-  side Orchard
-  mood Harbour tide | 3
-  mood Dead heat | 4
-  mood Orchard surge | 3
-  district Port Ansel    | 6     | 95 5  | 85 15 | 65 35
-  district Saltmarsh     | 3     | 90 10 | 70 30 | 45 55
-  district Gull Point    | 2     | 85 15 | 50 50 | 15 85
-  district Midwick       | 5     | 75 25 | 50 50 | 25 75
-  district Tern Island   | 1     | 70 30 | 55 45 | 35 65
-  district Long Acre     | 4     | 55 45 | 35 65 | 10 90
-  district Cider Vale    | 5     | 30 70 | 12 88 | 2 98
-  district High Pasture  | 3     | 20 80 | 5 95  | 0.5 99.5
-  district The Lightship | 1     | 100 - | 100 - | 100 -
-  """
-
 test "a rehearsal's calls still count, and the report says where they are" with scenarios {
   expected = """
     30 seats, 16 for a majority. 4 of 9 races undeclared. A majority for Harbour is certain.
@@ -989,145 +815,5 @@ test "a path prints no control character from a name" with scenarios {
     write_file("odd", "side R\u{7}d\nside B\nmood M | 1\ndistrict N\u{1b}h | 1 | 50 50")
     printed = run_command("path odd R\u{7}d").stdout
     expect printed.starts_with("R\u{fffd}d holds 0") and printed.count("N\u{fffd}h") == 2
-  })
-}
-
-fn projected(figures: Str) -> CommandResult {
-  CommandResult { stdout: "Projected seats: {figures}.\n" }
-}
-
-test "a projection follows the calls, and writes no file" with scenarios {
-  with_tool(() => {
-    write_file("isles", isles)
-    expect run_command("projection isles") == projected("Harbour 14, Orchard 16")
-    expect read_file("isles.calls") is none
-
-    write_file("isles.calls", "call Midwick | Orchard\n")
-    expect run_command("projection isles") == projected("Harbour 11, Orchard 19")
-    expect run_command("projection isles --exact")
-      == projected("Harbour 42047/4000, Orchard 77953/4000")
-    expect read_file("isles") == isles and read_file("isles.calls") == "call Midwick | Orchard\n"
-  })
-}
-
-const four_sides = """
-  chamber 20
-  side Red
-  side Blue
-  side Green Left
-  side Gold
-  mood Calm | 1
-  mood Storm | 3
-  district North | 10 | 60 40 - - | 20 80 - -
-  district South | 6 | 50 30 20 0 | 30 30 40 0
-  district Isle | 4 | - - 100 - | - - 100 -
-
-  """
-
-test "a projection lists every side, even one with 0" with scenarios {
-  with_tool(() => {
-    write_file("four", four_sides)
-    expect run_command("projection four") == projected("Red 5, Blue 9, Green Left 6, Gold 0")
-    expect run_command("projection four --exact")
-      == projected("Red 51/10, Blue 44/5, Green Left 61/10, Gold 0")
-  })
-}
-
-test "a projection refuses what the report does" with scenarios {
-  with_tool(() => {
-    write_file("four", four_sides.replace("60 40", "60 30"))
-    result = run_command("projection four")
-    expect result.exit_code == 1 and result.stdout == "" and result.stderr.contains("100")
-    expect result == run_command("report four")
-    expect run_command("projection x") == run_command("report x")
-    expect run_command("projection").exit_code == 2
-  })
-}
-
-test "a projection counts a call that every mood gave 0%" with scenarios {
-  file = """
-    side Red
-    side Blue
-    mood Calm | 1
-    mood Storm | 1
-    district North | 3 | 100 0 | 100 0
-    district South | 10 | 90 10 | 50 50
-    district East | 2 | 80 20 | 40 60
-    """
-  with_tool(() => {
-    write_file("upset", file)
-    write_file("upset.calls", "call North | Blue\n")
-    expect run_command("projection upset") == projected("Red 8, Blue 7")
-  })
-}
-
-test "a projection of a finished night is its result" with scenarios {
-  file = """
-    side Red
-    side Blue
-    side Green
-    mood Calm | 1
-    district North | 3 | 70 20 10
-    district South | 2 | 70 20 10
-    district Isle | 1 | 100 - -
-    call North | Blue
-    """
-  with_tool(() => {
-    write_file("over", file)
-    write_file("over.calls", "call South | Green\n")
-    expect run_command("projection over") == projected("Red 1, Blue 3, Green 2")
-  })
-}
-
-test "projected seats add up to the chamber where the nearest numbers wouldn't" with scenarios {
-  start = "side A\nside B\nside C\nmood M | 1\ndistrict D"
-  with_tool(() => {
-    write_file("short", "{start} | 10 | 33 34 33")
-    expect run_command("projection short") == projected("A 3, B 4, C 3")
-    write_file("over", "{start} | 10 | 37 26 37")
-    expect run_command("projection over") == projected("A 4, B 2, C 4")
-    write_file("tied", "{start} | 435 | 50 50 -")
-    expect run_command("projection tied")
-      == projected("A 218, B 217, C 0. Only rounding gives A a majority")
-  })
-}
-
-test "a projection says when only rounding gives a majority" with scenarios {
-  file = """
-    chamber 10
-    side Red
-    side Blue
-    side Green
-    mood Calm | 1
-    district North | 5 | 100 - -
-    district South | 2 | - 100 -
-    district East | 2 | - - 100
-    district West | 1 | 40 30 30
-
-    """
-  warned = projected("Red 6, Blue 2, Green 2. Only rounding gives Red a majority")
-  with_tool(() => {
-    write_file("close", file)
-    expect run_command("projection close") == warned
-    expect run_command("projection close --exact") == projected("Red 27/5, Blue 23/10, Green 23/10")
-    write_file("close", file.replace("40 30 30", "50 25 25"))
-    expect run_command("projection close") == warned
-    write_file("close", file.replace("40 30 30", "50.000000000000001 25 24.999999999999999"))
-    expect run_command("projection close") == projected("Red 6, Blue 2, Green 2")
-
-    write_file("greens", greens)
-    expect run_command("projection greens")
-      == projected("Green 4, Green Left 3. Only rounding gives Green a majority")
-  })
-}
-
-test "a projection prints no commas in a number, and no control character" with scenarios {
-  with_tool(() => {
-    write_file("odd", "side R\u{7}d\nside B\nmood M | 1\ndistrict N | 4000000 | 25 75")
-    expect run_command("projection odd{each("", " --exact")}")
-      == projected("R\u{fffd}d 1000000, B 3000000")
-    write_file("odd", "side R\u{7}d\nside B\nmood M | 1\ndistrict N | 1 | 50 50")
-    expect run_command("projection odd")
-      == projected("R\u{fffd}d 1, B 0. Only rounding gives R\u{fffd}d a majority")
   })
 }

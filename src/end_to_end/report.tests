@@ -1,0 +1,119 @@
+// What `report` prints.
+import server/scenarios { run_command, write_file }
+import ../main { night, reported, with_tool }
+
+test "the report says what each side needs" with scenarios {
+  expected = """
+    4 seats, 3 for a majority. 3 of 3 races undeclared. The result is still open.
+
+                Seats  Needs  Chance  Combinations
+    Red             0      3  44.00%             3
+    Blue            0      3  34.00%             3
+    Deadlock                  22.00%             2
+    Undeclared      4
+
+    Mood       At first     Now
+    Red wave     50.00%  50.00%
+    Blue wave    50.00%  50.00%
+
+    The race that matters most is North, with 2 seats.
+    If it goes to  Chance  Red majority  Blue majority  Deadlock
+    Red            60.00%        73.33%     impossible    26.67%
+    Blue           40.00%    impossible         85.00%    15.00%
+
+    """
+  with_tool(() => {
+    expect run_command("report night") == reported(expected, "0 calls in night.calls")
+  })
+}
+
+test "the report says when the result is settled" with scenarios {
+  with_tool(() => {
+    write_file("won", "{night}call North | Blue\ncall West | Blue\n")
+    expect run_command("report won").stdout.contains("A majority for Blue is certain.")
+    expect run_command("report won").stdout.ends_with("No race can change this result.\n")
+    write_file("tied", "{night}call North | Red\ncall East | Blue\ncall West | Blue\n")
+    expect run_command("report tied").stdout.contains("A deadlock is certain.")
+  })
+}
+
+test "--exact prints fractions" with scenarios {
+  with_tool(() => {
+    expect run_command("report night --exact").stdout.contains("11/25")
+  })
+}
+
+test "the report says when no mood allowed for the calls" with scenarios {
+  with_tool(() => {
+    write_file("upset", "{night}district Safe | 1 | 100 0 | 100 0\ncall Safe | Blue\n")
+    expect run_command("report upset").stdout.contains("Every mood gave 0% to a result")
+  })
+}
+
+test "the report's first line has commas in its numbers, and the tables don't" with scenarios {
+  file = """
+    chamber 3500
+    side Red
+    side Blue
+    mood Calm | 1
+    district North | 2000 | 60 40
+    district South | 1500 | 50 50
+
+    """
+  expected = """
+    3,500 seats, 1,751 for a majority. 1 of 2 races undeclared. The result is still open.
+
+                Seats  Needs      Chance  Combinations
+    Red             0   1751      60.00%             1
+    Blue         1500    251      40.00%             1
+    Deadlock                  impossible             0
+    Undeclared   2000
+
+    Mood      At first           Now
+    Calm  the only one  the only one
+
+    The race that matters most is North, with 2,000 seats.
+    If it goes to  Chance  Red majority  Blue majority    Deadlock
+    Red            60.00%       certain     impossible  impossible
+    Blue           40.00%    impossible        certain  impossible
+
+    """
+  with_tool(() => {
+    write_file("large", file)
+    expect run_command("call large South Blue") == reported(expected, "1 call in large.calls")
+  })
+}
+
+test "the key race's last column isn't headed by the name of a side called Deadlock"
+    with scenarios {
+  file = """
+    side Green
+    side Deadlock
+    mood Calm | 1
+    district North | 4 | 50 50
+    district South | 3 | 50 50
+
+    """
+  expected = """
+    7 seats, 4 for a majority. 2 of 2 races undeclared. The result is still open.
+
+                        Seats  Needs      Chance  Combinations
+    Green                   0      4      50.00%             2
+    Deadlock                0      4      50.00%             2
+    Deadlocked chamber                impossible             0
+    Undeclared              7
+
+    Mood      At first           Now
+    Calm  the only one  the only one
+
+    The race that matters most is North, with 4 seats.
+    If it goes to  Chance  Green majority  Deadlock majority  Deadlocked chamber
+    Green          50.00%         certain         impossible          impossible
+    Deadlock       50.00%      impossible            certain          impossible
+
+    """
+  with_tool(() => {
+    write_file("clash", file)
+    expect run_command("report clash") == reported(expected, "0 calls in clash.calls")
+  })
+}
