@@ -53,6 +53,7 @@ pub const isles = """
   district The Lightship | 1     | 100 - | 100 - | 100 -
   """
 
+// The machine starts with two copies of `night`, and "late" has one call.
 pub fn with_tool(scene: fn()) {
   scenarios.run(
     main,
@@ -62,15 +63,17 @@ pub fn with_tool(scene: fn()) {
   )
 }
 
-// `calls` is what standard error says of the calls file.
-pub fn reported(figures: Str, calls: Str) -> CommandResult {
-  CommandResult { stdout: figures, stderr: "majority: {calls}\n" }
+// What `report`, `call` and `retract` give, if the calls file beside `file` has this many calls.
+pub fn reported(figures: Str, file: Str, calls: Int) -> CommandResult {
+  noun = if calls == 1 { "call" } else { "calls" }
+  CommandResult { stdout: figures, stderr: "majority: {calls} {noun} in {file}.calls\n" }
 }
 
 pub fn refused(message: Str) -> CommandResult {
   CommandResult { exit_code: 1, stderr: "majority: {message}\n" }
 }
 
+// The test runs once for each of the commands.
 pub fn each_command(file: Str) -> Text {
   each(
     "report {file}",

@@ -122,6 +122,6 @@ test "a call needs no newline if its side's name starts no other" with scenarios
   with_tool(() => {
     write_file("greens", "{greens}call South | Green\n")
     write_file("greens.calls", "call North | Green Left")
-    expect run_command("report greens") == reported(expected, "1 call in greens.calls")
+    expect run_command("report greens") == reported(expected, "greens", calls: 1)
   })
 }

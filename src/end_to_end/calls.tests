@@ -24,8 +24,8 @@ test "a call is saved, and changes the moods and the odds" with scenarios {
 
     """
   with_tool(() => {
-    expect run_command("call night north red") == reported(expected, "1 call in night.calls")
-    expect run_command("report night") == reported(expected, "1 call in night.calls")
+    expect run_command("call night north red") == reported(expected, "night", calls: 1)
+    expect run_command("report night") == reported(expected, "night", calls: 1)
     expect read_file("night") == night
     expect read_file("night.calls") == "call North | Red\n"
   })
@@ -61,7 +61,7 @@ test "a call of North for Green doesn't go to North Shore, or to Green Left" wit
     """
   with_tool(() => {
     write_file("alike", file)
-    expect run_command("call alike north green") == reported(expected, "1 call in alike.calls")
+    expect run_command("call alike north green") == reported(expected, "alike", calls: 1)
   })
 }
 
@@ -149,10 +149,10 @@ test "a call counts under the editors' new weights, until it's retracted" with s
     """
   with_tool(() => {
     write_file("seven", seven_seats)
-    expect run_command("call seven North Blue") == reported(called, "1 call in seven.calls")
+    expect run_command("call seven North Blue") == reported(called, "seven", calls: 1)
     write_file("seven", seven_seats.replace("Blue wave | 3", "Blue wave | 1"))
-    expect run_command("report seven") == reported(reweighed, "1 call in seven.calls")
-    expect run_command("retract seven North") == reported(retracted, "0 calls in seven.calls")
+    expect run_command("report seven") == reported(reweighed, "seven", calls: 1)
+    expect run_command("retract seven North") == reported(retracted, "seven", calls: 0)
   })
 }
 
@@ -180,7 +180,7 @@ test "both files' calls count, and the editors' can't be retracted" with scenari
   with_tool(() => {
     write_file("seven", "{seven_seats}call North | Blue\n")
     write_file("seven.calls", calls)
-    expect run_command("report seven") == reported(expected, "2 calls in seven.calls")
+    expect run_command("report seven") == reported(expected, "seven", calls: 2)
     expect run_command("retract seven North")
       == refused("line 9: North is called in the editors' file; delete this line by hand")
     expect read_file("seven.calls") == calls
@@ -219,7 +219,7 @@ test "a rehearsal's calls still count, and the report says where they are" with 
   with_tool(() => {
     write_file("night.txt", isles)
     write_file("night.txt.calls", races.map(race => "call {race} | Harbour\n").join(""))
-    expect run_command("report night.txt") == reported(expected, "4 calls in night.txt.calls")
+    expect run_command("report night.txt") == reported(expected, "night.txt", calls: 4)
   })
 }
 

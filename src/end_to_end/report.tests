@@ -23,7 +23,7 @@ test "the report says what each side needs" with scenarios {
 
     """
   with_tool(() => {
-    expect run_command("report night") == reported(expected, "0 calls in night.calls")
+    expect run_command("report night") == reported(expected, "night", calls: 0)
   })
 }
 
@@ -80,7 +80,7 @@ test "the report's first line has commas in its numbers, and the tables don't" w
     """
   with_tool(() => {
     write_file("large", file)
-    expect run_command("call large South Blue") == reported(expected, "1 call in large.calls")
+    expect run_command("call large South Blue") == reported(expected, "large", calls: 1)
   })
 }
 
@@ -114,6 +114,6 @@ test "the key race's last column isn't headed by the name of a side called Deadl
     """
   with_tool(() => {
     write_file("clash", file)
-    expect run_command("report clash") == reported(expected, "0 calls in clash.calls")
+    expect run_command("report clash") == reported(expected, "clash", calls: 0)
   })
 }
