@@ -53,6 +53,19 @@ pub const isles = """
   district The Lightship | 1     | 100 - | 100 - | 100 -
   """
 
+pub const three_sides = """
+  chamber 8
+  side Red
+  side Blue
+  side Green
+  mood Calm | 1
+  district North | 3 | 100 - -
+  district South | 3 | 40 40 20
+  district East | 1 | 50 50 -
+  district West | 1 | - 50 50
+
+  """
+
 // The machine starts with two copies of `night`, and "late" has one call.
 pub fn with_tool(scene: fn()) {
   scenarios.run(

@@ -125,3 +125,15 @@ test "a call needs no newline if its side's name starts no other" with scenarios
     expect run_command("report greens") == reported(expected, "greens", calls: 1)
   })
 }
+
+test "every command refuses odds that a cut could take a side out of" with scenarios {
+  message = "line 5: a cut in these odds could take a side out of the race unnoticed; "
+    + "write 0 for -0, and put every side above this line"
+  with_tool(() => {
+    write_file(
+      "zero",
+      "chamber 3\nside Red\nside Blue\nmood Calm | 1\ndistrict North | 3 | 100 -0\n",
+    )
+    expect run_command(each_command("zero")) == refused(message)
+  })
+}

@@ -1,31 +1,33 @@
 // `call` and `retract`, and the calls file that they keep.
 import file_details
 import server/scenarios { read_file, run_command, write_file }
-import ../main { isles, night, refused, reported, seven_seats, with_tool }
+import ../main { isles, night, refused, reported, seven_seats, three_sides, with_tool }
+
+// The report on `night` once North is called for Red.
+const north_for_red = """
+  4 seats, 3 for a majority. 2 of 3 races undeclared. The result is still open.
+
+              Seats  Needs      Chance  Combinations
+  Red             2      1      73.33%             3
+  Blue            0      3  impossible             0
+  Deadlock                      26.67%             1
+  Undeclared      2
+
+  Mood       At first     Now
+  Red wave     50.00%  66.67%
+  Blue wave    50.00%  33.33%
+
+  The race that matters most is West, with 1 seat.
+  If it goes to  Chance  Red majority  Blue majority    Deadlock
+  Red            50.00%       certain     impossible  impossible
+  Blue           50.00%        46.67%     impossible      53.33%
+
+  """
 
 test "a call is saved, and changes the moods and the odds" with scenarios {
-  expected = """
-    4 seats, 3 for a majority. 2 of 3 races undeclared. The result is still open.
-
-                Seats  Needs      Chance  Combinations
-    Red             2      1      73.33%             3
-    Blue            0      3  impossible             0
-    Deadlock                      26.67%             1
-    Undeclared      2
-
-    Mood       At first     Now
-    Red wave     50.00%  66.67%
-    Blue wave    50.00%  33.33%
-
-    The race that matters most is West, with 1 seat.
-    If it goes to  Chance  Red majority  Blue majority    Deadlock
-    Red            50.00%       certain     impossible  impossible
-    Blue           50.00%        46.67%     impossible      53.33%
-
-    """
   with_tool(() => {
-    expect run_command("call night north red") == reported(expected, "night", calls: 1)
-    expect run_command("report night") == reported(expected, "night", calls: 1)
+    expect run_command("call night north red") == reported(north_for_red, "night", calls: 1)
+    expect run_command("report night") == reported(north_for_red, "night", calls: 1)
     expect read_file("night") == night
     expect read_file("night.calls") == "call North | Red\n"
   })
@@ -248,5 +250,66 @@ test "a calls file that's a link to the editors' file doesn't get it written" wi
     expect run_command("call night North Red")
       == refused("night.calls: line 1: expected `call DISTRICT | SIDE`")
     expect read_file("night") == night
+  })
+}
+
+test "a call that every mood gave 0% keeps those that missed the fewest" with scenarios {
+  file = """
+    chamber 7
+    side Red
+    side Blue
+    mood Calm | 1
+    mood Storm | 2
+    mood Gale | 1
+    district North | 1 | 100 0 | 100 0 | 100 0
+    district South | 1 | 50 50 | 80 20 | 100 0
+    district East | 3 | 70 30 | 40 60 | 90 10
+    district West | 2 | 100 0 | 50 50 | 90 10
+    call South | Blue
+
+    """
+  expected = """
+    7 seats, 4 for a majority. 2 of 4 races undeclared. The result is still open.
+
+                Seats  Needs      Chance  Combinations
+    Red             0      4       43/90             1
+    Blue            2      2       47/90             3
+    Deadlock                  impossible             0
+    Undeclared      5
+
+    Mood   At first        Now
+    Calm        1/4        5/9
+    Storm       1/2        4/9
+    Gale        1/4  ruled out
+    Every mood gave 0% to a result that has been called. Those that missed the fewest are kept.
+
+    The race that matters most is East, with 3 seats.
+    If it goes to  Chance  Red majority  Blue majority    Deadlock
+    Red             17/30         43/51           8/51  impossible
+    Blue            13/30    impossible        certain  impossible
+
+    """
+  with_tool(() => {
+    write_file("upset", file)
+    expect run_command("call upset North Blue --exact") == reported(expected, "upset", calls: 1)
+  })
+}
+
+test "a retraction finds its race in untidy files" with scenarios {
+  file = "\u{feff}# Tonight\r\ncall  north|RED\r\nchamber 4\r\n\r\n"
+    + "  district\tNorth|2|80%  20%|40.0 60\r\nside Red\r\ndistrict East | 1 | 60 40 | 20 80\r\n"
+    + "mood Red wave | 0.5\r\ndistrict West | 1 | 50 50 | 50 50\r\n"
+    + "side Blue\r\nmood Blue wave | 0.50"
+  with_tool(() => {
+    write_file("untidy", file)
+    write_file("untidy.calls", "# Late desk\r\ncall West | Blue\r\ncall WEST|blue")
+    expect run_command("retract untidy ' west '") == reported(north_for_red, "untidy", calls: 0)
+  })
+}
+
+test "a call for a side that isn't standing is refused" with scenarios {
+  with_tool(() => {
+    write_file("three", three_sides)
+    expect run_command("call three East Green") == refused("Green isn't standing in East")
   })
 }

@@ -1,6 +1,6 @@
 // What `report` prints.
 import server/scenarios { run_command, write_file }
-import ../main { night, reported, with_tool }
+import ../main { night, reported, three_sides, with_tool }
 
 test "the report says what each side needs" with scenarios {
   expected = """
@@ -115,5 +115,55 @@ test "the key race's last column isn't headed by the name of a side called Deadl
   with_tool(() => {
     write_file("clash", file)
     expect run_command("report clash") == reported(expected, "clash", calls: 0)
+  })
+}
+
+test "a deadlock can be certain while races are undeclared" with scenarios {
+  expected = """
+    8 seats, 5 for a majority. 2 of 4 races undeclared. A deadlock is certain.
+
+                Seats  Needs      Chance  Combinations
+    Red             3      2  impossible             0
+    Blue            0      5  impossible             0
+    Green           3      2  impossible             0
+    Deadlock                     certain             4
+    Undeclared      2
+
+    Mood      At first           Now
+    Calm  the only one  the only one
+
+    No race can change this result.
+
+    """
+  with_tool(() => {
+    write_file("three", three_sides)
+    write_file("three.calls", "call South | Green\n")
+    expect run_command("report three") == reported(expected, "three", calls: 1)
+  })
+}
+
+test "a count of 19 digits is shortened, and the first of equal races matters most" with scenarios {
+  districts = List.filled_by(61, at => "district D{at + 1} | 1 | 50 50\n").join("")
+  expected = """
+    61 seats, 31 for a majority. 61 of 61 races undeclared. The result is still open.
+
+                Seats  Needs      Chance   Combinations
+    Red             0     31      50.00%  about 1.15e18
+    Blue            0     31      50.00%  about 1.15e18
+    Deadlock                  impossible              0
+    Undeclared     61
+
+    Mood      At first           Now
+    Calm  the only one  the only one
+
+    The race that matters most is D1, with 1 seat.
+    If it goes to  Chance  Red majority  Blue majority    Deadlock
+    Red            50.00%        55.13%         44.87%  impossible
+    Blue           50.00%        44.87%         55.13%  impossible
+
+    """
+  with_tool(() => {
+    write_file("even", "chamber 61\nside Red\nside Blue\nmood Calm | 1\n{districts}")
+    expect run_command("report even") == reported(expected, "even", calls: 0)
   })
 }

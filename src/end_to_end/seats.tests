@@ -1,6 +1,6 @@
 // What `seats` prints.
 import server/scenarios { CommandResult, run_command, write_file }
-import ../main { with_tool }
+import ../main { night, with_tool }
 
 test "seats lists every way to split the chamber" with scenarios {
   expected = """
@@ -58,5 +58,63 @@ test "the rest of the chamber isn't headed by the name of a side called Others" 
   with_tool(() => {
     write_file("others", file)
     expect run_command("seats others").stdout.starts_with(expected)
+  })
+}
+
+test "seats has a row for a total that needs a win at 0%" with scenarios {
+  file = """
+    chamber 6
+    side Red
+    side Blue
+    side Others
+    mood Calm | 1
+    mood Storm | 3
+    district North | 3 | 60 40 - | 20 80 -
+    district South | 2 | 50 30 20 | 30 30 40
+    district Isle | 1 | - 100 0 | - 100 0
+
+    """
+  expected = """
+    Red  All other sides  Chance  At least  Majority
+      5                1  12.00%    12.00%  Red       ########
+      3                3  18.00%    30.00%            ###########
+      2                4  23.00%    53.00%            ###############
+      0                6  47.00%   certain            ##############################
+
+    Blue  All other sides  Chance  At least  Majority
+       6                0  21.00%    21.00%  Blue      #############
+       5                1  <0.01%    21.00%  Blue
+       4                2  49.00%    70.00%  Blue      ##############################
+       3                3   9.00%    79.00%            ######
+       2                4  <0.01%    79.00%
+       1                5  21.00%   >99.99%            #############
+       0                6  <0.01%   certain
+
+    Others  All other sides  Chance  At least  Majority
+         3                3  <0.01%    <0.01%
+         2                4  35.00%    35.00%            ################
+         1                5  <0.01%    35.00%
+         0                6  65.00%   certain            ##############################
+
+    """
+  with_tool(() => {
+    write_file("upsets", file)
+    expect run_command("seats upsets") == CommandResult { stdout: expected }
+  })
+}
+
+test "seats --exact gives fractions, after the saved calls" with scenarios {
+  expected = """
+    Red  Blue  Chance  At least  Majority
+      3     1    4/15      4/15  Red       ##############################
+      2     2    4/15      8/15            ##############################
+      1     3    7/30     23/30  Blue      ##########################
+      0     4    7/30   certain  Blue      ##########################
+
+    """
+  with_tool(() => {
+    write_file("night", "chamber 4\n{night}")
+    write_file("night.calls", "call East | Blue\n")
+    expect run_command("seats night --exact") == CommandResult { stdout: expected }
   })
 }
