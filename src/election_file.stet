@@ -1,74 +1,23 @@
-// Reads the editors' file and the calls file, and adds and removes the calls file's calls. Each
-// line is a keyword and then fields, with | between them:
+// Reads the editors' file and the calls file, and adds and removes the calls file's calls.
 //
-//     chamber 2
-//     side Red
-//     side Blue
-//     mood Red wave | 1
-//     mood Blue wave | 3
-//     district North | 2 | 80 20 | 40 60
-//     call North | Blue
-//
-// The kinds of line may come in any order, except that `chamber` comes before every district. Blank
-// lines, and those that begin with #, are skipped. The calls file has no kind of line but `call`.
+// The kinds of line may come in any order, except that `chamber` comes before every district. The
+// calls file has no kind of line but `call`.
 import unicode
+import ./by_name { district_named, is_new_call, make_call }
 import ./election {
-  Candidate, District, Election, Mood, Positive, Share, Side, is_ballot, has_same_races,
+  Candidate, District, Election, Mood, Positive, Share, is_ballot, has_same_races,
   history_leaves_no_trace, only_call_changed,
 }
+import ./file_lines { Keyword, Line, read_lines }
+import ./mistake { Mistake }
 
 // The text of both files. A calls file that's absent is empty.
 pub data Files { editors: Text, calls: Text, calls_name: Text }
-
-// `line` is none unless the mistake is in one line, and `file` unless that's in the calls file.
-pub data Mistake { file: Text? = none, line: Int?, message: Text }
-
-pub fn Mistake.text(self) -> Text {
-  located = if @line is some(line) { "line {line}: {@message}" } else { @message }
-  if @file is some(file) { "{file}: {located}" } else { located }
-}
-
-table Keyword | usage: Str {
-  chamber     | "chamber SEATS"
-  side        | "side NAME"
-  mood        | "mood NAME | WEIGHT"
-  district    | "district NAME | SEATS | ODDS, with one field of odds for each mood"
-  call        | "call DISTRICT | SIDE"
-}
-
-type Line { number: Int, keyword: Keyword, fields: List<Text> }
 
 type Weight = Decimal(9)
 type Percent = Decimal(15)
 
 const hundred_percent: Percent = 100
-
-fn Line.mistake(self, message: Str) -> Mistake { Mistake { line: @number, message } }
-
-fn Line.misshapen(self) -> Mistake { @mistake("expected `{@keyword.usage}`") }
-
-// Returns none for a blank line or a comment.
-fn read_line(number: Int, text: Str) -> Line? {
-  content = unicode.trim(text.trim_prefix("\u{feff}"))
-  word = try content.words().first()
-  if word.starts_with("#") { return none }
-  keyword = Keyword.from_name(word) else fail Mistake {
-    line: number,
-    message: "a line begins with chamber, side, mood, district or call, and not '{word}'",
-  }
-
-  fields = content[word.size..].split('|').map(field => "{unicode.trim(field)}")
-  Line { number, keyword, fields }
-}
-
-fn read_lines(text: Str) -> List<Line> {
-  var lines = List<Line>()
-  for index, content in text.lines() {
-    if read_line(index + 1, content) is some(line) { lines.push(line) }
-  }
-
-  lines
-}
 
 // Every side, mood and district needs a name of its own.
 fn check_names(lines: [Line]) {
@@ -267,59 +216,6 @@ fn common_divisor(candidates: [Candidate], whole: Positive) -> Positive {
   divisor
 }
 
-fn district_named(election: Election, name: Str) -> Size {
-  election.find_district(name)
-    else fail Mistake { line: none, message: "no district is named '{name}'" }
-}
-
-fn side_named(election: Election, name: Str) -> Side {
-  election.find_side(name) else fail Mistake { line: none, message: "no side is named '{name}'" }
-}
-
-// Returns the named sides, in the file's order.
-pub fn team_named(election: Election, names: [Text]) -> List<Side> {
-  claim if succeeds {
-    every side: Side {
-      result.has(side) == names.any(name => election.find_side(name) == side)
-    }
-  }
-
-  var team = List<Side>()
-  for name in names {
-    side = side_named(election, name)
-    if team.has(side) {
-      fail Mistake { line: none, message: "{election.sides[side]} is named twice" }
-    }
-
-    team.push(side)
-  }
-
-  team.sorted()
-}
-
-// Whether the named district is at `at` and is now called for the named side, with no call replaced
-// and nothing else changed.
-spec fn is_new_call(was: Election, now: Election, at: Int, district: Str, side: Str) -> Bool {
-  was.districts.get(at) is some(race)
-    and was.find_district(district) == at
-    and was.find_side(side) is some(winner)
-    and (race.called_for is none or race.called_for == winner)
-    and only_call_changed(was, now, at, winner)
-}
-
-// Makes a call by name, whether it's in the file or new, and returns the district's position.
-fn make_call(edit election: Election, district: Str, side: Str) -> Size {
-  claim if succeeds { is_new_call(old election, election, result, district, side) }
-
-  at = district_named(election, district)
-  winner = side_named(election, side)
-  election.call(at, winner) catch refusal {
-    fail Mistake { line: none, message: election.explain(refusal, at) }
-  }
-
-  at
-}
-
 fn read_call(line: Line, edit election: Election) {
   claim if succeeds {
     line.fields is [district, side]
@@ -332,9 +228,9 @@ fn read_call(line: Line, edit election: Election) {
 }
 
 // Whether the line calls the district at `at` for this side.
-spec fn Line.is_call(self, election: Election, at: Int, winner: Int) -> Bool {
-  @keyword is :call
-    and @fields is [district, side]
+spec fn is_call(line: Line, election: Election, at: Int, winner: Int) -> Bool {
+  line.keyword is :call
+    and line.fields is [district, side]
     and unicode.name_key(district) == unicode.name_key(election.districts[at].name)
     and unicode.name_key(side) == unicode.name_key(election.sides[winner])
 }
@@ -346,12 +242,12 @@ spec fn has_calls_added(was: Election, now: Election, lines: [Line]) -> Bool {
       now.districts[at].called_for == district.called_for
         or (district.called_for is none
           and now.districts[at].called_for is some(side)
-          and lines.any(line => line.is_call(now, at, side)))
+          and lines.any(line => is_call(line, now, at, side)))
     }
     and every line in lines {
       if line.keyword is :call {
         any at, district in now.districts {
-          district.called_for is some(side) and line.is_call(now, at, side)
+          district.called_for is some(side) and is_call(line, now, at, side)
         }
       }
     }
@@ -445,12 +341,10 @@ pub fn parse(text: Str) -> Election {
   }
 
   if sides.size < 2 {
-    fail Mistake { line: none, message: "an election needs two or more sides" }
+    fail Mistake { message: "an election needs two or more sides" }
   }
 
-  if moods.is_empty() {
-    fail Mistake { line: none, message: "an election needs a mood" }
-  }
+  if moods.is_empty() { fail Mistake { message: "an election needs a mood" } }
 
   var districts = List<District>(), chamber = 0
   for line in lines {
@@ -462,9 +356,7 @@ pub fn parse(text: Str) -> Election {
 
   // This comes before the calls, since a lost district would also make its call a mistake.
   check_chamber(lines, chamber)
-  if districts.is_empty() {
-    fail Mistake { line: none, message: "an election needs a district" }
-  }
+  if districts.is_empty() { fail Mistake { message: "an election needs a district" } }
 
   var election = Election(sides, moods, districts)
   spec uncalled = election
@@ -575,9 +467,7 @@ pub fn without_call(files: Files, district: Str) -> Revision {
     }
   }
 
-  election.retract(at) catch refusal {
-    fail Mistake { line: none, message: election.explain(refusal, at) }
-  }
+  election.retract(at) catch refusal { fail Mistake { message: election.explain(refusal, at) } }
 
   retracted = lines_calling(files.calls, election, at)
   var revised = ""

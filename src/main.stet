@@ -3,9 +3,11 @@ import cli
 import file_details
 import io
 import system
+import ./by_name
 import ./chance { Style }
 import ./election { Election }
-import ./election_file { Files, Mistake, Revision }
+import ./election_file { Files, Revision }
+import ./mistake { Mistake }
 import ./path_report
 import ./projection
 import ./report
@@ -107,7 +109,7 @@ fn answer(command: Command, style: Style) -> Text {
     :projection(file) => projection.summary(load(file), style)
     :path(file, sides) => {
       election = load(file)
-      path_report.summary(election, election_file.team_named(election, sides), style)
+      path_report.summary(election, by_name.team_named(election, sides), style)
     }
     :call(file, district, side) => {
       saved = revise(file, files => election_file.with_call(files, district, side))
