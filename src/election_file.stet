@@ -3,10 +3,10 @@
 // The kinds of line may come in any order, except that `chamber` comes before every district. The
 // calls file has no kind of line but `call`.
 import unicode
+import ./ballot_fields { read_ballot, read_odds }
 import ./by_name { district_named, is_new_call, make_call }
 import ./election {
-  Candidate, District, Election, Mood, Positive, Share, is_ballot, has_same_races,
-  history_leaves_no_trace, only_call_changed,
+  District, Election, Mood, Positive, has_same_races, history_leaves_no_trace, only_call_changed,
 }
 import ./file_lines { Keyword, Line, read_lines }
 import ./mistake { Mistake }
@@ -15,9 +15,6 @@ import ./mistake { Mistake }
 pub data Files { editors: Text, calls: Text, calls_name: Text }
 
 type Weight = Decimal(9)
-type Percent = Decimal(15)
-
-const hundred_percent: Percent = 100
 
 // Every side, mood and district needs a name of its own.
 fn check_names(lines: [Line]) {
@@ -47,46 +44,6 @@ fn bad_weight(line: Line, number: Str) -> Mistake {
   line.mistake("'{number}' isn't a weight above 0 and up to 9 billion, with at most 9 decimals")
 }
 
-// Reads one mood's odds, which have a word for each side. A side that isn't standing gets none.
-fn read_odds(line: Line, field: Str, mood: Mood, side_count: Int) -> List<Share?> {
-  claim if succeeds { result.size == side_count }
-  claim if succeeds { result.sum(share => share else 0) == hundred_percent.units }
-
-  var odds = List<Share?>(), total: Percent = 0
-  for word in field.words() {
-    invariant odds.sum(share => share else 0) == total.units and total <= hundred_percent
-
-    if word == "-" {
-      odds.push(none)
-      continue
-    }
-
-    percent = Percent.read(word.trim_suffix("%")) else fail bad_percent(line, word)
-    if percent < 0 or percent > hundred_percent { fail bad_percent(line, word) }
-    total += percent
-    if total > hundred_percent {
-      fail line.mistake("the odds under '{mood.name}' add up to more than 100")
-    }
-
-    odds.push(percent.units)
-  }
-
-  if odds.size != side_count {
-    fail line.mistake("expected odds for {side_count} sides under '{mood.name}', not {odds.size}")
-  }
-
-  if total < hundred_percent {
-    sum = total.text().without_trailing_zeros()
-    fail line.mistake("the odds under '{mood.name}' add up to {sum}, and not 100")
-  }
-
-  odds
-}
-
-fn bad_percent(line: Line, word: Str) -> Mistake {
-  line.mistake("'{word}' isn't a percentage from 0 to 100, with at most 15 decimals")
-}
-
 fn read_district(line: Line, sides: [Text], moods: [Mood]) -> District {
   require moods.size >= 1
   claim if succeeds {
@@ -95,46 +52,8 @@ fn read_district(line: Line, sides: [Text], moods: [Mood]) -> District {
 
   if line.fields.size != 2 + moods.size { fail line.misshapen() }
   seats = read_seats(line, line.fields[1])
-
-  var by_mood = List<List<Share?>>()
-  for at, mood in moods {
-    by_mood.push(read_odds(line, line.fields[2 + at], mood, sides.size))
-  }
-
-  (candidates, whole) =
-    in_lowest_terms(read_candidates(line, sides, by_mood), hundred_percent.units)
+  (candidates, whole) = read_ballot(line, line.fields[2..], sides, moods)
   District(line.fields[0], seats, candidates, whole)
-}
-
-// Turns each mood's odds into each candidate's.
-fn read_candidates(line: Line, sides: [Text], by_mood: [List<Share?>]) -> List<Candidate> {
-  proved require by_mood.size >= 1
-  proved require every row in by_mood {
-    row.size == sides.size and row.sum(share => share else 0) == hundred_percent.units
-  }
-
-  claim if succeeds { is_ballot(result, hundred_percent.units) }
-  claim if succeeds {
-    every each in result { each.side < sides.size and each.odds.size == by_mood.size }
-  }
-
-  var candidates = List<Candidate>()
-  for side, name in sides {
-    invariant every each in candidates { each.side < side and each.odds.size == by_mood.size }
-    invariant every mood, row in by_mood {
-      candidates.sum(each => each.share(mood)) == row[..side].sum(share => share else 0)
-    }
-
-    if by_mood.all(row => row[side] is none) { continue }
-    if by_mood.any(row => row[side] is none) {
-      fail line.mistake("'{name}' has to have odds under every mood, or - under every mood")
-    }
-
-    odds = by_mood.map(row => row[side] else panic("it has odds under every mood"))
-    candidates.push(Candidate { side, odds })
-  }
-
-  candidates
 }
 
 fn read_seats(line: Line, number: Str) -> Positive {
@@ -167,53 +86,6 @@ fn check_chamber(lines: [Line], found: Int) {
       and first.number < line.number {
     fail line.mistake("the chamber line comes after a district; move it above line {first.number}")
   }
-}
-
-// The forecast multiplies every district's odds together, so smaller numbers make it much faster.
-fn in_lowest_terms(candidates: [Candidate], whole: Positive) -> (List<Candidate>, Positive) {
-  proved require is_ballot(candidates, whole)
-  claim is_ballot(result.0, result.1) and result.0.size == candidates.size
-
-  // Each candidate has the same chances as before.
-  claim every at, was in candidates {
-    now = result.0[at]
-    now.side == was.side
-      and now.odds.size == was.odds.size
-      and every mood in 0..was.odds.size { now.share(mood) * whole == was.share(mood) * result.1 }
-  }
-
-  divisor = common_divisor(candidates, whole)
-  reduced = candidates.map(candidate => {
-    Candidate { side: candidate.side, odds: candidate.odds.map(share => share / divisor) }
-  })
-
-  prove every mood in 0..candidates[0].odds.size {
-    candidates.sum(each => each.share(mood)) == divisor * reduced.sum(each => each.share(mood))
-  } by {
-    shares_are_scaled(candidates, reduced, mood, divisor)
-  }
-
-  (reduced, whole / divisor)
-}
-
-proof fn shares_are_scaled(large: [Candidate], small: [Candidate], mood: Int, factor: Int) {
-  require large.size == small.size
-  require every at in 0..large.size { large[at].share(mood) == factor * small[at].share(mood) }
-  claim large.sum(each => each.share(mood)) == factor * small.sum(each => each.share(mood))
-}
-
-fn common_divisor(candidates: [Candidate], whole: Positive) -> Positive {
-  claim whole % result == 0
-  claim every candidate in candidates {
-    every share in candidate.odds { share % result == 0 }
-  }
-
-  var divisor: Positive = whole
-  for candidate in candidates {
-    for share in candidate.odds { divisor = divisor.gcd(share) }
-  }
-
-  divisor
 }
 
 fn read_call(line: Line, edit election: Election) {

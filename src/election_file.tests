@@ -1,3 +1,4 @@
+import ./election { Candidate }
 import ./model { Contest, Night }
 import ./nights { Draw }
 import ./samples { files_of }
