@@ -4,9 +4,10 @@ import file_details
 import io
 import system
 import ./by_name
+import ./calls_file { Revision }
 import ./chance { Style }
 import ./election { Election }
-import ./election_file { Files, Revision }
+import ./election_file { Files }
 import ./mistake { Mistake }
 import ./path_report
 import ./projection
@@ -94,7 +95,7 @@ fn revise(file: cli.File, change: pure fn(Files) -> Revision fails Mistake) -> R
 
 // Says first how many calls are the calls file's, since they may be left over from a rehearsal.
 fn report_on(files: Files, election: Election, style: Style) -> Text {
-  calls = election_file.count_saved_calls(files).with_noun("call", "calls")
+  calls = calls_file.count_saved_calls(files).with_noun("call", "calls")
   Log.line("majority: {system.unquoted_line("{calls} in {files.calls_name}")}")
   report.summary(election, style)
 }
@@ -112,11 +113,11 @@ fn answer(command: Command, style: Style) -> Text {
       path_report.summary(election, by_name.team_named(election, sides), style)
     }
     :call(file, district, side) => {
-      saved = revise(file, files => election_file.with_call(files, district, side))
+      saved = revise(file, files => calls_file.with_call(files, district, side))
       report_on(saved.files, saved.election, style)
     }
     :retract(file, district) => {
-      saved = revise(file, files => election_file.without_call(files, district))
+      saved = revise(file, files => calls_file.without_call(files, district))
       report_on(saved.files, saved.election, style)
     }
   }

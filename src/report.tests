@@ -1,3 +1,4 @@
+import ./calls_file
 import ./election_file
 import ./model { Night }
 import ./model_report { cells }
@@ -91,9 +92,9 @@ test "retracting any call gives the figures without it" (draw: Draw, later: u8) 
     without = night.with_call(at, none)
     expected = figures(without.with_call(other, other_winner).file())
     for side, _ in contest.odds {
-      once = election_file.with_call(files_of(without.file()), "D{at}", "S{side}").files
-      twice = election_file.with_call(once, "D{other}", "S{other_winner}").files
-      retracted = election_file.without_call(twice, "D{at}").files
+      once = calls_file.with_call(files_of(without.file()), "D{at}", "S{side}").files
+      twice = calls_file.with_call(once, "D{other}", "S{other_winner}").files
+      retracted = calls_file.without_call(twice, "D{at}").files
       expect figures(retracted.editors, retracted.calls) == expected
     }
   }
