@@ -1,9 +1,62 @@
-// Cuts each file short at every byte, as a broken copy or save might.
 import random { Rng }
-import ./election { District, Election }
-import ./election_file { Files }
+import ./election_file { Files, parse }
 import ./nights { Draw }
-import ./samples { files_of }
+import ./samples { files_of, mistake_in }
+
+test is_start_of {
+  "green", "GREEN Left" => true
+  "Green", "Greens"     => true
+  "Stras", "Straß"      => true
+  "ΟΔΟΣ", "Οδοσα"       => true
+  "Le", "Lệ"            => true
+  "Lê", "Lệ"            => true
+  "Green", "green"      => false
+  "Green Left", "Green" => false
+  "Left", "Green Left"  => false
+  "Red", "Reed"         => false
+  "Lê", "Lea"           => false
+}
+
+test "no other last line needs a newline" {
+  start = "chamber 2\nside Red\nside Reds\nmood Calm | 1\nmood Storm | 0.5\n"
+  north = "district North | 2 | 80 20 | 40 60\n"
+  text = start + each(
+    north.trim_end(),
+    "{north}call North | Reds",
+    "{north}call North | Red\n# call North | Red",
+    "{north}call North | Red\n ",
+  )
+  expect parse(text) == parse("{text}\n")
+}
+
+const calm = "side Red\nside Blue\nmood Calm | 1\n"
+
+test "odds are refused if a cut could take a side out of the race unnoticed" {
+  (rest, line) = each(
+    ("district North | 3 | 100 -0\n", 5),
+    ("district North | 2 | 50 50\ndistrict South | 1 | 100 -0.0\n", 6),
+    ("district North | 3 | 100 - 0\nside Green\n", 5),
+  )
+  expect mistake_in("chamber 3\n{calm}{rest}")
+    == "line {line}: a cut in these odds could take a side out of the race unnoticed; "
+      + "write 0 for -0, and put every side above this line"
+  expect parse("{calm}{rest}") succeeds
+}
+
+test "odds like those are accepted wherever a cut would be noticed, or do no harm" {
+  rest = each(
+    "district North | 3 | 100 -",
+    "district North | 3 | -0 100\n",
+    "district North | 2 | 100 -0\ndistrict South | 1 | 50 50\n",
+    "mood Storm | 1\ndistrict North | 3 | 100 -0 | 100 -0\n",
+    "district North | 3 | 50 50 -\nside Green\n",
+    "district North | 3 | 50 30 20\nside Green\n",
+    "district North | 2 | 50 50 0\ndistrict South | 1 | 100 - 0\nside Green\n",
+  )
+  expect parse("chamber 3\n{calm}{rest}") == parse("{calm}{rest}")
+}
+
+// ---- The rest cut each file short at every byte, as a broken copy or save might.
 
 // Each family has three sides whose names start one another in some spelling. A side has its name,
 // and then how a call spells it.

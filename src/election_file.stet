@@ -3,8 +3,9 @@
 // The kinds of line may come in any order, except that `chamber` comes before every district. The
 // calls file has no kind of line but `call`.
 import unicode
-import ./ballot_fields { read_ballot, read_odds }
+import ./ballot_fields { read_ballot }
 import ./by_name { is_new_call, make_call }
+import ./cuts
 import ./election { District, Election, Mood, Positive, has_same_races, history_leaves_no_trace }
 import ./file_lines { Keyword, Line, read_lines }
 import ./mistake { Mistake }
@@ -78,12 +79,6 @@ fn check_chamber(lines: [Line], found: Int) {
   if stated != found {
     fail line.mistake("the chamber is {stated}, but the districts' seats add up to {found}")
   }
-
-  // A cut that loses a district has to leave this line behind to notice it.
-  if lines.first_where(each => each.keyword is :district) is some(first)
-      and first.number < line.number {
-    fail line.mistake("the chamber line comes after a district; move it above line {first.number}")
-  }
 }
 
 fn read_call(line: Line, edit election: Election) {
@@ -133,64 +128,6 @@ fn read_calls(lines: [Line], edit election: Election) {
   }
 }
 
-// Whether typing more after `start` could spell this name. Accents may be typed after their letter,
-// and in any order, so "Le" and "Lê" are both starts of "Lệ".
-fn is_start_of(start: Str, name: Str) -> Bool {
-  key = unicode.name_key(name)
-  var missing = unicode.nfd(key).char_list()
-  for char in unicode.nfd(unicode.name_key(start)).chars {
-    _ = missing.remove(missing.find(char) else return false)
-  }
-
-  var completed: Text = start
-  for char in missing { completed.push_char(char) }
-  not missing.is_empty() and unicode.name_key(completed) == key
-}
-
-// Only its newline shows that a call for Green isn't what's left of one for Green Left.
-fn check_last_call(text: Str, lines: [Line], sides: [Text]) {
-  line = lines.last() else return
-  if line.keyword is not :call or text.ends_with("\n") or line.number < text.lines().size { return }
-  [_, side] = line.fields else fail line.misshapen()
-  if sides.first_where(other => is_start_of(side, other)) is some(longer) {
-    fail line.mistake(
-      "'{side}' may be '{longer}' cut short; check the side, and end the line with a newline"
-    )
-  }
-}
-
-// Whether the first field of odds, cut short, would read as a race with fewer candidates.
-fn can_lose_candidate(line: Line, race: District, sides: [Text], mood: Mood) -> Bool {
-  odds = line.fields[2]
-  for size in 0..odds.size {
-    cut = read_odds(line, odds.first_bytes(size), mood, sides.size) catch _ { continue }
-    if cut.count(share => share is not none) < race.candidates.size { return true }
-  }
-
-  false
-}
-
-// A cut in the last district's odds keeps every seat, so the chamber line doesn't notice it. It can
-// turn `100 -0` into `100 -`, and `100 - 0` too if the third side's line is lost with it.
-fn check_last_district(lines: [Line], election: Election) {
-  if not lines.any(line => line.keyword is :chamber) { return }
-  at = lines.find_last_where(line => line.keyword is :district) else panic("there's a district")
-  sides_kept = lines[..at].count(line => line.keyword is :side)
-  moods_kept = lines[..at].count(line => line.keyword is :mood)
-
-  // In these cases, such a cut leaves a file that's refused anyway.
-  keeps_all = sides_kept == election.sides.size and moods_kept == election.moods.size
-  if sides_kept < 2 or moods_kept != 1 or (election.districts.size > 1 and not keeps_all) { return }
-
-  race = election.districts[election.districts.size - 1]
-  if can_lose_candidate(lines[at], race, election.sides[..sides_kept], election.moods[0]) {
-    fail lines[at].mistake(
-      "a cut in these odds could take a side out of the race unnoticed; "
-        + "write 0 for -0, and put every side above this line"
-    )
-  }
-}
-
 // Reads the editors' file by itself.
 pub fn parse(text: Str) -> Election {
   claim if succeeds {
@@ -226,13 +163,14 @@ pub fn parse(text: Str) -> Election {
 
   // This comes before the calls, since a lost district would also make its call a mistake.
   check_chamber(lines, chamber)
+  cuts.check_chamber_comes_first(lines)
   if districts.is_empty() { fail Mistake { message: "an election needs a district" } }
 
   var election = Election(sides, moods, districts)
   spec uncalled = election
   read_calls(lines, edit election)
-  check_last_call(text, lines, election.sides)
-  check_last_district(lines, election)
+  cuts.check_last_call(text, lines, election.sides)
+  cuts.check_last_district(lines, election)
   proof history_leaves_no_trace(uncalled, election.before_any_call())
   election
 }
@@ -244,7 +182,7 @@ fn read_calls_file(text: Str, edit election: Election) {
   }
 
   read_calls(lines, edit election)
-  check_last_call(text, lines, election.sides)
+  cuts.check_last_call(text, lines, election.sides)
 }
 
 fn not_a_call(line: Int?) -> Mistake {

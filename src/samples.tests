@@ -1,4 +1,4 @@
-// Small elections for the other tests.
+// Small elections and files for the other tests.
 import ./election { Candidate, District, Election, Mood, Positive, Share }
 import ./election_file { Files }
 
@@ -24,4 +24,9 @@ pub fn three_races() -> Election {
 
 pub fn files_of(editors: Str, calls: Str = "") -> Files {
   Files { editors, calls, calls_name: "night.calls" }
+}
+
+pub fn mistake_in(editors: Str) -> Text {
+  _ = election_file.parse(editors) catch mistake { return mistake.text() }
+  "no mistake"
 }
