@@ -3,7 +3,7 @@
 import ./election { Candidate, Mood, Positive, Share, is_ballot }
 import ./file_lines { Line }
 import ./lowest_terms { reduce_ballot }
-import ./mistake
+import ./mistake { Mistake }
 
 type Percent = Decimal(15)
 
@@ -65,7 +65,7 @@ pub fn read_odds(line: Line, field: Str, mood: Mood, side_count: Int) -> List<Sh
   odds
 }
 
-fn bad_percent(line: Line, word: Str) -> mistake.Mistake {
+fn bad_percent(line: Line, word: Str) -> Mistake {
   line.mistake("'{word}' isn't a percentage from 0 to 100, with at most 15 decimals")
 }
 

@@ -2,8 +2,8 @@
 // state the chamber, no cut makes an open result certain or gives a race to another side.
 //
 // A cut loses the end of one line and every line below it. What's left is mostly refused as any
-// mistake is, or has only lost calls, which makes nothing certain. But three kinds of cut could do
-// harm unnoticed, and each has a check here:
+// mistake is, or has only lost something that rules out no winner, such as a call. But three kinds
+// of cut could do harm unnoticed, and each has a check here:
 //
 // - It loses districts, and the chamber line with them: `check_chamber_comes_first`.
 // - It leaves another side's name at the end of a call: `check_last_call`.
