@@ -100,7 +100,7 @@ pub fn Forecast.of(election: Election) -> Forecast {
   proof whole_weight(election)
   Forecast {
     election,
-    majority: standings.majority_of(standings.chamber_size(election)),
+    majority: standings.majority_size(election),
     beliefs: belief,
     paths: paths.count(election),
     tallies: parallel.filled_by(election.sides.size, side => tallies_for(election, [side])),
@@ -113,7 +113,7 @@ fn majority_weight(election: Election, team: [Side], belief: Beliefs, tallies: [
   claim result.value() == weight_of(election, :majority(team))
   claim 0 <= result.value() <= weight_of(election, :anything)
 
-  majority = standings.majority_of(standings.chamber_size(election))
+  majority = standings.majority_size(election)
   by_mood = tallies.map(each => each.at_least(majority))
   prove every mood, figure in by_mood {
     figure.value() == Weighing.by_odds(mood).of_event(election.districts, :majority(team))

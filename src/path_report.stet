@@ -8,15 +8,10 @@ import ./forecast
 import ./standings
 import ./team_path { Step, are_steps_for }
 
-fn seats_needed(election: Election, team: [Side]) -> Int {
-  majority = standings.majority_of(standings.chamber_size(election))
-  max(majority - standings.fewest_seats(election, team), 0)
-}
-
 fn headline(election: Election, team: [Side], chance: Chance, style: Style) -> Text {
   name = printf.replace_control_chars(team.map(side => election.sides[side]).join(" + "))
   held = standings.fewest_seats(election, team)
-  needs = seats_needed(election, team)
+  needs = standings.seats_needed(election, team)
   "{name} holds {held} and needs {needs}. Its chance of a majority is {chance.text(style)}.\n"
 }
 
@@ -78,7 +73,7 @@ fn race_rows(election: Election, team: [Side], steps: [Step], style: Style) -> L
 
 // Says how few wins would do, and lists the races. The team's majority has to be open.
 fn races_text(election: Election, team: [Side], style: Style) -> Text {
-  needs = seats_needed(election, team)
+  needs = standings.seats_needed(election, team)
   steps = team_path.steps(election, team)
   seats = steps.map(step => step.seats)
   fewest = team_path.fewest_wins(seats, needs)

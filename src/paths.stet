@@ -60,7 +60,7 @@ pub spec fn Paths.are_counts_for(self, election: Election) -> Bool {
 pub fn count(election: Election) -> Paths {
   claim result.are_counts_for(election)
 
-  majority = standings.majority_of(standings.chamber_size(election))
+  majority = standings.majority_size(election)
   tallies = List.filled_by(election.sides.size, side => by_seats(election, side))
   winning = tallies.map(counts => counts.at_least(majority))
   all = tallies[0].at_least(0)
@@ -91,7 +91,7 @@ pub fn count(election: Election) -> Paths {
 pub fn first_decisive(election: Election, races: [Size]) -> Size? {
   claim if result is some(at) { races.has(at) }
 
-  majority = standings.majority_of(standings.chamber_size(election))
+  majority = standings.majority_size(election)
   tallies = List.filled_by(election.sides.size, side => by_seats(election, side))
   for at in races {
     district = election.districts[at]

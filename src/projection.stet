@@ -123,7 +123,7 @@ fn exact_text(weight: Integer, whole: Integer) -> Text {
 // Whether this figure is a majority, though the side expects to be half a seat or more short of
 // one.
 spec fn is_rounded_to_majority(election: Election, side: Side, seats: Int) -> Bool {
-  majority = standings.majority_of(standings.chamber_size(election))
+  majority = standings.majority_size(election)
   seats >= majority
     and 2 * expected_weight(election, side) <= (2 * majority - 1) * weight_of(election, :anything)
 }
@@ -136,7 +136,7 @@ fn rounded_to_majority(election: Election, projected: Projection, seats: [Int]) 
     (result == side) == is_rounded_to_majority(election, side, figure)
   }
 
-  majority = standings.majority_of(standings.chamber_size(election))
+  majority = standings.majority_size(election)
   side = try seats.find_where(figure => figure >= majority)
   short_by = projected.whole.mul_int(majority).sub(projected.weights[side])
   if short_by.mul_int(2).compare(projected.whole) >= 0 { side } else { none }

@@ -38,7 +38,7 @@ fn Label.wording(self, election: Election) -> Text {
 
 fn headline(election: Election) -> Text {
   chamber = standings.chamber_size(election)
-  majority = standings.majority_of(chamber)
+  majority = standings.majority_size(election)
   open_races = election.districts.count(district => district.holder() is none)
   races = election.districts.size.with_noun("race", "races")
   "{chamber.with_noun("seat", "seats")}, {majority.with_commas()} for a majority. "
@@ -93,7 +93,7 @@ fn sides_rows(forecast: Forecast, style: Style) -> List<List<Text>> {
       is_row_for(rows[done + 1], sides[done], forecast.election, :majority([done]))
     }
 
-    needs = max(forecast.majority - seats.won[side], 0)
+    needs = standings.seats_needed(forecast.election, [side])
     rows.push([
       name,
       "{seats.won[side]}",

@@ -21,15 +21,15 @@ fn Prospect.between(fewest: Int, most: Int, majority: Int) -> Prospect {
 // `won` has the seats that each side holds.
 pub data Standings { chamber: Int, won: List<Int>, undeclared: Int }
 
-// The fewest seats that are more than half of the chamber.
-pub fn majority_of(chamber: Int) -> Int {
-  claim if chamber >= 0 { 2 * result > chamber and 2 * (result - 1) <= chamber }
-
-  chamber / 2 + 1
-}
-
 pub fn chamber_size(election: Election) -> Int {
   election.districts.sum(district => district.seats)
+}
+
+// The fewest seats that are more than half of the chamber.
+pub fn majority_size(election: Election) -> Int {
+  claim 2 * (result - 1) <= election.districts.sum(district => district.seats) < 2 * result
+
+  chamber_size(election) / 2 + 1
 }
 
 // The seats that the team ends with if it loses every undeclared race.
@@ -40,6 +40,11 @@ pub fn fewest_seats(election: Election, team: [Side]) -> Int {
 // The seats that the team ends with if it wins every undeclared race in which it stands.
 pub fn most_seats(election: Election, team: [Side]) -> Int {
   election.districts.sum(district => if district.can_go_to(team) { district.seats } else { 0 })
+}
+
+// The seats that the team still has to win for a majority, which is 0 once it has one.
+pub fn seats_needed(election: Election, team: [Side]) -> Int {
+  max(majority_size(election) - fewest_seats(election, team), 0)
 }
 
 pub fn count_seats(election: Election) -> Standings {
@@ -93,7 +98,7 @@ pub fn majority_prospect(election: Election, team: [Side]) -> Prospect {
   claim result.is_of(election.districts, :majority(team))
 
   proof seats_range(election.districts, team)
-  majority = majority_of(chamber_size(election))
+  majority = majority_size(election)
   Prospect.between(fewest_seats(election, team), most_seats(election, team), majority)
 }
 
@@ -108,5 +113,5 @@ pub fn prospect_after(election: Election, team: [Side], at: Size, is_won: Bool) 
   seats = election.districts[at].seats
   fewest = fewest_seats(election, team) + if is_won { seats } else { 0 }
   most = most_seats(election, team) - if is_won { 0 } else { seats }
-  Prospect.between(fewest, most, majority_of(chamber_size(election)))
+  Prospect.between(fewest, most, majority_size(election))
 }

@@ -1,6 +1,9 @@
 import ./samples { duel, red_and_blue, three_races }
 
-expect [1, 2, 3, 4, 538].map(majority_of) == [1, 2, 2, 3, 270]
+test "a majority is more than half the chamber" {
+  chambers = [1, 2, 3, 4, 538].map(seats => red_and_blue([duel("Only", seats, [50, 50])]))
+  expect chambers.map(majority_size) == [1, 2, 2, 3, 270]
+}
 
 test "seats move from undeclared to the side that they're called for" {
   var election = three_races()
@@ -31,5 +34,6 @@ test "partners' seats count together" {
   election.call(1, 1)
   expect fewest_seats(election, [0]) == 2 and most_seats(election, [0]) == 3
   expect fewest_seats(election, [0, 1]) == 4
+  expect seats_needed(election, [0]) == 1 and seats_needed(election, [0, 1]) == 0
   expect majority_prospect(election, [0, 1]) == :certain
 }

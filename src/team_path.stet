@@ -129,7 +129,7 @@ fn Field.stakes_under(self, mood: Size) -> List<Stakes> {
   claim @has_stakes(result, mood)
 
   races = @election.districts.map(district => race_for(@team, mood, district))
-  majority = standings.majority_of(standings.chamber_size(@election))
+  majority = standings.majority_size(@election)
   found =
     tally.stakes_of_each(@contested.map(at => races[at]), @others.map(at => races[at]), majority)
   proof all_stakes_weigh_combinations(self, found, races, mood)
