@@ -80,7 +80,7 @@ fn tallies_for(election: Election, team: [Side]) -> List<Tally> {
   parallel.filled_by(election.moods.size, mood => tally_for(election, team, mood))
 }
 
-// The weight of all the combinations, which is the same under every mood.
+// The weight of all the combinations under one mood, which is the same for each.
 pub fn whole_under_a_mood(election: Election) -> Integer {
   claim result.value() == whole_of(election.districts)
 
@@ -92,12 +92,20 @@ pub fn whole_under_a_mood(election: Election) -> Integer {
   whole
 }
 
+// The weight of all the combinations under all the moods, which every chance is out of.
+pub fn weight_of_everything(election: Election, belief: Beliefs) -> Integer {
+  proved require belief.are_right_for(election)
+  claim result.value() == weight_of(election, :anything) and result.value() > 0
+
+  proof whole_weight(election)
+  belief.whole.mul(whole_under_a_mood(election))
+}
+
 pub fn Forecast.of(election: Election) -> Forecast {
   claim result.election == election
 
   belief = beliefs.weigh_moods(election)
-  whole = belief.whole.mul(whole_under_a_mood(election))
-  proof whole_weight(election)
+  whole = weight_of_everything(election, belief)
   Forecast {
     election,
     majority: standings.majority_size(election),
@@ -141,10 +149,9 @@ pub fn team_chance(election: Election, team: [Side]) -> Chance {
   claim result.is_of(election, :majority(team))
 
   belief = beliefs.weigh_moods(election)
-  proof whole_weight(election)
   Chance {
     weight: majority_weight(election, team, belief, tallies_for(election, team)),
-    whole: belief.whole.mul(whole_under_a_mood(election)),
+    whole: weight_of_everything(election, belief),
     prospect: standings.majority_prospect(election, team),
   }
 }

@@ -10,7 +10,7 @@ import ./chance { Style, weight_of }
 import ./combinations { remaining, seats_with }
 import ./election { District, Election, Side }
 import ./events { Weighing, is_undeclared }
-import ./forecast { race_for, whole_under_a_mood }
+import ./forecast { race_for, weight_of_everything }
 import ./rounding
 import ./standings
 
@@ -69,10 +69,9 @@ fn Projection.of(election: Election) -> Projection {
   belief = beliefs.weigh_moods(election)
   weights = parallel.filled_by(election.sides.size, side => mixed_seats(election, belief, side))
 
-  proof forecast.whole_weight(election)
   proof expected_seats_add_up(election)
   proof summed_by_side(election, weights)
-  Projection { weights, whole: belief.whole.mul(whole_under_a_mood(election)) }
+  Projection { weights, whole: weight_of_everything(election, belief) }
 }
 
 fn whole_seats(election: Election, projected: Projection) -> List<Int> {

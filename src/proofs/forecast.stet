@@ -1,6 +1,6 @@
 part of forecast
 
-pub proof fn whole_weight(election: Election) {
+proof fn whole_weight(election: Election) {
   spec moods = range_list(0, election.moods.size)
   claim weight_of(election, :anything)
     == whole_of(election.districts) * moods.sum(mood => mood_weight(election, mood))
