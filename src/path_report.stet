@@ -1,18 +1,21 @@
 // Lays out a team's path to a majority as text.
-import printf
 import unicode
 import ./chance { Chance, Style }
 import ./election { Election, Side }
 import ./events { clinches, is_decided, must_win }
 import ./forecast
+import ./prose
 import ./standings
 import ./team_path { Step, are_steps_for }
 
 fn headline(election: Election, team: [Side], chance: Chance, style: Style) -> Text {
-  name = printf.replace_control_chars(team.map(side => election.sides[side]).join(" + "))
+  name = team.map(side => election.sides[side]).join(" + ")
   held = standings.fewest_seats(election, team)
   needs = standings.seats_needed(election, team)
-  "{name} holds {held} and needs {needs}. Its chance of a majority is {chance.text(style)}.\n"
+  prose.line([
+    "{name} holds {held} and needs {needs}.",
+    "Its chance of a majority is {chance.text(style)}.",
+  ])
 }
 
 fn note(step: Step) -> Str {
@@ -79,8 +82,8 @@ fn races_text(election: Election, team: [Side], style: Style) -> Text {
   fewest = team_path.fewest_wins(seats, needs)
   tipping_point = election.districts[steps[team_path.wins_in_order(seats, needs) - 1].at]
   rows = race_rows(election, team, steps, style)
-  "Fewest wins: {fewest} of {steps.size}. "
-    + "Tipping point: {printf.replace_control_chars(tipping_point.name)}.\n\n"
+  prose.line(["Fewest wins: {fewest} of {steps.size}.", "Tipping point: {tipping_point.name}."])
+    + "\n"
     + unicode.format_table(rows, [:left, :right, :right, :right, :right, :right, :left])
 }
 

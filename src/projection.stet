@@ -4,13 +4,13 @@ part proofs/projection
 
 import big { Integer }
 import parallel
-import printf
 import ./beliefs { Beliefs, mood_weight }
 import ./chance { Style, weight_of }
 import ./combinations { remaining, seats_with }
 import ./election { District, Election, Side }
 import ./events { Weighing, is_undeclared }
 import ./forecast { race_for, weight_of_everything }
+import ./prose
 import ./rounding
 import ./standings
 
@@ -143,29 +143,27 @@ fn rounded_to_majority(election: Election, projected: Projection, seats: [Int]) 
 
 fn figures_text(election: Election, figures: [Text]) -> Text {
   entries = List.filled_by(election.sides.size, side => "{election.sides[side]} {figures[side]}")
-  "Projected seats: {printf.replace_control_chars(entries.join(", "))}."
+  "Projected seats: {entries.join(", ")}."
 }
 
-fn warning(name: Str) -> Text {
-  " Only rounding gives {printf.replace_control_chars(name)} a majority."
-}
+fn warning(name: Str) -> Text { "Only rounding gives {name} a majority." }
 
 pub fn summary(election: Election, style: Style) -> Text uses nothing {
   // No majority that's owed to rounding is printed without a word.
   claim every side, seats in whole_seats(election, Projection.of(election)) {
     if style is :rounded and is_rounded_to_majority(election, side, seats) {
-      result.ends_with("{warning(election.sides[side])}\n")
+      result.ends_with(prose.line([warning(election.sides[side])]))
     }
   }
 
   projected = Projection.of(election)
   if style is :exact {
     fractions = projected.weights.map(weight => exact_text(weight, projected.whole))
-    return "{figures_text(election, fractions)}\n"
+    return prose.line([figures_text(election, fractions)])
   }
 
   seats = whole_seats(election, projected)
-  line = figures_text(election, seats.map(figure => "{figure}"))
-  side = rounded_to_majority(election, projected, seats) else return "{line}\n"
-  "{line}{warning(election.sides[side])}\n"
+  figures = figures_text(election, seats.map(figure => "{figure}"))
+  side = rounded_to_majority(election, projected, seats) else return prose.line([figures])
+  prose.line([figures, warning(election.sides[side])])
 }

@@ -1,7 +1,6 @@
 // Lays the figures out as text. They depend on the election and its standing calls, and on nothing
 // else, which is why a retraction restores them.
 import big { Integer }
-import printf
 import unicode
 import ./beliefs { Beliefs }
 import ./chance { Chance, Style }
@@ -9,6 +8,7 @@ import ./election { Election, Side }
 import ./events { Event, is_certain, is_impossible, is_settled }
 import ./forecast { Forecast }
 import ./key_race
+import ./prose
 import ./standings
 
 // Lines up names on the left and figures on the right.
@@ -136,8 +136,10 @@ fn moods_table(election: Election, style: Style) -> Text {
 
   var text = table_text(rows)
   if now.misses > 0 {
-    text.add("Every mood gave 0% to a result that has been called. ")
-    text.add("Those that missed the fewest are kept.\n")
+    text.add(prose.line([
+      "Every mood gave 0% to a result that has been called.",
+      "Those that missed the fewest are kept.",
+    ]))
   }
 
   text
@@ -146,7 +148,7 @@ fn moods_table(election: Election, style: Style) -> Text {
 // Says which race matters most, and what the odds would become after each call in it.
 fn key_race_table(forecast: Forecast, style: Style) -> Text {
   election = forecast.election
-  at = key_race.find(forecast) else return "No race can change this result.\n"
+  at = key_race.find(forecast) else return prose.line(["No race can change this result."])
   district = election.districts[at]
 
   var heading: List<Text> = ["If it goes to", "Chance"]
@@ -163,13 +165,11 @@ fn key_race_table(forecast: Forecast, style: Style) -> Text {
     rows.push(row)
   }
 
-  "The race that matters most is {printf.replace_control_chars(district.name)}, "
-    + "with {district.seats.with_noun("seat", "seats")}.\n{table_text(rows)}"
+  seats = district.seats.with_noun("seat", "seats")
+  prose.line(["The race that matters most is {district.name}, with {seats}."]) + table_text(rows)
 }
 
-fn majority_verdict(name: Str) -> Text {
-  "A majority for {printf.replace_control_chars(name)} is certain."
-}
+fn majority_verdict(name: Str) -> Text { "A majority for {name} is certain." }
 
 // Says who has won, if that's certain.
 fn verdict(forecast: Forecast) -> Text {
@@ -196,11 +196,11 @@ fn verdict(forecast: Forecast) -> Text {
 }
 
 pub fn summary(election: Election, style: Style) -> Text uses nothing {
-  claim result.starts_with("{headline(election)} {verdict(Forecast.of(election))}\n")
+  claim result.starts_with(prose.line([headline(election), verdict(Forecast.of(election))]))
 
   forecast = Forecast.of(election)
   sections = [
-    "{headline(election)} {verdict(forecast)}\n",
+    prose.line([headline(election), verdict(forecast)]),
     table_text(sides_rows(forecast, style)),
     moods_table(election, style),
     key_race_table(forecast, style),

@@ -167,3 +167,12 @@ test "a count of 19 digits is shortened, and the first of equal races matters mo
     expect run_command("report even") == reported(expected, "even", calls: 0)
   })
 }
+
+test "the report prints no control character from a name" with scenarios {
+  file = "side R\u{7}d\nside B\nmood M | 1\ndistrict N\u{1b}h | 1 | 50 50\n"
+  with_tool(() => {
+    write_file("odd", file)
+    expect run_command("report odd").stdout.contains("The race that matters most is N\u{fffd}h,")
+    expect run_command("call odd N\u{1b}h R\u{7}d").stdout.contains("for R\u{fffd}d is certain.\n")
+  })
+}
