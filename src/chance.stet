@@ -81,11 +81,11 @@ fn Chance.fraction(self) -> Text {
 
   if @weight.is_zero() { return "0 (not impossible)" }
   if @weight == @whole { return "1 (not certain)" }
-  (numerator, denominator) = in_lowest_terms(@weight, @whole)
+  (numerator, denominator) = reduce_fraction(@weight, @whole)
   "{numerator}/{denominator}"
 }
 
-pub fn in_lowest_terms(weight: Integer, whole: Integer) -> (Integer, Integer) {
+pub fn reduce_fraction(weight: Integer, whole: Integer) -> (Integer, Integer) {
   common = weight.magnitude.gcd(whole.magnitude).to_integer()
   (divide_exactly(weight, common), divide_exactly(whole, common))
 }

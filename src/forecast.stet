@@ -9,7 +9,7 @@ import ./chance { Chance, weight_of }
 import ./combinations { remaining, seats_with }
 import ./election { District, Election, Side }
 import ./events { Event, Weighing, is_certain, is_impossible, is_race_of, is_split, whole_of }
-import ./paths { Paths, lists_every_total }
+import ./counting { CombinationCounts, lists_every_total }
 import ./standings
 import ./tally { Count, Race, Tally, Total, are_in_order, weight_at, weight_from, weight_reaching }
 
@@ -18,12 +18,12 @@ pub type Forecast {
   pub readonly election: read Election,
   pub readonly majority: Int,
   pub readonly beliefs: Beliefs,
-  pub readonly paths: Paths,
+  pub readonly counts: CombinationCounts,
   pub readonly tallies: List<List<Tally>>,  // by side, and then by mood
   pub readonly whole: Integer,
 }
   claim 2 * (@majority - 1) <= @election.districts.sum(district => district.seats) < 2 * @majority
-  claim @beliefs.are_right_for(@election) and @paths.are_counts_for(@election)
+  claim @beliefs.are_right_for(@election) and @counts.are_counts_for(@election)
   claim @tallies.size == @election.sides.size
   claim every side, by_mood in @tallies { are_tallies_for(by_mood, @election, [side]) }
   claim @whole.value() == weight_of(@election, :anything) and @whole.value() > 0
@@ -40,7 +40,7 @@ pub spec fn is_tally_for(tallied: Tally, districts: [District], team: [Side], mo
   }
 }
 
-pub fn race_for(team: [Side], mood: Size, district: District) -> Race {
+pub fn race_by_odds(team: [Side], mood: Size, district: District) -> Race {
   claim if mood < district.candidates[0].odds.size {
     is_race_of(result, district, team, :by_odds(mood))
   } by {
@@ -62,7 +62,7 @@ fn tally_for(election: Election, team: [Side], mood: Size) -> Tally {
   require mood < election.moods.size
   claim is_tally_for(result, election.districts, team, mood)
 
-  races = election.districts.map(district => race_for(team, mood, district))
+  races = election.districts.map(district => race_by_odds(team, mood, district))
   prove events.are_races_of(races, election.districts, team, :by_odds(mood))
   prove every needed: Count {
     weight_reaching(races, needed)
@@ -110,7 +110,7 @@ pub fn Forecast.of(election: Election) -> Forecast {
     election,
     majority: standings.majority_size(election),
     beliefs: belief,
-    paths: paths.count(election),
+    counts: counting.count(election),
     tallies: parallel.filled_by(election.sides.size, side => tallies_for(election, [side])),
     whole,
   }
@@ -188,7 +188,7 @@ pub fn Forecast.deadlock_chance(self) -> Chance {
 
   proof chances_add_up_to_one(@election)
   proof weight_is_bounded(@election, :deadlock)
-  Chance { weight, whole: @whole, prospect: @paths.deadlock_prospect() }
+  Chance { weight, whole: @whole, prospect: @counts.deadlock_prospect() }
 }
 
 // The weight of a majority for each of the first sides, added up.
@@ -229,7 +229,7 @@ pub fn Forecast.distribution(self, side: Side) -> List<SeatTotal> {
 
   zero = Integer.from_int(0)
   by_mood = @tallies[side].map(each => each.weights())
-  possible = paths.by_seats(@election, side).totals
+  possible = counting.by_seats(@election, side).totals
 
   proof totals_cover_everything(possible, @election, side)
   var rows = List<SeatTotal>(), so_far = zero

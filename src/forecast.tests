@@ -40,11 +40,11 @@ test "majorities and deadlock match the model" (draw: Draw) {
   endings = night.endings()
   for side in 0..night.side_count {
     expect_chance(forecast.majority_chance(side), endings, ending => ending.result == side)
-    expect forecast.paths.winning[side].to_int() == endings.count(ending => ending.result == side)
+    expect forecast.counts.winning[side].to_int() == endings.count(ending => ending.result == side)
   }
 
   expect_chance(forecast.deadlock_chance(), endings, ending => ending.result is none)
-  expect forecast.paths.deadlocked.to_int() == endings.count(ending => ending.result is none)
+  expect forecast.counts.deadlocked.to_int() == endings.count(ending => ending.result is none)
 }
 
 test "each side's distribution of seats matches the model" (draw: Draw) {

@@ -6,19 +6,19 @@ import ./beliefs { mood_weight }
 import ./chance { Chance, divide_exactly }
 import ./election { District, Side }
 import ./events { is_decided, is_settled, is_undeclared, share_of }
-import ./forecast { Forecast, race_for }
-import ./paths
+import ./forecast { Forecast, race_by_odds }
+import ./counting
 import ./tally { Stakes, all_but, weight_reaching }
 
 fn stakes(forecast: Forecast, at: Size, side: Side, mood: Size) -> Stakes {
   spec own = forecast.election.districts[at]
-  spec other_races = all_but(forecast.tallies[side][mood].races, race_for([side], mood, own))
+  spec other_races = all_but(forecast.tallies[side][mood].races, race_by_odds([side], mood, own))
   claim result.if_won.value() == weight_reaching(other_races, max(forecast.majority - own.seats, 0))
   claim result.if_lost.value() == weight_reaching(other_races, forecast.majority)
 
   district = forecast.election.districts[at]
   tallied = forecast.tallies[side][mood]
-  race = race_for([side], mood, district)
+  race = race_by_odds([side], mood, district)
   prove tallied.races[at] == race
   proof events.races_have_the_seats(
     tallied.races,
@@ -122,5 +122,5 @@ pub fn find(forecast: Forecast) -> Size? {
     if moved == furthest { tied.push(open[rank]) }
   }
 
-  paths.first_decisive(forecast.election, tied) else tied[0]
+  counting.first_decisive(forecast.election, tied) else tied[0]
 }

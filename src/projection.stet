@@ -9,7 +9,7 @@ import ./chance { Style, weight_of }
 import ./combinations { remaining, seats_with }
 import ./election { District, Election, Side }
 import ./events { Weighing, is_undeclared }
-import ./forecast { race_for, weight_of_everything }
+import ./forecast { race_by_odds, weight_of_everything }
 import ./prose
 import ./rounding
 import ./standings
@@ -36,7 +36,7 @@ fn seats_under(election: Election, side: Side, mood: Size) -> Integer {
     invariant weight.value() == weighing.of_seats(election.districts[..at], side)
     invariant whole.value() == weighing.of_event(election.districts[..at], :anything)
 
-    race = race_for([side], mood, district)
+    race = race_by_odds([side], mood, district)
     proof events.seats_after_race(election.districts[..at + 1], race, weighing, side)
     gained = whole.mul_int(race.win).mul_int(race.seats)
     weight = weight.mul_int(race.win + race.lose).add(gained)
@@ -115,7 +115,7 @@ fn whole_seats(election: Election, projected: Projection) -> List<Int> {
 }
 
 fn exact_text(weight: Integer, whole: Integer) -> Text {
-  (numerator, denominator) = chance.in_lowest_terms(weight, whole)
+  (numerator, denominator) = chance.reduce_fraction(weight, whole)
   if denominator == Integer.from_int(1) { "{numerator}" } else { "{numerator}/{denominator}" }
 }
 

@@ -99,12 +99,12 @@ fn sides_rows(forecast: Forecast, style: Style) -> List<List<Text>> {
       "{seats.won[side]}",
       "{needs}",
       chances[side],
-      count_text(forecast.paths.winning[side], style),
+      count_text(forecast.counts.winning[side], style),
     ])
   }
 
   odds = chances[forecast.election.sides.size]
-  ways = count_text(forecast.paths.deadlocked, style)
+  ways = count_text(forecast.counts.deadlocked, style)
   rows.push([Label.deadlock.wording(forecast.election), "", "", odds, ways])
   rows.push([Label.undeclared.wording(forecast.election), "{seats.undeclared}"])
   rows
@@ -188,7 +188,7 @@ fn verdict(forecast: Forecast) -> Text {
     }
   }
 
-  if forecast.paths.deadlock_prospect() is :certain {
+  if forecast.counts.deadlock_prospect() is :certain {
     "A deadlock is certain."
   } else {
     "The result is still open."

@@ -8,7 +8,7 @@ import ./chance { Chance, divide_exactly, weight_of }
 import ./combinations { has_majority, is_combination, possible_winners, remaining, seats_with }
 import ./election { District, Election, Side, only_call_changed }
 import ./events { Event, Weighing, follows, is_contested, share_of, whole_of }
-import ./forecast { race_for }
+import ./forecast { race_by_odds }
 import ./standings
 import ./tally { Race, Stakes, weight_reaching }
 
@@ -89,13 +89,18 @@ spec fn are_stakes_at(
 }
 
 // The positions of the races that the team can still win and still lose, and those of the others.
-type Field { election: read Election, team: [Side], contested: List<Size>, others: List<Size> }
+type ContestedRaces {
+  election: read Election,
+  team: [Side],
+  contested: List<Size>,
+  others: List<Size>,
+}
   claim lists_each_once(@others + @contested, @election.districts.size)
   claim every at, district in @election.districts {
     @contested.count(each => each == at) == if is_contested(district, @team) { 1 } else { 0 }
   }
 
-fn Field.of(election: Election, team: [Side]) -> Field {
+fn ContestedRaces.of(election: Election, team: [Side]) -> ContestedRaces {
   claim result.election == election and result.team == team
 
   var contested = List<Size>(), others = List<Size>()
@@ -114,21 +119,21 @@ fn Field.of(election: Election, team: [Side]) -> Field {
     }
   }
 
-  Field { election, team, contested, others }
+  ContestedRaces { election, team, contested, others }
 }
 
-spec fn Field.has_stakes(self, found: [Stakes], mood: Int) -> Bool {
+spec fn ContestedRaces.has_stakes(self, found: [Stakes], mood: Int) -> Bool {
   found.size == @contested.size and every row, stakes in found {
     are_stakes_at(stakes, @election.districts, @team, @contested[row], mood)
   }
 }
 
 // What's at stake in each of the contested races, under one mood.
-fn Field.stakes_under(self, mood: Size) -> List<Stakes> {
+fn ContestedRaces.stakes_under(self, mood: Size) -> List<Stakes> {
   require mood < @election.moods.size
   claim @has_stakes(result, mood)
 
-  races = @election.districts.map(district => race_for(@team, mood, district))
+  races = @election.districts.map(district => race_by_odds(@team, mood, district))
   majority = standings.majority_size(@election)
   found =
     tally.stakes_of_each(@contested.map(at => races[at]), @others.map(at => races[at]), majority)
@@ -136,7 +141,7 @@ fn Field.stakes_under(self, mood: Size) -> List<Stakes> {
   found
 }
 
-fn Field.stakes(self) -> List<List<Stakes>> {
+fn ContestedRaces.stakes(self) -> List<List<Stakes>> {
   claim result.size == @election.moods.size
     and every mood, found in result { @has_stakes(found, mood) }
 
@@ -145,7 +150,7 @@ fn Field.stakes(self) -> List<List<Stakes>> {
 
 // Whether `stakes` has the race's under each mood, and `whole` is what all the races weigh under
 // one.
-spec fn is_ready(
+spec fn are_inputs_for_step(
   election: Election,
   team: [Side],
   at: Int,
@@ -171,7 +176,7 @@ fn chance_after(
   whole: Integer,
 ) -> Chance {
   require at < election.districts.size
-  proved require is_ready(election, team, at, belief, stakes, whole)
+  proved require are_inputs_for_step(election, team, at, belief, stakes, whole)
   claim is_chance_after(result, election, team, at, is_won)
 
   district = election.districts[at]
@@ -207,7 +212,7 @@ fn step_at(
   whole: Integer,
 ) -> Step {
   require at < election.districts.size
-  proved require is_ready(election, team, at, belief, stakes, whole)
+  proved require are_inputs_for_step(election, team, at, belief, stakes, whole)
   claim result.at == at and result.is_right_for(election, team)
 
   Step {
@@ -232,14 +237,14 @@ fn steps_in_file_order(election: Election, team: [Side]) -> List<Step> {
 
   belief = beliefs.weigh_moods(election)
   whole = forecast.whole_under_a_mood(election)
-  field = Field.of(election, team)
-  by_mood = field.stakes()
+  split = ContestedRaces.of(election, team)
+  by_mood = split.stakes()
 
   var listed = List<Step>()
-  for row, at in field.contested {
+  for row, at in split.contested {
     invariant every step in listed { step.is_right_for(election, team) }
     invariant every other: Int {
-      listed.count(step => step.at == other) == field.contested[..row].count(each => each == other)
+      listed.count(step => step.at == other) == split.contested[..row].count(each => each == other)
     }
 
     stakes = by_mood.map(each => each[row])

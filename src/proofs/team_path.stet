@@ -52,34 +52,39 @@ proof fn stakes_weigh_combinations(
   events.tally_weighs_combinations(races.without(at), others, team, :by_odds(mood), lost)
 }
 
-proof fn all_stakes_weigh_combinations(field: Field, found: [Stakes], races: [Race], mood: Int) {
-  spec districts = field.election.districts
+proof fn all_stakes_weigh_combinations(
+  split: ContestedRaces,
+  found: [Stakes],
+  races: [Race],
+  mood: Int,
+) {
+  spec districts = split.election.districts
   spec majority = needed_after(districts, 0, false)
 
-  require events.are_races_of(races, districts, field.team, :by_odds(mood))
-  require found.size == field.contested.size
+  require events.are_races_of(races, districts, split.team, :by_odds(mood))
+  require found.size == split.contested.size
   require every row, stakes in found {
     stakes.are_for(
-      races[field.contested[row]],
-      field.others.map(at => races[at]) + field.contested.map(at => races[at]).without(row),
+      races[split.contested[row]],
+      split.others.map(at => races[at]) + split.contested.map(at => races[at]).without(row),
       majority,
     )
   }
 
-  claim field.has_stakes(found, mood)
+  claim split.has_stakes(found, mood)
 
   prove every row, stakes in found {
-    are_stakes_at(stakes, districts, field.team, field.contested[row], mood)
+    are_stakes_at(stakes, districts, split.team, split.contested[row], mood)
   } by {
-    left_out_alike(races, field.contested, field.others, row)
+    left_out_alike(races, split.contested, split.others, row)
     tally.stakes_ignore_order(
       stakes,
-      races[field.contested[row]],
-      field.others.map(at => races[at]) + field.contested.map(at => races[at]).without(row),
-      races.without(field.contested[row]),
+      races[split.contested[row]],
+      split.others.map(at => races[at]) + split.contested.map(at => races[at]).without(row),
+      races.without(split.contested[row]),
       majority,
     )
-    stakes_weigh_combinations(stakes, races, districts, field.team, field.contested[row], mood)
+    stakes_weigh_combinations(stakes, races, districts, split.team, split.contested[row], mood)
   }
 }
 

@@ -1,6 +1,6 @@
 // Counts the remaining combinations: the ways to give each undeclared race to one of its
 // candidates.
-part proofs/paths
+part proofs/counting
 
 import big { Integer }
 import ./combinations { remaining, seats_with }
@@ -10,9 +10,9 @@ import ./standings { Prospect }
 import ./tally { Count, Race, Tally, Total, weight_from, weight_reaching }
 
 // `winning` has the number of combinations that give each side a majority.
-pub data Paths { winning: List<Integer>, deadlocked: Integer, all: Integer }
+pub data CombinationCounts { winning: List<Integer>, deadlocked: Integer, all: Integer }
 
-fn race_for(side: Side, district: District) -> Race {
+fn race_by_count(side: Side, district: District) -> Race {
   claim is_race_of(result, district, [side], :equal)
 
   win = if district.can_go_to([side]) { 1 } else { 0 }
@@ -38,7 +38,7 @@ pub fn by_seats(election: Election, side: Side) -> Tally {
     counts_list_every_total(result, election, side)
   }
 
-  races = election.districts.map(district => race_for(side, district))
+  races = election.districts.map(district => race_by_count(side, district))
   prove every needed: Count {
     weight_reaching(races, needed) == ways_to(election.districts, :at_least([side], needed))
   } by {
@@ -48,7 +48,7 @@ pub fn by_seats(election: Election, side: Side) -> Tally {
   Tally.of(races)
 }
 
-pub spec fn Paths.are_counts_for(self, election: Election) -> Bool {
+pub spec fn CombinationCounts.are_counts_for(self, election: Election) -> Bool {
   @winning.size == election.sides.size
     and every side, wins in @winning {
       wins.value() == ways_to(election.districts, :majority([side]))
@@ -57,7 +57,7 @@ pub spec fn Paths.are_counts_for(self, election: Election) -> Bool {
     and @all.value() == ways_to(election.districts, :anything)
 }
 
-pub fn count(election: Election) -> Paths {
+pub fn count(election: Election) -> CombinationCounts {
   claim result.are_counts_for(election)
 
   majority = standings.majority_size(election)
@@ -83,7 +83,7 @@ pub fn count(election: Election) -> Paths {
   proof events.equal_weights_count(election.districts, :anything)
   proof events.equal_weights_count(election.districts, :deadlock)
 
-  Paths { winning, deadlocked, all }
+  CombinationCounts { winning, deadlocked, all }
 }
 
 // Returns the first of these undeclared races that can change the result. That takes a combination
@@ -97,7 +97,7 @@ pub fn first_decisive(election: Election, races: [Size]) -> Size? {
     district = election.districts[at]
     for candidate in district.candidates {
       counts = tallies[candidate.side]
-      race = race_for(candidate.side, district)
+      race = race_by_count(candidate.side, district)
       proof events.races_have_the_seats(counts.races, election.districts, [candidate.side], :equal)
       others = counts.without(race)
       if others.at_least(majority - district.seats) != others.at_least(majority) { return at }
@@ -107,7 +107,7 @@ pub fn first_decisive(election: Election, races: [Size]) -> Size? {
   none
 }
 
-pub fn Paths.deadlock_prospect(self) -> Prospect {
+pub fn CombinationCounts.deadlock_prospect(self) -> Prospect {
   claim every election: Election {
     if @are_counts_for(election) { result.is_of(election.districts, :deadlock) }
   } by {

@@ -1,7 +1,7 @@
 import ./election_file
 import ./samples { three_races }
 
-fn Paths.text(self) -> Text { "{@winning} {@deadlocked} {@all}" }
+fn CombinationCounts.text(self) -> Text { "{@winning} {@deadlocked} {@all}" }
 
 test "each call halves the combinations" {
   var election = three_races()
@@ -19,7 +19,7 @@ test "each call halves the combinations" {
   expect count(election).deadlock_prospect() == :certain
 }
 
-test "a side has paths only where it stands, even at 0%" {
+test "a side has winning combinations only where it stands, even at 0%" {
   election = election_file.parse("""
     side A
     side B

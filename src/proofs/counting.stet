@@ -1,4 +1,4 @@
-part of paths
+part of counting
 
 proof fn counts_list_every_total(counts: Tally, election: Election, side: Side) {
   spec districts = election.districts
