@@ -12,8 +12,44 @@ pub spec fn Stakes.are_for(self, race: Race, others: [Race], needed: Int) -> Boo
     and @if_lost.value() == weight_reaching(others, needed)
 }
 
+// Whether the positions are in order, with none twice, and each is below `size`.
+pub spec fn are_rising_below(positions: [Size], size: Int) -> Bool {
+  every later, at in positions {
+    at < size and every earlier in 0..later { positions[earlier] < at }
+  }
+}
+
+// Returns the stakes of the race at each of these positions, among all the other races.
+pub fn stakes_at(races: [Race], positions: [Size], needed: Count) -> List<Stakes> {
+  proved require are_rising_below(positions, races.size)
+  claim result.size == positions.size
+  claim every row, stakes in result {
+    stakes.are_for(races[positions[row]], races.without(positions[row]), needed)
+  }
+
+  others = other_positions(positions, races.size)
+  found = stakes_of_each(positions.map(at => races[at]), others.map(at => races[at]), needed)
+  proof picked_stakes_hold_in_place(found, races, positions, others, needed)
+  found
+}
+
+fn other_positions(positions: [Size], size: Size) -> List<Size> {
+  proved require are_rising_below(positions, size)
+  claim lists_each_once(result + positions, size)
+
+  var others = List<Size>(), passed = 0
+  for at in 0..size {
+    invariant 0 <= passed <= positions.size and lists_each_once(others + positions[..passed], at)
+    invariant every row in passed..positions.size { positions[row] >= at }
+
+    if positions.get(passed) == at { passed += 1 } else { others.push(at) }
+  }
+
+  others
+}
+
 // The `others` count too, but their own stakes aren't worked out.
-pub fn stakes_of_each(races: [Race], others: [Race], needed: Count) -> List<Stakes> {
+fn stakes_of_each(races: [Race], others: [Race], needed: Count) -> List<Stakes> {
   claim result.size == races.size
   claim every at, stakes in result {
     stakes.are_for(races[at], others + races.without(at), needed)

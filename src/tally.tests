@@ -62,3 +62,14 @@ test "each race's stakes are those of a tally of the others" (drawn: FewRaces) {
     }
   }
 }
+
+test "the stakes at some positions are those that the races have among them all" (
+  drawn: FewRaces,
+  is_picked: [Bool; 7],
+  needed: Small,
+) {
+  races = races_from(drawn)
+  positions = List<Size>.filled_by(races.size, at => at).filter(at => is_picked[at])
+  all = stakes_of_each(races, [], needed)
+  expect stakes_at(races, positions, needed) == positions.map(at => all[at])
+}

@@ -2,15 +2,15 @@
 part proofs/team_path
 
 import big { Integer }
-import parallel
 import ./beliefs { Beliefs, likelihood, misses_of, misses_after, mood_weight, mood_weight_after }
 import ./chance { Chance, divide_exactly, weight_of }
 import ./combinations { has_majority, is_combination, possible_winners, remaining, seats_with }
 import ./election { District, Election, Side, only_call_changed }
 import ./events { Event, Weighing, follows, is_contested, share_of, whole_of }
-import ./forecast { race_by_odds }
+import ./forecast
+import ./majority_stakes { are_stakes_at, needed_after }
 import ./standings
-import ./tally { Race, Stakes, weight_reaching }
+import ./tally { Race, Stakes, are_rising_below }
 
 // The race in the district at `at`. `win` is the chance that a member wins it, and the other two
 // are of the team's majority.
@@ -28,16 +28,6 @@ pub spec fn weight_after(election: Election, at: Int, sides: [Side], event: Even
     mood_weight_after(election, district, sides, mood)
       * Weighing.by_odds(mood).of_event(election.districts.without(at), event)
   })
-}
-
-// The seats that the other races have to give a team that has won the race at `at`, or lost it.
-pub spec fn needed_after(districts: [District], at: Int, is_won: Bool) -> Int {
-  majority = districts.sum(district => district.seats) / 2 + 1
-  if is_won and districts.get(at) is some(district) {
-    max(majority - district.seats, 0)
-  } else {
-    majority
-  }
 }
 
 // Whether this is exactly the chance of the team's majority once it has won the race at `at`, or
@@ -68,84 +58,25 @@ pub spec fn Step.is_right_for(self, election: Election, team: [Side]) -> Bool {
     and is_chance_after(@if_lost, election, team, @at, is_won: false)
 }
 
-// Whether these are the stakes of the race at `at` under this mood.
-spec fn are_stakes_at(
-  stakes: Stakes,
-  districts: [District],
-  team: [Side],
-  at: Int,
-  mood: Int,
-) -> Bool {
-  weighing = Weighing.by_odds(mood)
-  0 <= at < districts.size
-    and stakes.if_won.value() == weighing.of_event(
-      districts.without(at),
-      :at_least(team, needed_after(districts, at, true)),
-    )
-    and stakes.if_lost.value() == weighing.of_event(
-      districts.without(at),
-      :at_least(team, needed_after(districts, at, false)),
-    )
-}
-
-// The positions of the races that the team can still win and still lose, and those of the others.
-type ContestedRaces {
-  election: read Election,
-  team: [Side],
-  contested: List<Size>,
-  others: List<Size>,
-}
-  claim lists_each_once(@others + @contested, @election.districts.size)
-  claim every at, district in @election.districts {
-    @contested.count(each => each == at) == if is_contested(district, @team) { 1 } else { 0 }
+// The positions of the races that the team can still win and still lose.
+fn contested_races(election: Election, team: [Side]) -> List<Size> {
+  claim are_rising_below(result, election.districts.size)
+  claim every at, district in election.districts {
+    result.count(each => each == at) == if is_contested(district, team) { 1 } else { 0 }
   }
 
-fn ContestedRaces.of(election: Election, team: [Side]) -> ContestedRaces {
-  claim result.election == election and result.team == team
-
-  var contested = List<Size>(), others = List<Size>()
+  var contested = List<Size>()
   for at, district in election.districts {
-    invariant lists_each_once(others + contested, at)
-    invariant every each in contested { each < at }
+    invariant are_rising_below(contested, at)
     invariant every done in 0..at {
       contested.count(each => each == done)
         == if is_contested(election.districts[done], team) { 1 } else { 0 }
     }
 
-    if district.can_go_to(team) and not district.is_held_by(team) {
-      contested.push(at)
-    } else {
-      others.push(at)
-    }
+    if district.can_go_to(team) and not district.is_held_by(team) { contested.push(at) }
   }
 
-  ContestedRaces { election, team, contested, others }
-}
-
-spec fn ContestedRaces.has_stakes(self, found: [Stakes], mood: Int) -> Bool {
-  found.size == @contested.size and every row, stakes in found {
-    are_stakes_at(stakes, @election.districts, @team, @contested[row], mood)
-  }
-}
-
-// What's at stake in each of the contested races, under one mood.
-fn ContestedRaces.stakes_under(self, mood: Size) -> List<Stakes> {
-  require mood < @election.moods.size
-  claim @has_stakes(result, mood)
-
-  races = @election.districts.map(district => race_by_odds(@team, mood, district))
-  majority = standings.majority_size(@election)
-  found =
-    tally.stakes_of_each(@contested.map(at => races[at]), @others.map(at => races[at]), majority)
-  proof all_stakes_weigh_combinations(self, found, races, mood)
-  found
-}
-
-fn ContestedRaces.stakes(self) -> List<List<Stakes>> {
-  claim result.size == @election.moods.size
-    and every mood, found in result { @has_stakes(found, mood) }
-
-  parallel.filled_by(@election.moods.size, mood => @stakes_under(mood))
+  contested
 }
 
 // Whether `stakes` has the race's under each mood, and `whole` is what all the races weigh under
@@ -237,14 +168,14 @@ fn steps_in_file_order(election: Election, team: [Side]) -> List<Step> {
 
   belief = beliefs.weigh_moods(election)
   whole = forecast.whole_under_a_mood(election)
-  split = ContestedRaces.of(election, team)
-  by_mood = split.stakes()
+  contested = contested_races(election, team)
+  by_mood = majority_stakes.by_mood(election, team, contested)
 
   var listed = List<Step>()
-  for row, at in split.contested {
+  for row, at in contested {
     invariant every step in listed { step.is_right_for(election, team) }
     invariant every other: Int {
-      listed.count(step => step.at == other) == split.contested[..row].count(each => each == other)
+      listed.count(step => step.at == other) == contested[..row].count(each => each == other)
     }
 
     stakes = by_mood.map(each => each[row])

@@ -151,7 +151,7 @@ proof fn same_from_each_total(totals: [Total], races: [Race], needed: Int) {
 
 // ---- Every race's stakes.
 
-pub proof fn order_is_ignored(a: [Race], b: [Race], needed: Int) {
+proof fn order_is_ignored(a: [Race], b: [Race], needed: Int) {
   require is_permutation(a, b)
   claim weight_reaching(a, needed) == weight_reaching(b, needed)
 
@@ -163,7 +163,7 @@ pub proof fn order_is_ignored(a: [Race], b: [Race], needed: Int) {
   }
 }
 
-pub proof fn stakes_ignore_order(stakes: Stakes, race: Race, a: [Race], b: [Race], needed: Int) {
+proof fn stakes_ignore_order(stakes: Stakes, race: Race, a: [Race], b: [Race], needed: Int) {
   require is_permutation(a, b), stakes.are_for(race, a, needed)
   claim stakes.are_for(race, b, needed)
 
@@ -202,5 +202,67 @@ proof fn halves_join(
         needed,
       )
     }
+  }
+}
+
+// ---- The stakes of some of the races.
+
+spec fn lists_each_once(positions: [Size], size: Int) -> Bool {
+  positions.size == size
+    and every at in positions { at < size }
+    and every at in 0..size { positions.count(each => each == at) == 1 }
+}
+
+proof fn picked_in_any_order(races: [Race], positions: [Size]) {
+  require lists_each_once(positions, races.size)
+  claim is_permutation(positions.map(at => races[at]), races)
+
+  if races.size > 0 and positions.find(races.size - 1) is some(place) {
+    earlier = races[..races.size - 1]
+    picked_in_any_order(earlier, positions.without(place))
+    prove positions.without(place).map(at => earlier[at])
+      == positions.map(at => races[at]).without(place)
+  }
+}
+
+proof fn left_out_alike(races: [Race], picked: [Size], others: [Size], row: Int) {
+  require lists_each_once(others + picked, races.size), 0 <= row < picked.size
+  claim is_permutation(
+    others.map(at => races[at]) + picked.map(at => races[at]).without(row),
+    races.without(picked[row]),
+  )
+
+  picked_in_any_order(races, others + picked)
+  prove (others + picked).map(at => races[at])
+    == others.map(at => races[at]) + picked.map(at => races[at])
+}
+
+proof fn picked_stakes_hold_in_place(
+  found: [Stakes],
+  races: [Race],
+  picked: [Size],
+  others: [Size],
+  needed: Int,
+) {
+  require lists_each_once(others + picked, races.size), found.size == picked.size
+  require every row, stakes in found {
+    stakes.are_for(
+      races[picked[row]],
+      others.map(at => races[at]) + picked.map(at => races[at]).without(row),
+      needed,
+    )
+  }
+
+  claim every row, stakes in found {
+    stakes.are_for(races[picked[row]], races.without(picked[row]), needed)
+  } by {
+    left_out_alike(races, picked, others, row)
+    stakes_ignore_order(
+      stakes,
+      races[picked[row]],
+      others.map(at => races[at]) + picked.map(at => races[at]).without(row),
+      races.without(picked[row]),
+      needed,
+    )
   }
 }

@@ -1,92 +1,6 @@
 part of team_path
 
-// ---- The stakes weigh the other races' combinations.
-
-spec fn lists_each_once(positions: [Size], size: Int) -> Bool {
-  positions.size == size
-    and every at in positions { at < size }
-    and every at in 0..size { positions.count(each => each == at) == 1 }
-}
-
-proof fn picked_in_any_order(races: [Race], positions: [Size]) {
-  require lists_each_once(positions, races.size)
-  claim is_permutation(positions.map(at => races[at]), races)
-
-  if races.size > 0 and positions.find(races.size - 1) is some(place) {
-    earlier = races[..races.size - 1]
-    picked_in_any_order(earlier, positions.without(place))
-    prove positions.without(place).map(at => earlier[at])
-      == positions.map(at => races[at]).without(place)
-  }
-}
-
-proof fn left_out_alike(races: [Race], contested: [Size], others: [Size], row: Int) {
-  require lists_each_once(others + contested, races.size), 0 <= row < contested.size
-  claim is_permutation(
-    others.map(at => races[at]) + contested.map(at => races[at]).without(row),
-    races.without(contested[row]),
-  )
-
-  picked_in_any_order(races, others + contested)
-  prove (others + contested).map(at => races[at])
-    == others.map(at => races[at]) + contested.map(at => races[at])
-}
-
-proof fn stakes_weigh_combinations(
-  stakes: Stakes,
-  races: [Race],
-  districts: [District],
-  team: [Side],
-  at: Int,
-  mood: Int,
-) {
-  require events.are_races_of(races, districts, team, :by_odds(mood)), 0 <= at < races.size
-  require stakes.are_for(races[at], races.without(at), needed_after(districts, at, false))
-  claim are_stakes_at(stakes, districts, team, at, mood)
-
-  // Once for a win, and once for a loss.
-  others = districts.without(at)
-  won = needed_after(districts, at, is_won: true)
-  lost = needed_after(districts, at, is_won: false)
-  events.tally_weighs_combinations(races.without(at), others, team, :by_odds(mood), won)
-  events.tally_weighs_combinations(races.without(at), others, team, :by_odds(mood), lost)
-}
-
-proof fn all_stakes_weigh_combinations(
-  split: ContestedRaces,
-  found: [Stakes],
-  races: [Race],
-  mood: Int,
-) {
-  spec districts = split.election.districts
-  spec majority = needed_after(districts, 0, false)
-
-  require events.are_races_of(races, districts, split.team, :by_odds(mood))
-  require found.size == split.contested.size
-  require every row, stakes in found {
-    stakes.are_for(
-      races[split.contested[row]],
-      split.others.map(at => races[at]) + split.contested.map(at => races[at]).without(row),
-      majority,
-    )
-  }
-
-  claim split.has_stakes(found, mood)
-
-  prove every row, stakes in found {
-    are_stakes_at(stakes, districts, split.team, split.contested[row], mood)
-  } by {
-    left_out_alike(races, split.contested, split.others, row)
-    tally.stakes_ignore_order(
-      stakes,
-      races[split.contested[row]],
-      split.others.map(at => races[at]) + split.contested.map(at => races[at]).without(row),
-      races.without(split.contested[row]),
-      majority,
-    )
-    stakes_weigh_combinations(stakes, races, districts, split.team, split.contested[row], mood)
-  }
-}
+// ---- The chances after a win or a loss.
 
 proof fn whole_without(districts: [District], at: Int) {
   require 0 <= at < districts.size
