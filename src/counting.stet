@@ -3,11 +3,12 @@
 part proofs/counting
 
 import big { Integer }
+import parallel
 import ./combinations { remaining, seats_with }
 import ./election { District, Election, Side }
 import ./events { Weighing, is_certain, is_impossible, is_race_of, ways_to }
 import ./standings { Prospect }
-import ./tally { Count, Race, Tally, Total, weight_from, weight_reaching }
+import ./tally { Count, Race, Tally, Total, are_rising_below, weight_from, weight_reaching }
 
 // `winning` has the number of combinations that give each side a majority.
 pub data CombinationCounts { winning: List<Integer>, deadlocked: Integer, all: Integer }
@@ -86,25 +87,27 @@ pub fn count(election: Election) -> CombinationCounts {
   CombinationCounts { winning, deadlocked, all }
 }
 
-// Returns the first of these undeclared races that can change the result. That takes a combination
-// of the other races in which one of its candidates has a majority with it, and none without.
-pub fn first_decisive(election: Election, races: [Size]) -> Size? {
-  claim if result is some(at) { races.has(at) }
+// Returns those of these undeclared races that can change the result. That takes a combination of
+// the other races in which one of its candidates has a majority with it, and none without.
+pub fn decisive_races(election: Election, positions: [Size]) -> List<Size> {
+  proved require are_rising_below(positions, election.districts.size)
+  claim every at in result { positions.has(at) }
 
   majority = standings.majority_size(election)
-  tallies = List.filled_by(election.sides.size, side => by_seats(election, side))
-  for at in races {
-    district = election.districts[at]
-    for candidate in district.candidates {
-      counts = tallies[candidate.side]
-      race = race_by_count(candidate.side, district)
-      proof events.races_have_the_seats(counts.races, election.districts, [candidate.side], :equal)
-      others = counts.without(race)
-      if others.at_least(majority - district.seats) != others.at_least(majority) { return at }
-    }
+  by_side = parallel.filled_by(election.sides.size, side => {
+    races = election.districts.map(district => race_by_count(side, district))
+    tally.stakes_at(races, positions, majority).map(stakes => stakes.if_won != stakes.if_lost)
+  })
+
+  var decisive = List<Size>()
+  for row, at in positions {
+    // The prover finds this by itself, but slowly.
+    invariant every each in decisive { positions.has(each) }
+
+    if election.districts[at].candidates.any(each => by_side[each.side][row]) { decisive.push(at) }
   }
 
-  none
+  decisive
 }
 
 pub fn CombinationCounts.deadlock_prospect(self) -> Prospect {

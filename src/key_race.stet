@@ -2,73 +2,55 @@
 // the results furthest. A result is a side's majority, or a deadlock.
 import big { Integer }
 import parallel
-import ./beliefs { mood_weight }
 import ./chance { Chance, divide_exactly }
-import ./election { District, Side }
-import ./events { is_decided, is_settled, is_undeclared, share_of }
-import ./forecast { Forecast, race_by_odds }
 import ./counting
-import ./tally { Stakes, all_but, weight_reaching }
+import ./election { District, Election, Side }
+import ./events { is_decided, is_settled, is_undeclared }
+import ./forecast { Forecast }
+import ./majority_stakes
+import ./tally { Stakes, are_rising_below }
 
-fn stakes(forecast: Forecast, at: Size, side: Side, mood: Size) -> Stakes {
-  spec own = forecast.election.districts[at]
-  spec other_races = all_but(forecast.tallies[side][mood].races, race_by_odds([side], mood, own))
-  claim result.if_won.value() == weight_reaching(other_races, max(forecast.majority - own.seats, 0))
-  claim result.if_lost.value() == weight_reaching(other_races, forecast.majority)
+// A side whose majority is open, with that majority's present weight. `stakes` are by mood, and
+// then by undeclared race.
+type Contender { side: Side, weight: Integer, stakes: List<List<Stakes>> }
 
-  district = forecast.election.districts[at]
-  tallied = forecast.tallies[side][mood]
-  race = race_by_odds([side], mood, district)
-  prove tallied.races[at] == race
-  proof events.races_have_the_seats(
-    tallied.races,
-    forecast.election.districts,
-    [side],
-    :by_odds(mood),
-  )
-  others = tallied.without(race)
-  Stakes {
-    if_won: others.at_least(forecast.majority - district.seats),
-    if_lost: others.at_least(forecast.majority),
-  }
+// Whether these are the positions of some undeclared races, in the file's order.
+spec fn are_undeclared(positions: [Size], election: Election) -> Bool {
+  are_rising_below(positions, election.districts.size)
+    and every at in positions { is_undeclared(election.districts[at]) }
 }
 
-// The chance that an undeclared race goes to this side.
-pub fn win_chance(forecast: Forecast, district: District, side: Side) -> Chance {
-  spec each_mood = range_list(0, forecast.election.moods.size)
-  claim result.weight.value() == each_mood.sum(
-    mood => mood_weight(forecast.election, mood) * share_of(district, [side], mood)
-  )
-  claim result.whole.value()
-    == each_mood.sum(mood => mood_weight(forecast.election, mood)) * district.whole
-  claim result.prospect is :open
+fn undeclared_races(election: Election) -> List<Size> {
+  claim are_undeclared(result, election)
 
-  Chance.of_win(forecast.beliefs, district, [side])
+  var positions = List<Size>()
+  for at, district in election.districts {
+    invariant are_undeclared(positions, election) and are_rising_below(positions, at)
+
+    if district.holder() is none { positions.push(at) }
+  }
+
+  positions
 }
 
 // The sum of P(winner) * |P(result, given winner) - P(result)| over each winner of this race and
-// each result, out of the square of the forecast's whole. `majorities` has the present weight of
-// each side that can still win.
-fn movement(forecast: Forecast, majorities: [(Side, Integer)], race_at: Size) -> Integer {
-  district = forecast.election.districts[race_at]
-  by_side = majorities.map(((side, _)) => {
-    List.filled_by(forecast.election.moods.size, mood => stakes(forecast, race_at, side, mood))
-  })
-
+// each result, out of the square of the forecast's whole. `row` is its place in the stakes.
+fn movement(forecast: Forecast, contenders: [Contender], district: District, row: Size) -> Integer {
   var sum = Integer.from_int(0)
   for winner in district.candidates {
-    win = win_chance(forecast, district, winner.side)
+    win = Chance.of_win(forecast.beliefs, district, [winner.side])
     winner_weight = win.weight.mul(divide_exactly(forecast.whole, win.whole))
 
     // Whatever the majorities gain between them, a deadlock loses.
     var net_gain = Integer.from_int(0)
-    for at, (side, present) in majorities {
+    for contender in contenders {
+      is_winner = contender.side == winner.side
       together = forecast.beliefs.mix(List.filled_by(winner.odds.size, mood => {
-        stake = by_side[at][mood]
-        (if side == winner.side { stake.if_won } else { stake.if_lost }).mul_int(winner.odds[mood])
+        stake = contender.stakes[mood][row]
+        (if is_winner { stake.if_won } else { stake.if_lost }).mul_int(winner.odds[mood])
       }))
 
-      gain = together.mul(forecast.whole).sub(present.mul(winner_weight))
+      gain = together.mul(forecast.whole).sub(contender.weight.mul(winner_weight))
       sum = sum.add(gain.abs())
       net_gain = net_gain.add(gain)
     }
@@ -99,19 +81,21 @@ pub fn find(forecast: Forecast) -> Size? {
   proof events.settled_when_each_is_decided(forecast.election)
   if majorities.is_empty() { return none }
 
-  districts = forecast.election.districts
-  var open = List<Size>()
-  for at, district in districts {
-    if district.holder() is none { open.push(at) }
-  }
+  election = forecast.election
+  open = undeclared_races(election)
+  contenders = parallel.map(majorities, ((side, weight)) => {
+    Contender { side, weight, stakes: majority_stakes.by_mood(election, [side], open) }
+  })
 
-  open.sort_by(at => -districts[at].seats)
-  movements = parallel.map(open, at => movement(forecast, majorities, at))
+  movements = parallel.filled_by(open.size, row => {
+    movement(forecast, contenders, election.districts[open[row]], row)
+  })
 
   var furthest = movements[0], tied = List<Size>()
-  for rank, moved in movements {
+  for row, moved in movements {
+    invariant are_undeclared(tied, election)
     invariant every at in tied {
-      districts.get(at) is some(district) and is_undeclared(district)
+      every later in row..open.size { at < open[later] }
     }
 
     if moved.compare(furthest) > 0 {
@@ -119,8 +103,10 @@ pub fn find(forecast: Forecast) -> Size? {
       tied.clear()
     }
 
-    if moved == furthest { tied.push(open[rank]) }
+    if moved == furthest { tied.push(open[row]) }
   }
 
-  counting.first_decisive(forecast.election, tied) else tied[0]
+  decisive = counting.decisive_races(election, tied)
+  finalists = if decisive.is_empty() { tied } else { decisive }
+  finalists.max_by(at => election.districts[at].seats) else panic("some race moves furthest")
 }

@@ -1,4 +1,3 @@
-import ./election { Election }
 import ./election_file
 import ./model { Night, can_change_result }
 import ./nights { Draw }

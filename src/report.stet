@@ -159,7 +159,7 @@ fn key_race_table(forecast: Forecast, style: Style) -> Text {
     var called = copy election
     called.call(at, winner.side) catch _ { panic("an undeclared race can go to any candidate") }
 
-    odds = key_race.win_chance(forecast, district, winner.side)
+    odds = Chance.of_win(forecast.beliefs, district, [winner.side])
     var row: List<Text> = [election.sides[winner.side], odds.text(style)]
     row.append(result_chances(Forecast.of(called), style))
     rows.push(row)
