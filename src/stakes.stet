@@ -1,5 +1,5 @@
-// What's at stake in every race at once. Taking each race out of a tally in turn would cost about
-// ten tallies, and this costs about two.
+// What's at stake in many races at once. Each race needs a tally of all the others, but those share
+// most of their work, so together they cost about two tallies.
 part of tally
 
 // The weight with which the other races make up the seats that are needed, if this one is won and

@@ -4,7 +4,6 @@
 part stakes, proofs/tally
 
 import big { Integer }
-import ./chance { divide_exactly }
 import ./election { Positive, Share }
 
 pub type Count = Int where it >= 0
@@ -159,128 +158,4 @@ pub fn Tally.weights(self) -> Map<Count, Integer> {
   }
 
   Map.of(@totals, total => (total.seats, total.weight))
-}
-
-// Returns the tally of the other races, in about the time that it took to add this one. It has to
-// be one of those that were tallied.
-pub fn Tally.without(self, race: Race) -> Tally {
-  require race.win > 0 or race.lose > 0
-  proved require @races.has(race) and @races.sum(each => each.seats) <= Int.max_value()
-  claim result.races == all_but(@races, race)
-
-  races: ProofOnly<List<Race>> = proof_only(all_but(@races, race))
-  proof race_can_be_undone(self, race)
-  totals = if race.lose == 0 {
-    before_sure_win(@totals, race, races)
-  } else {
-    before_race(@totals, race, races)
-  }
-
-  prove every needed: Count {
-    weight_from(totals, needed) == weight_reaching(races, needed)
-  } by {
-    same_from_each_total(totals, races, needed)
-  }
-
-  Tally { totals, races }
-}
-
-// The races, with one that's equal to `race` left out.
-pub spec fn all_but(races: [Race], race: Race) -> [Race] {
-  at = races.find(race) else return races
-  races.without(at)
-}
-
-// The weight of the combinations that give just this many seats.
-spec fn weight_giving(races: [Race], seats: Int) -> Int {
-  weight_reaching(races, seats) - weight_reaching(races, seats + 1)
-}
-
-// Whether these are the totals of `others` and then `race`.
-spec fn came_from(totals: [Total], others: [Race], race: Race) -> Bool {
-  are_in_order(totals)
-    and others.sum(each => each.seats) + race.seats <= Int.max_value()
-    and every seats: Count {
-      weight_at(totals, seats)
-        == race.win * weight_giving(others, seats - race.seats)
-          + race.lose * weight_giving(others, seats)
-    }
-}
-
-spec fn are_totals_of(totals: [Total], races: [Race]) -> Bool {
-  are_in_order(totals)
-    and every seats: Count { weight_at(totals, seats) == weight_giving(races, seats) }
-}
-
-fn before_sure_win(totals: [Total], race: Race, races: ProofOnly<List<Race>>) -> List<Total> {
-  proved require race.win > 0 and race.lose == 0 and came_from(totals, races, race)
-  claim are_totals_of(result, races)
-
-  win = Integer.from_int(race.win)
-  var others = List<Total>()
-  for at, total in totals {
-    invariant every seats: Count {
-      weight_at(others, seats) * race.win == weight_at(totals[..at], seats + race.seats)
-    }
-
-    add_weight(edit others, total.seats - race.seats, divide_exactly(total.weight, win))
-  }
-
-  prove every seats: Count { weight_at(others, seats) == weight_giving(races, seats) } by {
-    shifted_by_win(totals, races, race, seats)
-  }
-
-  others
-}
-
-// Each total came from losing the race at the same total, and from winning it at a lower one, which
-// has been recovered already.
-fn before_race(totals: [Total], race: Race, races: ProofOnly<List<Race>>) -> List<Total> {
-  proved require race.lose > 0 and came_from(totals, races, race)
-  claim are_totals_of(result, races)
-
-  lose = Integer.from_int(race.lose)
-  var others = List<Total>(), lower = 0
-  for at, total in totals {
-    invariant are_in_order(others) and 0 <= lower <= others.size
-    invariant at == totals.size
-      or every passed in 0..lower { others[passed].seats < totals[at].seats - race.seats }
-
-    // The other races' weights are known at each total so far.
-    invariant is_recovered(others, totals[..at], races)
-
-    before_win = total.seats - race.seats
-    while lower < others.size and others[lower].seats < before_win {
-      invariant 0 <= lower <= others.size
-        and every passed in 0..lower { others[passed].seats < before_win }
-
-      lower += 1
-    }
-
-    from_loss = if lower < others.size and others[lower].seats == before_win {
-      total.weight.sub(others[lower].weight.mul_int(race.win))
-    } else {
-      total.weight
-    }
-
-    proof loss_is_what_is_left(totals, others, races, race, at)
-    prove from_loss.value() == race.lose * weight_giving(races, total.seats)
-    weight = divide_exactly(from_loss, lose)
-    prove weight.value() == weight_giving(races, total.seats)
-    add_weight(edit others, total.seats, weight)
-  }
-
-  prove every seats: Count { weight_at(others, seats) == weight_giving(races, seats) } by {
-    none_is_skipped(totals, races, race, seats)
-  }
-
-  others
-}
-
-// Whether `others` has the races' weights at the totals that are `done`, and nothing else.
-spec fn is_recovered(others: [Total], done: [Total], races: [Race]) -> Bool {
-  every seats: Count {
-    weight_at(others, seats)
-      == if done.any(total => total.seats == seats) { weight_giving(races, seats) } else { 0 }
-  }
 }

@@ -41,14 +41,6 @@ test "a huge district makes no more totals than a small one" {
   expect Tally.of([Race { seats: 1 << 60, win: 1, lose: 1 }]).totals.size == 2
 }
 
-test "taking a race out gives the tally of the others" (drawn: FewRaces) {
-  races = races_from(drawn).filter(race => race.win + race.lose > 0)
-  tally = Tally.of(races)
-  for at, race in races {
-    expect tally.without(race).totals == Tally.of(races[..at] + races[at + 1..]).totals
-  }
-}
-
 test "each race's stakes are those of a tally of the others" (drawn: FewRaces) {
   races = races_from(drawn)
   for needed in 0..=races.sum(race => race.seats) + 1 {

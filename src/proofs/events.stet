@@ -32,16 +32,6 @@ pub spec fn are_races_of(
     and every at, district in districts { is_race_of(races[at], district, team, weighing) }
 }
 
-pub proof fn races_have_the_seats(
-  races: [Race],
-  districts: [District],
-  team: [Side],
-  weighing: Weighing,
-) {
-  require are_races_of(races, districts, team, weighing)
-  claim races.sum(race => race.seats) == districts.sum(district => district.seats)
-}
-
 spec fn reaching(
   listed: [List<Side>],
   districts: [District],

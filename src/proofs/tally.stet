@@ -13,21 +13,6 @@ pub proof fn reaching_falls(races: [Race], needed: Int) {
   }
 }
 
-proof fn giving_is_natural(races: [Race], seats: Int) {
-  claim weight_giving(races, seats) >= 0
-  claim if seats < 0 { weight_giving(races, seats) == 0 }
-}
-
-proof fn out_of_reach(races: [Race], needed: Int) {
-  require needed > races.sum(each => each.seats)
-  claim weight_reaching(races, needed) == 0
-
-  if races.last() is some(last) {
-    out_of_reach(races[..races.size - 1], needed)
-    out_of_reach(races[..races.size - 1], needed - last.seats)
-  }
-}
-
 proof fn last_race(races: [Race], needed: Int) {
   require races.size > 0
 
@@ -71,82 +56,6 @@ pub proof fn weight_at_is_a_step(totals: [Total], seats: Int) {
 pub proof fn weight_of_total(totals: [Total], at: Int) {
   require are_in_order(totals), 0 <= at < totals.size
   claim weight_at(totals, totals[at].seats) == totals[at].weight.value()
-}
-
-pub proof fn weight_of_no_total(totals: [Total], seats: Int) {
-  claim if not totals.any(total => total.seats == seats) { weight_at(totals, seats) == 0 }
-}
-
-// ---- Taking a race out.
-
-proof fn race_can_be_undone(tally: Tally, race: Race) {
-  require tally.races.has(race), tally.races.sum(each => each.seats) <= Int.max_value()
-
-  spec others = all_but(tally.races, race)
-  claim came_from(tally.totals, others, race)
-
-  if tally.races.find(race) is some(at) {
-    out_of_reach(tally.races, Int.max_value() + 1)
-    prove every seats: Count {
-      weight_at(tally.totals, seats)
-        == race.win * weight_giving(others, seats - race.seats)
-          + race.lose * weight_giving(others, seats)
-    } by {
-      prove weight_at(tally.totals, seats) == weight_giving(tally.races, seats)
-      any_race_can_be_last(tally.races, at, seats)
-      any_race_can_be_last(tally.races, at, seats + 1)
-    }
-  }
-}
-
-proof fn shifted_by_win(totals: [Total], races: [Race], race: Race, seats: Count) {
-  require race.lose == 0, came_from(totals, races, race)
-  claim weight_at(totals, seats + race.seats) == race.win * weight_giving(races, seats)
-
-  if seats + race.seats > Int.max_value() { out_of_reach(races, seats) }
-}
-
-proof fn none_is_skipped(totals: [Total], races: [Race], race: Race, seats: Count) {
-  require race.lose > 0, came_from(totals, races, race)
-  claim totals.any(total => total.seats == seats) or weight_giving(races, seats) == 0
-
-  weight_of_no_total(totals, seats)
-  giving_is_natural(races, seats)
-  giving_is_natural(races, seats - race.seats)
-}
-
-proof fn loss_is_what_is_left(
-  totals: [Total],
-  others: [Total],
-  races: [Race],
-  race: Race,
-  at: Int,
-) {
-  require race.lose > 0, came_from(totals, races, race), 0 <= at < totals.size
-  require is_recovered(others, totals[..at], races)
-
-  spec seats = totals[at].seats
-  claim totals[at].weight.value() - weight_at(others, seats - race.seats) * race.win
-    == race.lose * weight_giving(races, seats)
-  claim weight_giving(races, seats) >= 0 and weight_at(others, seats) == 0
-
-  giving_is_natural(races, seats)
-  giving_is_natural(races, seats - race.seats)
-  if seats >= race.seats { none_is_skipped(totals, races, race, seats - race.seats) }
-}
-
-proof fn same_from_each_total(totals: [Total], races: [Race], needed: Int) {
-  require are_totals_of(totals, races),
-    races.sum(each => each.seats) <= Int.max_value(),
-    needed >= 0
-  decreases max(Int.max_value() + 1 - needed, 0)
-  claim weight_from(totals, needed) == weight_reaching(races, needed)
-
-  if needed > Int.max_value() {
-    out_of_reach(races, needed)
-  } else {
-    same_from_each_total(totals, races, needed + 1)
-  }
 }
 
 // ---- Every race's stakes.
