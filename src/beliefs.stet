@@ -101,8 +101,7 @@ fn Evidence.after_win(self, district: District, sides: [Side], mood: Size) -> Ev
 
 fn evidence_for(election: Election, mood: Size) -> Evidence {
   require mood < election.moods.size
-  claim result.weight.value() == election.moods[mood].weight * likelihood(election.districts, mood)
-  claim result.misses == misses_of(election.districts, mood)
+  claim result.is_right_for(election, mood)
 
   var found = Evidence { weight: Integer.from_int(election.moods[mood].weight), misses: 0 }
   for at, district in election.districts {

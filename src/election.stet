@@ -158,17 +158,6 @@ pub fn Election.explain(self, refusal: Refusal, at: Size) -> Text {
   }
 }
 
-// Whether `now` is `was` with nothing changed but the call in the district at `at`.
-pub spec fn only_call_changed(was: Election, now: Election, at: Int, call: Side?) -> Bool {
-  now.sides == was.sides
-    and now.moods == was.moods
-    and now.districts.size == was.districts.size
-    and every other, district in was.districts {
-      is_same_race(district, now.districts[other])
-        and now.districts[other].called_for == if other == at { call } else { district.called_for }
-    }
-}
-
 // Whether the two differ in nothing but their calls.
 pub spec fn has_same_races(a: Election, b: Election) -> Bool {
   a.sides == b.sides
@@ -179,6 +168,13 @@ pub spec fn has_same_races(a: Election, b: Election) -> Bool {
 
 spec fn is_same_race(a: District, b: District) -> Bool {
   District { ..a, called_for: none } == District { ..b, called_for: none }
+}
+
+// Whether `now` is `was` with nothing changed but the call in the district at `at`.
+pub spec fn only_call_changed(was: Election, now: Election, at: Int, call: Side?) -> Bool {
+  has_same_races(was, now) and every other, district in was.districts {
+    now.districts[other].called_for == if other == at { call } else { district.called_for }
+  }
 }
 
 // Repeating a call changes nothing, but one for another side has to be retracted first.
@@ -207,20 +203,14 @@ pub fn Election.retract(edit self, at: Size) {
 // Two elections with the same races and the same standing calls can't be told apart, whatever was
 // called and retracted on the way.
 pub proof fn history_leaves_no_trace(a: Election, b: Election) {
-  require a.sides == b.sides and a.moods == b.moods and a.districts.size == b.districts.size
-  require every at, district in a.districts {
-    is_same_race(district, b.districts[at]) and district.called_for == b.districts[at].called_for
-  }
-
+  require has_same_races(a, b)
+  require every at, district in a.districts { district.called_for == b.districts[at].called_for }
   claim identical(a, b)
 }
 
 pub fn Election.before_any_call(self) -> Election {
-  claim result.sides == @sides and result.moods == @moods
-  claim result.districts.size == @districts.size
-  claim every at, district in result.districts {
-    is_same_race(@districts[at], district) and district.called_for is none
-  }
+  claim has_same_races(self, result)
+  claim every district in result.districts { district.called_for is none }
 
   districts = @districts.map(district => District { ..district, called_for: none })
   Election { sides: @sides, moods: @moods, districts }

@@ -2,7 +2,7 @@
 // small, can be mistaken for a certainty.
 part proofs/standings
 
-import ./combinations { has_majority, is_combination, possible_winners, remaining, seats_with }
+import ./combinations { is_combination, possible_winners, remaining, seats_with }
 import ./events { Event, follows, is_certain, is_contested, is_impossible }
 import ./election { District, Election, Side }
 
@@ -74,27 +74,8 @@ pub fn count_seats(election: Election) -> Standings {
 pub fn majority_prospect(election: Election, team: [Side]) -> Prospect {
   claim (result is :certain) == (2 * fewest_seats(election, team) > chamber_size(election))
 
-  // No remaining combination undoes a certain majority, or gives an impossible one.
-  claim every winners: [Side] {
-    if is_combination(election.districts, winners) {
-      match result {
-        :certain => has_majority(election.districts, winners, team)
-        :impossible => not has_majority(election.districts, winners, team)
-        :open => true
-      }
-    }
-  } by {
-    seats_are_bounded(election.districts, winners, team, election.districts.size)
-  }
-
-  // An open one is given by some combination, and undone by another.
-  claim if result is :open {
-    any winners in remaining(election.districts) { has_majority(election.districts, winners, team) }
-      and any winners in remaining(election.districts) {
-        not has_majority(election.districts, winners, team)
-      }
-  }
-
+  // It's certain just when every remaining combination gives it, and impossible just when none
+  // does.
   claim result.is_of(election.districts, :majority(team))
 
   proof seats_range(election.districts, team)
