@@ -19,14 +19,12 @@
 These are the ones that neither SPEC.md nor README.md gives.
 
 ### The figures
-- A majority is more than half the chamber, and a deadlock is any result in which no side has one.
-- A winning combination is one in which the side ends with a majority. The odds play no part, so it counts even if it needs a win that was given 0%.
-- When every race is declared, one combination remains: the result itself.
-- A side that's unopposed holds its district from the start. The race isn't undeclared, and calling it changes no figure.
+- A combination is counted even if it needs a win that was given 0%. When every race is declared, one remains: the result itself.
+- Calling a race in which only one side stands changes no figure.
 - A call for a side that was given 0% stands, since it's news. It rules out the moods that gave it 0%. If that would leave no mood, those that missed the fewest calls are kept and weighed by their other calls, and the report says so. A mood that was shown as "ruled out" may come back that way.
-- The race that matters most is the one whose call is expected to move the odds furthest, measured as the sum of the changes in each side's majority chance and in the chance of a deadlock. A call does that through its seats and through what it reveals about the mood. So a bellwether may be named though its own seats can't change the result, as with one seat beside five districts of two.
+- For the race that matters most, how far the odds move is the sum of the changes in each side's majority chance and in the chance of a deadlock. A call moves them through its seats and through what it reveals about the mood. So a bellwether may be named though its own seats can't change the result, as with one seat beside five districts of two.
 - If races tie for mattering most, one whose winner can change the result comes first, then the one with more seats, and then the earlier one in the file. None is named once the result is certain.
-- No election is refused as too large. Districts with millions of seats each, as in a vote by shares, give so many totals that each one more doubles the time and memory.
+- No election is refused as too large, even a vote by shares, in which each district of millions of seats doubles the time and memory.
 
 ### Printing
 - Percentages are rounded one by one, half to even, so a column may not add up to exactly 100.
