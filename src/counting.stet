@@ -76,7 +76,6 @@ pub fn count(election: Election) -> CombinationCounts {
     invariant deadlocked.value()
       == all.value() - Weighing.equal.of_majorities(election.districts, side)
 
-    proof events.equal_weights_count(election.districts, :majority([side]))
     deadlocked = deadlocked.sub(wins)
   }
 

@@ -87,10 +87,13 @@ proof fn stakes_weigh_combinations(
   require stakes.are_for(races[at], races.without(at), needed_after(districts, at, false))
   claim are_stakes_at(stakes, districts, team, at, mood)
 
-  // Once for a win, and once for a loss.
   others = districts.without(at)
   won = needed_after(districts, at, is_won: true)
   lost = needed_after(districts, at, is_won: false)
+
+  // Once for a win,
   events.tally_weighs_combinations(races.without(at), others, team, :by_odds(mood), won)
+
+  // and once for a loss.
   events.tally_weighs_combinations(races.without(at), others, team, :by_odds(mood), lost)
 }

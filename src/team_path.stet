@@ -179,7 +179,6 @@ fn steps_in_file_order(election: Election, team: [Side]) -> List<Step> {
     }
 
     stakes = by_mood.map(each => each[row])
-    prove every mood, each in stakes { are_stakes_at(each, election.districts, team, at, mood) }
     listed.push(step_at(election, team, at, belief, stakes, whole))
   }
 
