@@ -86,23 +86,26 @@ pub fn count(election: Election) -> CombinationCounts {
   CombinationCounts { winning, deadlocked, all }
 }
 
+// For each of these races, whether some combination of the others leaves the side short of a
+// majority by no more than its seats.
+fn can_tip(election: Election, side: Side, positions: [Size]) -> List<Bool> {
+  proved require are_rising_below(positions, election.districts.size)
+  claim result.size == positions.size
+
+  races = election.districts.map(district => race_by_count(side, district))
+  found = tally.stakes_at(races, positions, standings.majority_size(election))
+  found.map(stakes => stakes.if_won != stakes.if_lost)
+}
+
 // Returns those of these undeclared races that can change the result. That takes a combination of
 // the other races in which one of its candidates has a majority with it, and none without.
 pub fn decisive_races(election: Election, positions: [Size]) -> List<Size> {
   proved require are_rising_below(positions, election.districts.size)
   claim every at in result { positions.has(at) }
 
-  majority = standings.majority_size(election)
-  by_side = parallel.filled_by(election.sides.size, side => {
-    races = election.districts.map(district => race_by_count(side, district))
-    tally.stakes_at(races, positions, majority).map(stakes => stakes.if_won != stakes.if_lost)
-  })
-
+  by_side = parallel.filled_by(election.sides.size, side => can_tip(election, side, positions))
   var decisive = List<Size>()
   for row, at in positions {
-    // The prover finds this by itself, but slowly.
-    invariant every each in decisive { positions.has(each) }
-
     if election.districts[at].candidates.any(each => by_side[each.side][row]) { decisive.push(at) }
   }
 

@@ -61,8 +61,7 @@ fn movement(forecast: Forecast, contenders: [Contender], district: District, row
   sum
 }
 
-// Returns the race's position among the districts, or none if the result is settled. A tie goes to
-// a race that can change the result, then to the one with more seats, and then to the earlier one.
+// Returns the race's position among the districts, or none if the result is settled.
 pub fn find(forecast: Forecast) -> Size? {
   claim (result is none) == is_settled(forecast.election)
   claim if result is some(at) {
@@ -106,7 +105,17 @@ pub fn find(forecast: Forecast) -> Size? {
     if moved == furthest { tied.push(open[row]) }
   }
 
-  decisive = counting.decisive_races(election, tied)
-  finalists = if decisive.is_empty() { tied } else { decisive }
-  finalists.max_by(at => election.districts[at].seats) else panic("some race moves furthest")
+  break_tie(election, tied)
+}
+
+// A tie goes to a race that can change the result, then to the one with more seats, and then to the
+// earlier one.
+fn break_tie(election: Election, tied: [Size]) -> Size {
+  proved require are_rising_below(tied, election.districts.size)
+  claim tied.has(result)
+
+  // The largest can nearly always change the result, and it's quicker to try that one alone.
+  largest = tied.max_by(at => election.districts[at].seats) else panic("some race moves furthest")
+  if not counting.decisive_races(election, [largest]).is_empty() { return largest }
+  counting.decisive_races(election, tied).max_by(at => election.districts[at].seats) else largest
 }
